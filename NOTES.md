@@ -1,0 +1,16 @@
+# Notes
+
+## Open questions about the spec
+- **How does an order grow or change price?** The spec lists no event that does either, but has a rule for both. There's an `amend` event for it. There's also an `other` event, so that a numbered message that doesn't touch the book isn't taken for a gap.
+- **What if the two feeds disagree?** Neither copy is believed, and the number counts as a gap. So does an event that can't be true, such as a trade of more than the order has left.
+- **What if a snapshot differs from the rebuilt book, with no gap before it?** The snapshot wins. Nothing says where the rebuilt book went wrong, so it's unknown only from its last event to that snapshot, and earlier answers stand.
+- **Is a market empty before event 1?** Orders may be carried over from the day before, so that isn't assumed. The book is unknown until the first snapshot, which may be an empty one at number 0.
+- **What's the "price movement" after a fill?** Here it's the midpoint of the best prices some time later, against the fill's price, and is positive if that's in the firm's favor.
+
+## Rules that must always hold
+1. The quantity at each price is exactly the sum of its surviving orders.
+2. An order that grows or changes price goes to the back of the line. Nothing else moves an order back.
+3. After a gap in both feeds, the book is unknown until the next snapshot, and no statistic is taken from an unknown book.
+4. An event counts once, whichever feeds brought it, however often and in whatever order.
+5. An event that was acknowledged is never lost or rewritten.
+6. Only recorders can write the exchange's record, and only analysts can see the firm's orders.
