@@ -1,0 +1,41 @@
+// Who may do what. Recorders write the exchange's record, and analysts read it. Neither role
+// includes the other, since a recorder has no need to know which orders are the firm's.
+import error
+import settings
+import server/auth
+import server/config
+import server/http { SignedIn }
+import server/verbs
+
+const recorder_role = 1
+const analyst_role = 2
+
+pub type Tokens { recorders: config.Tokens, analysts: config.Tokens }
+
+pub fn Tokens.from_env() -> Tokens {
+  recorders = config.tokens_from_env("RECORDER_TOKENS")
+  analysts = config.tokens_from_env("ANALYST_TOKENS")
+  if recorders.overlaps(analysts) or recorders.names().any(name => analysts.has(name)) {
+    fail settings.invalid("ANALYST_TOKENS", "shares a name or a token with RECORDER_TOKENS")
+  }
+
+  Tokens { recorders, analysts }
+}
+
+pub fn Tokens.sign_in(self, request: http.SignInRequest) -> auth.SignIn<Text> {
+  if auth.verify_token(request.bearer(), @recorders) is some(proof) {
+    return auth.by_proof(proof, recorder_role)
+  }
+
+  auth.by_proof(auth.verify_token(request.bearer(), @analysts), analyst_role)
+}
+
+pub check Recorder { pub caller: SignedIn<Text> }
+
+pub Recorder is verbs.Caller<Text> {
+  checks = ["recorder"]
+  fn admit(take by: SignedIn<Text>, _given: (), edit _tx: verbs.NoDatabase) -> Recorder {
+    if by.role != recorder_role { fail error.forbidden("only a recorder may do this") }
+    Recorder { caller: by }
+  }
+}

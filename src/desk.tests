@@ -1,0 +1,51 @@
+// What the scenes share: the server, its clients, and short ways to write what recorders post.
+// Times are in seconds after 14:30 on one day, and everything happens in the market ACME.
+import json
+import time { Timestamp }
+import server/scenarios { Reply, TestClient, as_user }
+import ./events { Action, Amendment, Cancellation, Decrease, Order, OrderId, Price, Quantity, Side }
+
+pub const token_settings: List<Text> = [
+  "RECORDER_TOKENS=rack:[REDACTED]",
+  "ANALYST_TOKENS=ann:[REDACTED]",
+]
+
+pub fn recorder() -> TestClient {
+  as_user("rack").with_header("authorization", "Bearer [REDACTED]")
+}
+
+pub fn analyst() -> TestClient {
+  as_user("ann").with_header("authorization", "Bearer [REDACTED]")
+}
+
+pub fn at(second: Int) -> Timestamp {
+  Timestamp.from_nanos((1_799_418_600 + second) * 1_000_000_000)
+}
+
+pub fn buy(order: OrderId, price: Price, quantity: Quantity) -> Order {
+  Order { order, side: :buy, price, quantity }
+}
+
+pub fn sell(order: OrderId, price: Price, quantity: Quantity) -> Order {
+  Order { order, side: :sell, price, quantity }
+}
+
+pub fn reduce(order: OrderId, quantity: Quantity) -> Action {
+  :reduce(Decrease { order, quantity })
+}
+
+pub fn trade(order: OrderId, quantity: Quantity) -> Action { :trade(Decrease { order, quantity }) }
+pub fn cancel(order: OrderId) -> Action { :cancel(Cancellation { order }) }
+
+pub fn amend(order: OrderId, price: Price, quantity: Quantity) -> Action {
+  :amend(Amendment { order, price, quantity })
+}
+
+// Each event is its number, its second and its action.
+pub fn post_events(feed: Str, events: [(Int, Int, Action)]) -> Reply {
+  items = events.map(((seq, second, action)) => {
+    "\{\"seq\":{seq},\"time\":\"{at(second)}\",{json.encode(action).trim_prefix("\{")}"
+  })
+
+  recorder().post("/markets/ACME/feeds/{feed}/events", "\{\"events\":[{items.join(",")}]}")
+}

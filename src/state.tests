@@ -1,0 +1,25 @@
+// The routes never break `State.rules`, so these tests do it on purpose.
+import time { Timestamp }
+import ./events { Event }
+
+const key = ("m", 1)
+
+fn event_at(nanos: Int) -> Event { Event { time: Timestamp.from_nanos(nanos), action: :other } }
+
+// Returns whether the rules allow this edit, once feed A has posted an event.
+fn is_allowed(make_edit: fn(edit State)) -> Bool {
+  var before = State {}
+  before.events.insert(key, :only_a(event_at(1)))
+  var after = copy before, tx = saved_state.fake_tx("recorder", Moment.epoch())
+  make_edit(edit after)
+  saved_state.run_rules(before, after, edit tx)
+  tx.broken_rule is none
+}
+
+test "a feed's copy of an event is never removed or rewritten" {
+  expect is_allowed(state => state.events.put(key, :both(event_at(1))))
+  expect is_allowed(state => state.events.put(key, :disputed(event_at(1), event_at(2))))
+  expect not is_allowed(state => state.events.put(key, :only_a(event_at(2))))
+  expect not is_allowed(state => state.events.put(key, :only_b(event_at(1))))
+  expect not is_allowed(state => state.events.remove(key))
+}
