@@ -34,6 +34,17 @@ pub type Action =
 
 pub Action is Json { tag = :member("type") }
 
+// The order that an action is about.
+pub fn Action.order(self) -> Str? {
+  match self {
+    :add(new) => new.order
+    :reduce(less) | :trade(less) => less.order
+    :amend(change) => change.order
+    :cancel(canceled) => canceled.order
+    :other => none
+  }
+}
+
 pub data Event { time: Timestamp, action: Action }
 
 pub type Feed = a | b

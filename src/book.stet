@@ -1,0 +1,195 @@
+// The line of waiting buyers and sellers at each price.
+import sorted { SortedMap }
+import ./events { Action, Order, OrderId, Price, Quantity, Side }
+
+// An order that's waiting. Among those at one price, the lowest ticket is at the front.
+pub data Resting { side: Side, price: Price, quantity: Quantity, ticket: Int }
+
+// How many orders there are in a line, or in part of one, and their total quantity.
+pub data Depth { orders: Int = 0, quantity: Int = 0 }
+
+// Sellers sort before buyers, so the first key is the lowest offer and the last is the highest bid.
+type LineKey = (Int, Int)
+
+fn line_key(side: Side, price: Price) -> LineKey {
+  (if side is :sell { 0 } else { 1 }, price)
+}
+
+pub type Book {
+  pub readonly orders: Map<Text, Resting>,
+  lines: SortedMap<LineKey, Depth>,
+  next_ticket: Int,
+}
+  claim @lines.is_valid()
+
+  // The quantity at each price is exactly the sum of its surviving orders.
+  claim every key: LineKey { depth_at(@lines, key).quantity == quantity_at(@orders, key) }
+  claim every key: LineKey { depth_at(@lines, key).orders == count_at(@orders, key) }
+  claim every entry in @lines.entries() { entry.value.orders != 0 }
+  claim every _, order in @orders { order.ticket < @next_ticket }
+
+spec fn quantity_at(orders: Map<Text, Resting>, key: LineKey) -> Int {
+  orders.values()
+    .sum(order => if line_key(order.side, order.price) == key { order.quantity } else { 0 })
+}
+
+spec fn count_at(orders: Map<Text, Resting>, key: LineKey) -> Int {
+  orders.values().count(order => line_key(order.side, order.price) == key)
+}
+
+fn depth_at(lines: SortedMap<LineKey, Depth>, key: LineKey) -> Depth {
+  lines.get(key) else Depth {}
+}
+
+pub fn Book.new() -> Book {
+  claim result.orders.is_empty()
+
+  Book { orders: Map(), lines: SortedMap.new(), next_ticket: 0 }
+}
+
+// Everything that's waiting at a price.
+pub fn Book.depth(self, side: Side, price: Price) -> Depth {
+  claim result.quantity == quantity_at(@orders, line_key(side, price))
+  claim result.orders == count_at(@orders, line_key(side, price))
+
+  depth_at(@lines, line_key(side, price))
+}
+
+// The highest bid or the lowest offer.
+pub fn Book.best_price(self, side: Side) -> Int? {
+  claim every _, order in @orders {
+    if order.side == side {
+      result is some(best) and if side is :buy { order.price <= best } else { order.price >= best }
+    }
+  }
+
+  claim if result is some(best) {
+    any _, order in @orders { order.side == side and order.price == best }
+  }
+
+  prove every _, order in @orders { count_at(@orders, line_key(order.side, order.price)) > 0 }
+  prove every _, order in @orders { @lines.has(line_key(order.side, order.price)) }
+
+  entry = try (if side is :sell { @lines.first() } else { @lines.last() })
+  if entry.key.0 == line_key(side, 0).0 { entry.key.1 } else { none }
+}
+
+// Returns false if the action can't have happened to this book.
+pub fn Book.allows(self, action: Action) -> Bool {
+  match action {
+    :add(new) => not @orders.has(new.order)
+    :reduce(less) | :trade(less) =>
+      @orders.get(less.order) is some(order) and less.quantity <= order.quantity
+    :amend(change) => @orders.has(change.order)
+    :cancel(canceled) => @orders.has(canceled.order)
+    :other => true
+  }
+}
+
+// Returns true if an order goes to the back of the line when it's amended to these terms.
+pub fn Resting.loses_place(self, price: Price, quantity: Quantity) -> Bool {
+  price != @price or quantity > @quantity
+}
+
+pub fn Book.apply(edit self, action: Action) {
+  require @allows(action)
+
+  // An event changes no order but its own.
+  claim every id: Text {
+    action.order() == id or @orders.get(id) == (old @orders).get(id)
+  }
+
+  claim match action {
+    :add(new) => is_last(@orders, new.order, new.side, new.price, new.quantity)
+    :reduce(less) | :trade(less) => {
+      was = (old @orders)[less.order]
+      is_in_place(@orders, less.order, was, was.quantity - less.quantity)
+    }
+    :amend(change) => {
+      was = (old @orders)[change.order]
+      if change.quantity > was.quantity or change.price != was.price {
+        is_last(@orders, change.order, was.side, change.price, change.quantity)
+      } else {
+        is_in_place(@orders, change.order, was, change.quantity)
+      }
+    }
+    :cancel(canceled) => not @orders.has(canceled.order)
+    :other => true
+  }
+
+  match action {
+    :add(new) => @join(new)
+    :reduce(less) | :trade(less) =>
+      @shrink(less.order, @orders[less.order].quantity - less.quantity)
+    :amend(change) => {
+      was = @orders[change.order]
+      if was.loses_place(change.price, change.quantity) {
+        @shrink(change.order, 0)
+        @join(Order {
+          order: change.order,
+          side: was.side,
+          price: change.price,
+          quantity: change.quantity,
+        })
+      } else {
+        @shrink(change.order, change.quantity)
+      }
+    }
+    :cancel(canceled) => @shrink(canceled.order, 0)
+    :other => {}
+  }
+}
+
+// The order waits on these terms, behind every other.
+spec fn is_last(
+  orders: Map<Text, Resting>,
+  id: Text,
+  side: Side,
+  price: Int,
+  quantity: Int,
+) -> Bool {
+  orders.get(id) is some(order)
+    and order.side == side
+    and order.price == price
+    and order.quantity == quantity
+    and every other_id, other in orders { other_id == id or other.ticket < order.ticket }
+}
+
+// The order is where it was with `left` to go, or is gone if that's 0.
+spec fn is_in_place(orders: Map<Text, Resting>, id: Text, was: Resting, left: Int) -> Bool {
+  order = orders.get(id) else return left == 0
+  order.side == was.side
+    and order.price == was.price
+    and order.ticket == was.ticket
+    and order.quantity == left
+}
+
+fn Book.join(edit self, new: Order) {
+  require not @orders.has(new.order)
+
+  Order { order: id, side, price, quantity } = new
+  @orders[id] = Resting { side, price, quantity, ticket: @next_ticket }
+  @next_ticket += 1
+
+  key = line_key(side, price)
+  depth = depth_at(@lines, key)
+  _ = @lines.put(key, Depth { orders: depth.orders + 1, quantity: depth.quantity + quantity })
+}
+
+// Leaves an order in its place with the quantity `left`, or removes it if that's 0.
+fn Book.shrink(edit self, id: OrderId, left: Int) {
+  require @orders.has(id), 0 <= left <= @orders[id].quantity
+
+  was = @orders[id]
+  key = line_key(was.side, was.price)
+  var depth = depth_at(@lines, key)
+  depth.quantity -= was.quantity - left
+  if left > 0 {
+    @orders[id] = Resting { ..was, quantity: left }
+  } else {
+    @orders.swap_remove(id)
+    depth.orders -= 1
+  }
+
+  _ = if depth.orders == 0 { @lines.remove(key) } else { @lines.put(key, depth) }
+}
