@@ -49,3 +49,10 @@ pub fn post_events(feed: Str, events: [(Int, Int, Action)]) -> Reply {
 
   recorder().post("/markets/ACME/feeds/{feed}/events", "\{\"events\":[{items.join(",")}]}")
 }
+
+data SnapshotBody is json.Json { seq: Int, time: Timestamp, orders: List<Order> }
+
+pub fn post_snapshot(seq: Int, second: Int, orders: [Order]) -> Reply {
+  recorder()
+    .post("/markets/ACME/snapshots", json.encode(SnapshotBody { seq, time: at(second), orders }))
+}

@@ -1,7 +1,7 @@
 // These tests run the real server on a simulated network, disk and clock.
 import tasks
 import server/scenarios { Reply, anonymous, power_loss, start }
-import ./desk { analyst, buy, cancel, post_events, recorder, token_settings }
+import ./desk { analyst, buy, cancel, post_events, post_snapshot, recorder, sell, token_settings }
 import ./events { Action }
 
 with scenarios
@@ -84,4 +84,30 @@ test "whatever fails, an acknowledged batch is kept, and no batch is kept in par
 
 fn post_pair(i: Int) -> Reply {
   post_events("a", [(2 * i + 1, i, :other), (2 * i + 2, i, :other)])
+}
+
+test "a snapshot may be posted again, but not with other contents" {
+  with_server(() => {
+    (x, y, z) = (buy("x", 100, 5), buy("y", 100, 1), sell("z", 101, 1))
+    expect post_snapshot(3, 10, [x, y, z]).status() == 204
+    expect post_snapshot(3, 10, [z, x, y]).status() == 204
+    expect post_snapshot(3, 10, [y, x, z]).text_at("error") == "snapshot_differs"
+    expect post_snapshot(4, 11, [x, z, x]).text_at("error") == "duplicate_order"
+  })
+}
+
+test "snapshots' times and numbers go the same way, and a wrong one can be withdrawn" {
+  with_server(() => {
+    for (seq, second) in [(5, 10), (5, 20), (6, 20), (0, 10), (7, 999_999_999)] {
+      expect post_snapshot(seq, second, []).status() == 204
+    }
+
+    for (seq, second) in [(4, 11), (5, 21), (6, 19), (8, 30)] {
+      expect post_snapshot(seq, second, []).text_at("error") == "snapshot_out_of_order"
+    }
+
+    expect recorder().delete("/markets/ACME/snapshots/7").status() == 204
+    expect recorder().delete("/markets/ACME/snapshots/7").status() == 404
+    expect post_snapshot(8, 30, []).status() == 204
+  })
 }

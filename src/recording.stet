@@ -6,12 +6,17 @@ import time { Timestamp }
 import server/http { Request, Response }
 import server/verbs { Verbs }
 import ./access { Recorder }
-import ./events { Action, Copies, Event, Feed, MarketName, Seq }
-import ./state { database, State }
+import ./events { Action, Copies, Event, Feed, MarketName, Order, Seq }
+import ./state { database, Snapshot, State }
 
 pub fn add_routes(edit router: http.Router<Text>) {
   router.with(http.Options { max_body: 8 << 20, cpu: 2s }, group => {
     group.write("POST /markets/:market/feeds/:feed/events", post_events)
+  })
+
+  router.with(http.Options { max_body: 32 << 20, cpu: 5s, memory: 1 << 30 }, group => {
+    group.write("POST /markets/:market/snapshots", post_snapshot)
+    group.write("DELETE /markets/:market/snapshots/:seq", withdraw_snapshots)
   })
 }
 
@@ -72,4 +77,58 @@ fn record_event(
   }
 
   if copies is :disputed(_, _) { :disputed } else { :duplicate }
+}
+
+type PostedOrders = List<Order> where it.size <= 200_000, "can have at most 200,000 orders"
+data PostedSnapshot is Json { seq: Seq, time: Timestamp, orders: PostedOrders }
+
+fn post_snapshot(
+  recorder: Recorder,
+  request: Request,
+  market: MarketName,
+  posted: PostedSnapshot,
+) -> Response {
+  snapshot = request.compute(() => snapshot_of(posted.orders))
+  key = (market, posted.seq, posted.time)
+  database.write(request, recorder.caller, (state, _) => {
+    if state.snapshots.get(key) is some(earlier) {
+      if earlier == snapshot { return http.empty(204) }
+      fail error.conflict("a different snapshot has this number and time", code: "snapshot_differs")
+    }
+
+    if state.snapshot_out_of_order_with(key) is some(seq) {
+      fail error.conflict(
+        "its time is out of order with snapshot {seq}",
+        code: "snapshot_out_of_order",
+      )
+    }
+
+    state.snapshots.insert(key, snapshot)
+    http.empty(204)
+  })
+}
+
+// Recorders may list the prices in any order, so this sorts them, which lets two copies be
+// compared. The sort is stable, so each line stays as it was.
+fn snapshot_of(orders: [Order]) -> Snapshot {
+  if Set.of(orders.map(order => order.order)).size < orders.size {
+    fail error.bad_request("an order is listed twice", code: "duplicate_order")
+  }
+
+  Snapshot { orders: orders.sorted_by(order => (Int(order.side), order.price)) }
+}
+
+// Without this, one snapshot with a wrong time would keep out all the ones that follow it.
+fn withdraw_snapshots(
+  recorder: Recorder,
+  request: Request,
+  market: MarketName,
+  seq: Seq,
+) -> Response {
+  database.write(request, recorder.caller, (state, _) => {
+    keys = state.snapshots.all().under((market, seq)).keys()
+    if keys.is_empty() { fail error.not_found() }
+    for key in keys { state.snapshots.remove(key) }
+    http.empty(204)
+  })
 }

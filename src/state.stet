@@ -1,12 +1,30 @@
 // The stored data, and the rules that it follows. Only what was posted is stored. Books and
 // statistics are worked out when they're asked for, so a late event mends every later answer.
+import time { Timestamp }
 import server/saved_state { Tx }
 import server/store
-import ./events { Copies, Feed }
+import ./events { Copies, Feed, Order }
+
+// A snapshot's market, the number of the last event that it includes, and when it was taken. A
+// quiet market has many snapshots with one number.
+pub type SnapshotKey = (Text, Int, Timestamp)
+
+// Within each price, the orders are listed from the front of the line to the back.
+pub data Snapshot { orders: List<Order> }
+
+pub data SnapshotIndexes { time: store.Index<(Text, Timestamp, Int)> }
+
+SnapshotIndexes is store.Indexes<SnapshotKey, Snapshot> {
+  fn add_keys(edit self, key: SnapshotKey, _snapshot: Snapshot) {
+    (market, seq, time) = key
+    @time.add((market, time, seq))
+  }
+}
 
 // Every key begins with the market's name.
 pub type State {
   pub events: store.Table<(Text, Int), Copies, store.OnDisk> = store.Table(),  // by number
+  pub snapshots: store.Table<SnapshotKey, Snapshot, store.OnDisk, SnapshotIndexes> = store.Table(),
 }
 
 pub State is store.Tables
@@ -15,7 +33,7 @@ pub const database = saved_state.Database<State>.new()
 
 pub State is saved_state.Stored {
   fn rules(before: State, after: State, edit tx: Tx) {
-    State { events } = after
+    State { events, snapshots } = after
 
     copies_kept = events.all_changes(before.events, (_, earlier, later) => {
       was = earlier else return true
@@ -24,7 +42,29 @@ pub State is saved_state.Stored {
     })
 
     tx.guard_rule("a feed's copy of an event is never removed or rewritten", copies_kept)
+
+    // A replay looks snapshots up by time and then walks them by number.
+    in_order = snapshots.all_changes(before.snapshots, (key, _, later) => {
+      later is none or after.snapshot_out_of_order_with(key) is none
+    })
+
+    tx.guard_rule("a snapshot with a higher number isn't from an earlier time", in_order)
   }
+}
+
+// Returns the number of a stored snapshot whose time and number disagree about which side of this
+// one it's on. The stored ones are in order, so only the two neighbors can.
+pub fn State.snapshot_out_of_order_with(self, key: SnapshotKey) -> Int? {
+  (market, _, time) = key
+  for (_, seq, earlier) in @snapshots.all().under(market).before(key).reversed().limit(1).keys() {
+    if earlier > time { return seq }
+  }
+
+  for (_, seq, later) in @snapshots.all().under(market).after(key).limit(1).keys() {
+    if later < time { return seq }
+  }
+
+  none
 }
 
 fn keeps_copy(was: Copies, now: Copies, feed: Feed) -> Bool {
