@@ -39,3 +39,13 @@ pub Recorder is verbs.Caller<Text> {
     Recorder { caller: by }
   }
 }
+
+pub check Analyst { pub caller: SignedIn<Text> }
+
+pub Analyst is verbs.Caller<Text> {
+  checks = ["analyst"]
+  fn admit(take by: SignedIn<Text>, _given: (), edit _tx: verbs.NoDatabase) -> Analyst {
+    if by.role != analyst_role { fail error.forbidden("only an analyst may do this") }
+    Analyst { caller: by }
+  }
+}

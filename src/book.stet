@@ -74,6 +74,35 @@ pub fn Book.best_price(self, side: Side) -> Int? {
   if entry.key.0 == line_key(side, 0).0 { entry.key.1 } else { none }
 }
 
+// Every waiting order, such that each comes after those that are ahead of it.
+pub fn Book.in_line_order(self) -> List<Order> {
+  @orders.entry_list().sorted_by(entry => entry.value.ticket).map(entry => {
+    Order {
+      order: entry.key,
+      side: entry.value.side,
+      price: entry.value.price,
+      quantity: entry.value.quantity,
+    }
+  })
+}
+
+// Returns true if the book has just these orders, with each line in the order that's listed.
+pub fn Book.matches(self, listed: [Order]) -> Bool {
+  var last_tickets = Map<LineKey, Int>()
+  for order in listed {
+    resting = @orders.get(order.order) else return false
+    if (resting.side, resting.price, resting.quantity)
+        != (order.side, order.price, order.quantity) {
+      return false
+    }
+
+    previous = last_tickets.put(line_key(order.side, order.price), resting.ticket)
+    if previous is some(ticket) and ticket >= resting.ticket { return false }
+  }
+
+  listed.size == @orders.size
+}
+
 // Returns false if the action can't have happened to this book.
 pub fn Book.allows(self, action: Action) -> Bool {
   match action {

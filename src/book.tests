@@ -47,3 +47,13 @@ test "an action that can't have happened isn't allowed" {
     expect not book.allows(action)
   }
 }
+
+test "a book matches a list only if the orders and the lines are the same" {
+  (x, y, z) = (buy("x", 100, 5), buy("y", 100, 7), sell("z", 100, 1))
+  book = book_after([:add(x), :add(y), :add(z)])
+  expect book.matches([x, y, z]) and book.matches([z, x, y])
+  expect not book.matches([y, x, z]) and not book.matches([x, y]) and not book.matches([x, x, z])
+  for other in [sell("w", 100, 1), buy("z", 100, 1), sell("z", 99, 1), sell("z", 100, 2)] {
+    expect not book.matches([x, y, other])
+  }
+}

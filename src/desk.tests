@@ -56,3 +56,11 @@ pub fn post_snapshot(seq: Int, second: Int, orders: [Order]) -> Reply {
   recorder()
     .post("/markets/ACME/snapshots", json.encode(SnapshotBody { seq, time: at(second), orders }))
 }
+
+// Posts events on feed A, each at ten times its number in seconds.
+pub fn record(first_seq: Int, actions: [Action]) {
+  events = List.filled_by(actions.size, i => (first_seq + i, 10 * (first_seq + i), actions[i]))
+  expect post_events("a", events).status() == 200
+}
+
+pub fn ask(path: Str) -> Reply { analyst().get("/markets/ACME/{path}") }

@@ -73,6 +73,14 @@ pub fn Copies.from_feed(self, feed: Feed) -> Event? {
   }
 }
 
+// The event, unless the feeds disagree about it.
+pub fn Copies.agreed(self) -> read Event? {
+  match self {
+    :only_a(event) | :only_b(event) | :both(event) => event
+    :disputed(_, _) => none
+  }
+}
+
 // Adds the copy from the feed that hasn't been heard yet.
 pub fn Copies.with_second(self, take event: Event) -> Copies {
   require self is :only_a(_) | :only_b(_)

@@ -8,11 +8,18 @@ import server/http
 import server/saved_state
 import server/saved_state_disk
 import ./access
+import ./instants
 import ./recording
 import ./state { database }
 
 fn add_routes(edit router: http.Router<Text>) {
   recording.add_routes(edit router)
+
+  // These replay the record, which may take a while.
+  router.with(http.Options { time_limit: 120s, memory: 1 << 30 }, group => {
+    instants.add_routes(edit group)
+  })
+
   router.health("/healthz", () => true)
 }
 

@@ -1,0 +1,84 @@
+// Plays a market's stored snapshots and events in order.
+import time { Timestamp }
+import server/store
+import ./events { Copies, Event }
+import ./replay { Replay }
+import ./state { Snapshot, SnapshotKey, State }
+
+// `is_at_end` is true if the record ran out before the watcher had seen enough.
+pub data Played { replay: Replay, is_at_end: Bool }
+
+// Plays the market from the snapshot `start`. `watch` is called before each step, with the book as
+// it stood until then, and returns whether to go on. To a watcher, a snapshot is an event that
+// doesn't touch the book. A gap is a single step, whose book is unknown.
+pub fn play(state: State, start: SnapshotKey, watch: fn(Replay, Event) -> Bool) -> Played {
+  (market, first_seq, first_time) = start
+  var replay = Replay.from_snapshot(first_seq, first_time, snapshot(state, start).orders)
+  var key = copy start
+  loop {
+    next = state.snapshots.all().under(market).after(key).limit(1).keys().first()
+    if not play_events(state, market, edit replay, next, watch) {
+      return Played { replay, is_at_end: false }
+    }
+
+    key = next else return Played { replay, is_at_end: true }
+    (_, seq, time) = key
+    orders = snapshot(state, key).orders
+    replay.screen_snapshot(seq, orders)
+    if not watch(replay, Event { time, action: :other }) {
+      return Played { replay, is_at_end: false }
+    }
+
+    replay.resume(seq, time, orders)
+  }
+}
+
+// Plays the events up to the snapshot `end`, or up to a gap. Returns false if the watcher stops it.
+fn play_events(
+  state: State,
+  market: Str,
+  edit replay: Replay,
+  end: SnapshotKey?,
+  watch: fn(Replay, Event) -> Bool,
+) -> Bool {
+  last_seq = end?.1 else Int.max_value()
+  var rows = state.events.all().after((market, replay.seq)).through((market, last_seq))
+  var upcoming = next_row(edit rows)
+  while upcoming.take() is some((seq, copies)) {
+    // If two events' times are out of order, either may be the wrong one, so neither is believed.
+    upcoming = next_row(edit rows)
+    latest = earlier_of(end?.2, upcoming?.1.agreed()?.time)
+    event = replay.screen_event(seq, copies, latest) else break
+    if not watch(replay, event) { return false }
+    replay.apply(event)
+  }
+
+  true
+}
+
+fn next_row(edit rows: store.Iter<(Text, Int), Copies, store.OnDisk>) -> (Int, Copies)? {
+  row = try rows.next()
+  (row.key().1, row.value())
+}
+
+fn earlier_of(first: Timestamp?, second: Timestamp?) -> Timestamp? {
+  if first is some(a) and second is some(b) and b < a { second } else { first else second }
+}
+
+fn snapshot(state: State, key: SnapshotKey) -> Snapshot {
+  state.snapshots.get(key) else panic("the key came from this table")
+}
+
+// The market as it stood at an instant, including what happened in that instant. With no instant,
+// it's as the record ends. Returns none if there's no snapshot that early.
+pub fn play_until(state: State, market: Str, instant: Timestamp?) -> Played? {
+  var snapshots = state.snapshots.all_by(it => it.time).under(market)
+  if instant is some(time) { snapshots = snapshots.through((market, time)) }
+  start = try snapshots.reversed().limit(1).keys().first()
+  play(state, start, (_, next) => not (instant is some(time) and next.time > time))
+}
+
+pub fn has_market(state: State, market: Str) -> Bool {
+  not state.events.all().under(market).limit(1).keys().is_empty()
+    or not state.snapshots.all().under(market).limit(1).keys().is_empty()
+}
