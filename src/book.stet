@@ -27,6 +27,9 @@ pub type Book {
   claim every key: LineKey { depth_at(@lines, key).orders == count_at(@orders, key) }
   claim every entry in @lines.entries() { entry.value.orders != 0 }
   claim every _, order in @orders { order.ticket < @next_ticket }
+  claim every id, order in @orders {
+    every other_id, other in @orders { id == other_id or order.ticket != other.ticket }
+  }
 
 spec fn quantity_at(orders: Map<Text, Resting>, key: LineKey) -> Int {
   orders.values()
@@ -74,16 +77,83 @@ pub fn Book.best_price(self, side: Side) -> Int? {
   if entry.key.0 == line_key(side, 0).0 { entry.key.1 } else { none }
 }
 
+// A waiting order, and what's ahead of it at its price.
+pub data Standing { id: Text, order: Resting, ahead: Depth }
+
 // Every waiting order, such that each comes after those that are ahead of it.
-pub fn Book.in_line_order(self) -> List<Order> {
-  @orders.entry_list().sorted_by(entry => entry.value.ticket).map(entry => {
-    Order {
-      order: entry.key,
-      side: entry.value.side,
-      price: entry.value.price,
-      quantity: entry.value.quantity,
+pub fn Book.standings(self) -> List<Standing> {
+  claim result.size == @orders.size
+  claim every i in 1..result.size { result[i - 1].order.ticket < result[i].order.ticket }
+  claim every standing in result { @orders.get(standing.id) == standing.order }
+  claim every standing in result {
+    is_depth_ahead(standing.ahead, @orders.entry_list(), standing.order)
+  }
+
+  var entries = @orders.entry_list()
+  entries.sort_by_int(entry => entry.value.ticket)
+
+  var standings = List<Standing>(), passed = Map<LineKey, Depth>()
+  for i, entry in entries {
+    invariant standings.size == i
+    invariant every j in 0..i {
+      standings[j].id == entries[j].key and standings[j].order == entries[j].value
     }
-  })
+
+    invariant every j in 0..i {
+      is_depth_ahead(standings[j].ahead, entries, entries[j].value)
+    }
+
+    invariant every key: LineKey {
+      is_depth_of(passed.get(key) else Depth {}, entries[..i], key)
+    }
+
+    order = entry.value
+    key = line_key(order.side, order.price)
+    ahead = passed.get(key) else Depth {}
+    proof earlier_entries_are_ahead(entries, i, ahead)
+    standings.push(Standing { id: entry.key, order, ahead })
+    passed[key] = Depth { orders: ahead.orders + 1, quantity: ahead.quantity + order.quantity }
+  }
+
+  standings
+}
+
+type Entry = MapEntry<Text, Resting>
+
+spec fn is_ahead(other: Resting, order: Resting) -> Bool {
+  other.side == order.side and other.price == order.price and other.ticket < order.ticket
+}
+
+spec fn is_depth_ahead(depth: Depth, entries: [Entry], order: Resting) -> Bool {
+  depth.orders == entries.count(entry => is_ahead(entry.value, order))
+    and depth.quantity
+      == entries.sum(entry => if is_ahead(entry.value, order) { entry.value.quantity } else { 0 })
+}
+
+spec fn is_depth_of(depth: Depth, entries: [Entry], key: LineKey) -> Bool {
+  depth.orders == entries.count(entry => line_key(entry.value.side, entry.value.price) == key)
+    and depth.quantity
+      == entries.sum(entry => if line_key(entry.value.side, entry.value.price) == key {
+        entry.value.quantity
+      } else {
+        0
+      })
+}
+
+proof fn earlier_entries_are_ahead(entries: [Entry], at: Int, depth: Depth) {
+  require 0 <= at < entries.size
+  require every i in 0..at { entries[i].value.ticket < entries[at].value.ticket }
+  require every i in at..entries.size { entries[i].value.ticket >= entries[at].value.ticket }
+  require is_depth_of(
+    depth,
+    entries[..at],
+    line_key(entries[at].value.side, entries[at].value.price),
+  )
+  claim is_depth_ahead(depth, entries, entries[at].value)
+
+  prove entries == entries[..at] + entries[at..]
+  prove is_depth_ahead(depth, entries[..at], entries[at].value)
+  prove is_depth_ahead(Depth {}, entries[at..], entries[at].value)
 }
 
 // Returns true if the book has just these orders, with each line in the order that's listed.

@@ -64,3 +64,10 @@ pub fn record(first_seq: Int, actions: [Action]) {
 }
 
 pub fn ask(path: Str) -> Reply { analyst().get("/markets/ACME/{path}") }
+
+pub fn mark_own(orders: [Text]) {
+  expect analyst()
+      .post("/markets/ACME/own-orders", json.object().put("orders", orders).finish())
+      .status()
+    == 204
+}

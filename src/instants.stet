@@ -5,14 +5,16 @@ import time { Timestamp }
 import server/http { Request }
 import server/verbs { Verbs }
 import ./access { Analyst }
-import ./book { Book }
-import ./events { MarketName, Order, Side }
+import ./book { Book, Depth, Standing }
+import ./events { MarketName, Side }
 import ./history
+import ./own_orders
 import ./replay { Reason }
 import ./state { database, State }
 
 pub fn add_routes(edit router: http.Router<Text>) {
   router.read("GET /markets/:market/book", show_book)
+  router.read("GET /markets/:market/queue", show_queue)
 }
 
 // A book is provisional if nothing later has been recorded, so more events may be on their way.
@@ -51,20 +53,57 @@ fn show_book(
   query: BookQuery,
 ) -> Instant<Levels> {
   database.read(request, state => instant(state, market, query.at, book => {
-    orders = book.in_line_order()
+    standings = book.standings()
     Levels {
-      bids: best_levels(book, orders, :buy, query.levels),
-      asks: best_levels(book, orders, :sell, query.levels),
+      bids: best_levels(book, standings, :buy, query.levels),
+      asks: best_levels(book, standings, :sell, query.levels),
     }
   }))
 }
 
-fn best_levels(book: Book, orders: [Order], side: Side, count: LevelCount) -> List<Level> {
-  lines = orders.filter(order => order.side == side).group_by(order => order.price)
+fn best_levels(book: Book, standings: [Standing], side: Side, count: LevelCount) -> List<Level> {
+  lines = standings.filter(it => it.order.side == side).group_by(it => it.order.price)
   prices = lines.keys().sorted_by(price => if side is :buy { -price } else { price })
   prices.first_items(count).map(price => Level {
     price,
     quantity: book.depth(side, price).quantity,
-    orders: lines[price].map(order => Waiting { order: order.order, quantity: order.quantity }),
+    orders: lines[price].map(it => Waiting { order: it.id, quantity: it.order.quantity }),
   })
+}
+
+data QueueQuery is http.Query { at: Timestamp? }
+
+data Queue is Json { own_orders: List<OwnOrder> }
+data OwnOrder { order: Text, side: Side, price: Int, quantity: Int, ahead: Depth, behind: Depth }
+
+fn show_queue(
+  _: Analyst,
+  request: Request,
+  market: MarketName,
+  query: QueueQuery,
+) -> Instant<Queue> {
+  database.read(request, state => {
+    own = own_orders.in_market(state, market)
+    instant(state, market, query.at, book => Queue {
+      own_orders: book.standings().filter(it => own.has(it.id)).map(it => own_order(book, it)),
+    })
+  })
+}
+
+fn own_order(book: Book, standing: Standing) -> OwnOrder {
+  Standing { id, order, ahead } = standing
+  line = book.depth(order.side, order.price)
+  behind = Depth {
+    orders: line.orders - ahead.orders - 1,
+    quantity: line.quantity - ahead.quantity - order.quantity,
+  }
+
+  OwnOrder {
+    order: id,
+    side: order.side,
+    price: order.price,
+    quantity: order.quantity,
+    ahead,
+    behind,
+  }
 }

@@ -2,8 +2,8 @@
 import tasks
 import server/scenarios { Reply, anonymous, power_loss, start }
 import ./desk {
-  amend, analyst, ask, at, buy, cancel, post_events, post_snapshot, record, recorder, sell, trade,
-  token_settings,
+  amend, analyst, ask, at, buy, cancel, mark_own, post_events, post_snapshot, record, recorder,
+  sell, trade, token_settings,
 }
 import ./events { Action }
 
@@ -186,5 +186,25 @@ test "an event that can't be believed counts as a gap" {
     _ = post_snapshot(3, 50, [buy("x", 100, 5)])
     expect verdict_at(9) == "known" and verdict_at(30) == reason and verdict_at(49) == reason
     expect book_at(50).int_at("book.bids.0.quantity") == 5
+  })
+}
+
+test "the queue shows what's ahead of each own order, even one that's marked afterward" {
+  with_server(() => {
+    _ = post_snapshot(0, 0, [buy("x", 100, 5), buy("better", 101, 9), buy("mine", 100, 2)])
+    record(1, [:add(buy("y", 100, 7)), trade("x", 1), amend("mine", 100, 3)])
+    record(5, [:other])
+    mark_own(["mine", "never seen"])
+
+    expect ask("queue?at={at(20)}").json_at("book.own_orders")
+      == `[{"order":"mine","side":"buy","price":100,"quantity":2,"ahead":{"orders":1,"quantity":4},"behind":{"orders":1,"quantity":7}}]`
+
+    expect ask("queue?at={at(30)}").body == `{"status":"unknown","seq":3,"reason":"missing_event"}`
+    record(4, [:other])
+    expect ask("queue?at={at(30)}").int_at("book.own_orders.0.ahead.quantity") == 11
+
+    expect analyst().delete("/markets/ACME/own-orders/mine").status() == 204
+    expect analyst().delete("/markets/ACME/own-orders/mine").status() == 404
+    expect ask("queue").int_at("book.own_orders.size") == 0
   })
 }

@@ -21,10 +21,14 @@ SnapshotIndexes is store.Indexes<SnapshotKey, Snapshot> {
   }
 }
 
+// Marks an order as the firm's.
+pub data OwnOrder {}
+
 // Every key begins with the market's name.
 pub type State {
   pub events: store.Table<(Text, Int), Copies, store.OnDisk> = store.Table(),  // by number
   pub snapshots: store.Table<SnapshotKey, Snapshot, store.OnDisk, SnapshotIndexes> = store.Table(),
+  pub own_orders: store.Table<(Text, Text), OwnOrder, store.OnDisk> = store.Table(),  // by order id
 }
 
 pub State is store.Tables
@@ -33,7 +37,7 @@ pub const database = saved_state.Database<State>.new()
 
 pub State is saved_state.Stored {
   fn rules(before: State, after: State, edit tx: Tx) {
-    State { events, snapshots } = after
+    State { events, snapshots, own_orders: _ } = after
 
     copies_kept = events.all_changes(before.events, (_, earlier, later) => {
       was = earlier else return true
