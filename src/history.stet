@@ -1,4 +1,5 @@
 // Plays a market's stored snapshots and events in order.
+import error
 import time { Timestamp }
 import server/store
 import ./events { Copies, Event }
@@ -11,7 +12,7 @@ pub data Played { replay: Replay, is_at_end: Bool }
 // Plays the market from the snapshot `start`. `watch` is called before each step, with the book as
 // it stood until then, and returns whether to go on. To a watcher, a snapshot is an event that
 // doesn't touch the book. A gap is a single step, whose book is unknown.
-pub fn play(state: State, start: SnapshotKey, watch: fn(Replay, Event) -> Bool) -> Played {
+fn play(state: State, start: SnapshotKey, watch: fn(Replay, Event) -> Bool) -> Played {
   (market, first_seq, first_time) = start
   var replay = Replay.from_snapshot(first_seq, first_time, snapshot(state, start).orders)
   var key = copy start
@@ -78,7 +79,36 @@ pub fn play_until(state: State, market: Str, instant: Timestamp?) -> Played? {
   play(state, start, (_, next) => not (instant is some(time) and next.time > time))
 }
 
-pub fn has_market(state: State, market: Str) -> Bool {
-  not state.events.all().under(market).limit(1).keys().is_empty()
-    or not state.snapshots.all().under(market).limit(1).keys().is_empty()
+// The events that a report is about. `from` is included, and `to` isn't.
+pub data Window { from: Timestamp? = none, to: Timestamp? = none }
+
+pub fn Window.starts_after(self, time: Timestamp) -> Bool { @from is some(from) and time < from }
+pub fn Window.ends_by(self, time: Timestamp) -> Bool { @to is some(to) and to <= time }
+
+// Plays the market from the last snapshot before the window, or else from its first. The watcher
+// decides when to stop. If the record runs out first, this returns the book as it was left.
+pub fn play_window(
+  state: State,
+  market: Str,
+  window: Window,
+  watch: fn(Replay, Event) -> Bool,
+) -> Replay? {
+  var start = try first_snapshot(state, market)
+  if window.from is some(from) {
+    earlier = state.snapshots.all_by(it => it.time).under(market).before((market, from))
+    if earlier.reversed().limit(1).keys() is [key] { start = key }
+  }
+
+  played = play(state, start, watch)
+  if played.is_at_end { played.replay } else { none }
+}
+
+pub fn first_snapshot(state: State, market: Str) -> SnapshotKey? {
+  state.snapshots.all().under(market).limit(1).keys().first()
+}
+
+// Fails with 404 unless a recorder has posted something to this market.
+pub fn check_market(state: State, market: Str) {
+  has_events = not state.events.all().under(market).limit(1).keys().is_empty()
+  if not has_events and first_snapshot(state, market) is none { fail error.not_found() }
 }

@@ -1,5 +1,4 @@
 // The routes that show a market as it stood at one instant.
-import error
 import json { Json }
 import time { Timestamp }
 import server/http { Request }
@@ -25,7 +24,7 @@ data Instant<T> { status: Status, seq: Int?, reason: Reason?, book: T? }
 Instant<T: Json> is Json
 
 fn instant<T: Owned>(state: State, market: Str, at: Timestamp?, show: fn(Book) -> T) -> Instant<T> {
-  if not history.has_market(state, market) { fail error.not_found() }
+  history.check_market(state, market)
   played = history.play_until(state, market, at)
     else return Instant { status: :unknown, seq: none, reason: :no_snapshot, book: none }
 

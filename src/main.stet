@@ -11,6 +11,7 @@ import ./access
 import ./instants
 import ./own_orders
 import ./recording
+import ./reports
 import ./state { database }
 
 fn add_routes(edit router: http.Router<Text>) {
@@ -20,6 +21,7 @@ fn add_routes(edit router: http.Router<Text>) {
   // These replay the record, which may take a while.
   router.with(http.Options { time_limit: 120s, memory: 1 << 30 }, group => {
     instants.add_routes(edit group)
+    reports.add_routes(edit group)
   })
 
   router.health("/healthz", () => true)

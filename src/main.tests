@@ -208,3 +208,23 @@ test "the queue shows what's ahead of each own order, even one that's marked aft
     expect ask("queue").int_at("book.own_orders.size") == 0
   })
 }
+
+test "the gaps are listed with their reasons" {
+  with_server(() => {
+    expect ask("gaps").status() == 404
+    record(1, [:other, :other])
+    expect ask("gaps").json_at("gaps") == `[{"reason":"no_snapshot"}]`
+
+    _ = post_snapshot(1, 10, [])
+    _ = post_snapshot(4, 40, [])
+    record(5, [:other, cancel("nobody")])
+    first = `{"reason":"no_snapshot","until":"2027-01-08T14:30:10Z"}`
+    closed = `{"reason":"missing_event","after_seq":2,"from":"2027-01-08T14:30:20Z","until":"2027-01-08T14:30:40Z"}`
+    open = `{"reason":"impossible_event","after_seq":5,"from":"2027-01-08T14:30:50Z"}`
+    expect ask("gaps").json_at("gaps") == "[{first},{closed},{open}]"
+    expect ask("gaps?from={at(25)}&to={at(26)}").json_at("gaps") == "[{closed}]"
+    expect ask("gaps?from={at(41)}&to={at(50)}").json_at("gaps") == "[]"
+    expect ask("gaps?from={at(900)}").json_at("gaps") == "[{open}]"
+    expect ask("gaps?from={at(2)}&to={at(1)}").status() == 400
+  })
+}

@@ -1,0 +1,32 @@
+// Finds the stretches of time in which a market's book is unknown.
+import time { Timestamp }
+import ./history { Window }
+import ./replay { Reason, Replay }
+import ./state { State }
+
+// The book is unknown from `from`, the time of event `after_seq`, until the snapshot at `until`.
+// The first gap has no beginning, and one that no snapshot has followed yet has no end.
+pub data Gap { reason: Reason, after_seq: Int?, from: Timestamp?, until: Timestamp? }
+
+// Returns the gaps that touch the window, in order.
+pub fn find(state: State, market: Str, window: Window) -> List<Gap> {
+  first = history.first_snapshot(state, market)
+  var gaps: List<Gap> = [Gap { reason: :no_snapshot, after_seq: none, from: none, until: first?.2 }]
+  last = history.play_window(state, market, window, (replay, next) => {
+    if gap_at(replay, until: next.time) is some(gap) { gaps.push(gap) }
+    not window.ends_by(next.time)
+  })
+
+  if last is some(replay) and gap_at(replay, until: none) is some(gap) { gaps.push(gap) }
+  gaps.filter(gap => gap.touches(window))
+}
+
+fn gap_at(replay: Replay, until: Timestamp?) -> Gap? {
+  :unknown(reason) = replay.book else return none
+  Gap { reason, after_seq: replay.seq, from: replay.time, until }
+}
+
+fn Gap.touches(self, window: Window) -> Bool {
+  not (@from is some(from) and window.ends_by(from))
+    and not (@until is some(until) and window.starts_after(until))
+}
