@@ -1,6 +1,6 @@
 // The line of waiting buyers and sellers at each price.
 import sorted { SortedMap }
-import ./events { Action, Order, OrderId, Price, Quantity, Side }
+import ./events { Action, Amendment, Order, OrderId, Price, Quantity, Side }
 
 // An order that's waiting. Among those at one price, the lowest ticket is at the front.
 pub data Resting { side: Side, price: Price, quantity: Quantity, ticket: Int }
@@ -185,9 +185,35 @@ pub fn Book.allows(self, action: Action) -> Bool {
   }
 }
 
-// Returns true if an order goes to the back of the line when it's amended to these terms.
-pub fn Resting.loses_place(self, price: Price, quantity: Quantity) -> Bool {
-  price != @price or quantity > @quantity
+// The order that an action puts at the back of a line, if it does: a new one, or one that grows or
+// changes price.
+pub fn Book.joining(self, action: Action) -> Order? {
+  if action is :add(new) { return new }
+  :amend(change) = action else return none
+  Amendment { order, price, quantity } = change
+  was = try @orders.get(order)
+  if price == was.price and quantity <= was.quantity { return none }
+  Order { order, side: was.side, price, quantity }
+}
+
+// What an order that's about to join a line will have ahead of it: all the others that are there.
+pub fn Book.ahead_of_joining(self, joining: Order) -> Depth {
+  claim result.orders == @orders.entry_list().count(entry => is_rival(entry, joining))
+  claim result.quantity == @orders.entry_list()
+    .sum(entry => if is_rival(entry, joining) { entry.value.quantity } else { 0 })
+
+  line = @depth(joining.side, joining.price)
+  if @orders.get(joining.order) is some(was)
+      and was.side == joining.side
+      and was.price == joining.price {
+    return Depth { orders: line.orders - 1, quantity: line.quantity - was.quantity }
+  }
+
+  line
+}
+
+spec fn is_rival(entry: Entry, order: Order) -> Bool {
+  entry.key != order.order and entry.value.side == order.side and entry.value.price == order.price
 }
 
 pub fn Book.apply(edit self, action: Action) {
@@ -220,19 +246,11 @@ pub fn Book.apply(edit self, action: Action) {
     :add(new) => @join(new)
     :reduce(less) | :trade(less) =>
       @shrink(less.order, @orders[less.order].quantity - less.quantity)
-    :amend(change) => {
-      was = @orders[change.order]
-      if was.loses_place(change.price, change.quantity) {
-        @shrink(change.order, 0)
-        @join(Order {
-          order: change.order,
-          side: was.side,
-          price: change.price,
-          quantity: change.quantity,
-        })
-      } else {
-        @shrink(change.order, change.quantity)
-      }
+    :amend(change) => if @joining(action) is some(moved) {
+      @shrink(change.order, 0)
+      @join(moved)
+    } else {
+      @shrink(change.order, change.quantity)
     }
     :cancel(canceled) => @shrink(canceled.order, 0)
     :other => {}

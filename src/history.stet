@@ -79,8 +79,13 @@ pub fn play_until(state: State, market: Str, instant: Timestamp?) -> Played? {
   play(state, start, (_, next) => not (instant is some(time) and next.time > time))
 }
 
-// The events that a report is about. `from` is included, and `to` isn't.
-pub data Window { from: Timestamp? = none, to: Timestamp? = none }
+// The events that a report is about. `from` is included, and `to` isn't. `after` is the number of
+// the last event on the previous page.
+pub data Window { from: Timestamp? = none, to: Timestamp? = none, after: Int? = none }
+
+pub fn Window.includes(self, seq: Int, time: Timestamp) -> Bool {
+  not @starts_after(time) and not @ends_by(time) and not (@after is some(after) and seq <= after)
+}
 
 pub fn Window.starts_after(self, time: Timestamp) -> Bool { @from is some(from) and time < from }
 pub fn Window.ends_by(self, time: Timestamp) -> Bool { @to is some(to) and to <= time }
@@ -97,6 +102,11 @@ pub fn play_window(
   if window.from is some(from) {
     earlier = state.snapshots.all_by(it => it.time).under(market).before((market, from))
     if earlier.reversed().limit(1).keys() is [key] { start = key }
+  }
+
+  if window.after is some(after) {
+    earlier = state.snapshots.all().under(market).through((market, after))
+    if earlier.reversed().limit(1).keys() is [key] and key > start { start = key }
   }
 
   played = play(state, start, watch)

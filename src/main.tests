@@ -3,7 +3,7 @@ import tasks
 import server/scenarios { Reply, anonymous, power_loss, start }
 import ./desk {
   amend, analyst, ask, at, buy, cancel, mark_own, post_events, post_snapshot, record, recorder,
-  sell, trade, token_settings,
+  reduce, sell, trade, token_settings,
 }
 import ./events { Action }
 
@@ -226,5 +226,68 @@ test "the gaps are listed with their reasons" {
     expect ask("gaps?from={at(41)}&to={at(50)}").json_at("gaps") == "[]"
     expect ask("gaps?from={at(900)}").json_at("gaps") == "[{open}]"
     expect ask("gaps?from={at(2)}&to={at(1)}").status() == 400
+  })
+}
+
+// Each of a list's items, as the given fields with spaces between them.
+fn rows(reply: Reply, list: Str, fields: [Str]) -> List<Text> {
+  List.filled_by(reply.int_at("{list}.size"), i => {
+    fields.map(field => reply.json_at("{list}.{i}.{field}").replace(`"`, "")).join(" ")
+  })
+}
+
+fn placements_for(query: Str) -> List<Text> {
+  rows(ask("placements?{query}"), "placements", [
+    "seq", "order", "ahead.quantity", "filled", "outcome",
+  ])
+}
+
+test "each stay in a line is a placement, with what was ahead and how it ended" {
+  with_server(() => {
+    mark_own(["p", "q", "r"])
+    _ = post_snapshot(0, 0, [buy("x", 100, 5), buy("y", 99, 8)])
+    record(1, [
+      :add(buy("p", 100, 4)),
+      :add(buy("q", 100, 2)),
+      amend("p", 100, 6),
+      trade("x", 5),
+      trade("q", 2),
+      trade("p", 1),
+      amend("p", 100, 4),
+      amend("p", 99, 4),
+      reduce("p", 4),
+      :add(sell("r", 100, 1)),
+    ])
+
+    all: List<Text> = [
+      "1 p 5 0 requeued", "2 q 9 2 filled", "3 p 7 1 requeued", "8 p 8 0 canceled",
+      "10 r 0 0 waiting",
+    ]
+    expect placements_for("") == all
+    expect placements_for("from={at(20)}&to={at(80)}") == all[1..3]
+    expect ask("placements?order=q").body
+      == `{"placements":[{"order":"q","seq":2,"time":"2027-01-08T14:30:20Z","side":"buy","price":100,"quantity":2,"ahead":{"orders":2,"quantity":9},"filled":2,"outcome":"filled","ended":"2027-01-08T14:30:50Z"}]}`
+
+    expect placements_for("order=x").is_empty()
+    expect placements_for("limit=3") == all[..3] and ask("placements?limit=3").int_at("next") == 3
+    expect placements_for("limit=2&after=3") == all[3..]
+    expect not ask("placements?limit=2&after=3").contains("next")
+  })
+}
+
+test "a placement is followed through a snapshot that agrees, but not through a gap" {
+  with_server(() => {
+    mark_own(["p", "q", "r"])
+    _ = post_snapshot(0, 0, [])
+    record(1, [:add(buy("p", 100, 4)), :add(buy("q", 100, 2)), trade("p", 4)])
+    _ = post_snapshot(2, 25, [buy("p", 100, 4), buy("q", 100, 2)])
+    record(5, [:add(buy("r", 100, 1)), trade("q", 2)])
+    expect placements_for("") == ["1 p 0 4 filled", "2 q 4 0 unknown"]
+
+    _ = post_snapshot(5, 55, [buy("q", 100, 2), buy("r", 100, 1)])
+    expect placements_for("") == ["1 p 0 4 filled", "2 q 4 0 unknown"]
+
+    record(4, [:other])
+    expect placements_for("") == ["1 p 0 4 filled", "2 q 4 2 filled", "5 r 2 0 waiting"]
   })
 }

@@ -5,23 +5,26 @@ import time { Timestamp }
 import server/http { Request }
 import server/verbs { Verbs }
 import ./access { Analyst }
-import ./events { MarketName }
+import ./events { MarketName, OrderId, Seq }
 import ./gaps { Gap }
 import ./history { Window }
-import ./state { database }
+import ./own_orders
+import ./placements { Placement }
+import ./state { database, State }
 
 pub fn add_routes(edit router: http.Router<Text>) {
   router.read("GET /markets/:market/gaps", list_gaps)
+  router.read("GET /markets/:market/placements", list_placements)
 }
 
 data Period is http.Query { from: Timestamp?, to: Timestamp? }
 
-fn Period.window(self) -> Window {
-  if @from is some(from) and @to is some(to) and to < from {
+fn window_of(from: Timestamp?, to: Timestamp?, after: Seq? = none) -> Window {
+  if from is some(start) and to is some(end) and end < start {
     fail error.bad_request("`to` is before `from`")
   }
 
-  Window { from: @from, to: @to }
+  Window { from, to, after }
 }
 
 data Gaps is Json { gaps: List<Gap> }
@@ -29,6 +32,42 @@ data Gaps is Json { gaps: List<Gap> }
 fn list_gaps(_: Analyst, request: Request, market: MarketName, period: Period) -> Gaps {
   database.read(request, state => {
     history.check_market(state, market)
-    Gaps { gaps: gaps.find(state, market, period.window()) }
+    Gaps { gaps: gaps.find(state, market, window_of(period.from, period.to)) }
+  })
+}
+
+type PageSize = Int where 1 <= it <= 10_000
+
+// `after` is the previous page's `next`, and `order` narrows the list to one of the firm's orders.
+data PageQuery is http.Query {
+  from: Timestamp?,
+  to: Timestamp?,
+  order: OrderId?,
+  after: Seq?,
+  limit: PageSize = 1000,
+}
+
+fn PageQuery.window(self) -> Window { window_of(@from, @to, @after) }
+
+fn PageQuery.own_orders(self, state: State, market: Str) -> Set<Text> {
+  var own = own_orders.in_market(state, market)
+  if @order is some(wanted) { own.retain(order => order == wanted) }
+  own
+}
+
+data Placements is Json { placements: List<Placement>, next: Int? }
+
+fn list_placements(
+  _: Analyst,
+  request: Request,
+  market: MarketName,
+  query: PageQuery,
+) -> Placements {
+  database.read(request, state => {
+    history.check_market(state, market)
+    found =
+      placements.track(state, market, query.own_orders(state, market), query.window(), query.limit)
+    next = if found.has_more { found.placements.last()?.seq } else { none }
+    Placements { placements: found.placements, next }
   })
 }
