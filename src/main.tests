@@ -291,3 +291,37 @@ test "a placement is followed through a snapshot that agrees, but not through a 
     expect placements_for("") == ["1 p 0 4 filled", "2 q 4 2 filled", "5 r 2 0 waiting"]
   })
 }
+
+test "a fill is measured against the midpoint at each horizon" {
+  with_server(() => {
+    mark_own(["p", "q"])
+    _ = post_snapshot(0, 0, [buy("p", 100, 4), buy("x", 98, 1), sell("q", 103, 2)])
+    record(1, [trade("p", 1), cancel("p"), trade("q", 1), trade("x", 1), :other])
+
+    expect ask("fills?after_ms=9999&after_ms=10000&limit=1").body
+      == `{"fills":[{"order":"p","seq":1,"time":"2027-01-08T14:30:10Z","side":"buy","price":100,"quantity":1,"moves":[{"after_ms":9999,"status":"measured","midpoint":101.5,"gain":1.5},{"after_ms":10000,"status":"measured","midpoint":100.5,"gain":0.5}]}],"next":1}`
+
+    second =
+      ask("fills?after=1&after_ms=0&after_ms=10000&after_ms=20000&after_ms=9000000000000000000")
+    expect rows(second, "fills", ["order", "moves.0.gain"]) == ["q 2.5"]
+    expect rows(second, "fills.0.moves", ["status"])
+      == ["measured", "one_sided", "pending", "pending"]
+    expect rows(ask("fills"), "fills.0.moves", ["after_ms"]) == ["100", "1000", "10000", "60000"]
+    expect ask("fills?after_ms=-1").status() == 400
+  })
+}
+
+test "no price is taken from inside a gap" {
+  with_server(() => {
+    mark_own(["p"])
+    _ = post_snapshot(0, 0, [buy("p", 100, 4), sell("s", 102, 1)])
+    record(1, [trade("p", 1), :other])
+    record(4, [trade("p", 1), :other])
+    query = "fills?after_ms=9000&after_ms=10000&after_ms=35000"
+    expect rows(ask(query), "fills.0.moves", ["status"]) == ["measured", "unknown", "unknown"]
+
+    _ = post_snapshot(4, 45, [buy("x", 90, 1), sell("s", 92, 1)])
+    expect rows(ask(query), "fills", ["seq", "moves.1.status", "moves.2.gain"])
+      == ["1 unknown -9.0"]
+  })
+}

@@ -6,6 +6,7 @@ import server/http { Request }
 import server/verbs { Verbs }
 import ./access { Analyst }
 import ./events { MarketName, OrderId, Seq }
+import ./fills { Fill, Horizon }
 import ./gaps { Gap }
 import ./history { Window }
 import ./own_orders
@@ -15,6 +16,7 @@ import ./state { database, State }
 pub fn add_routes(edit router: http.Router<Text>) {
   router.read("GET /markets/:market/gaps", list_gaps)
   router.read("GET /markets/:market/placements", list_placements)
+  router.read("GET /markets/:market/fills", list_fills)
 }
 
 data Period is http.Query { from: Timestamp?, to: Timestamp? }
@@ -69,5 +71,26 @@ fn list_placements(
       placements.track(state, market, query.own_orders(state, market), query.window(), query.limit)
     next = if found.has_more { found.placements.last()?.seq } else { none }
     Placements { placements: found.placements, next }
+  })
+}
+
+type Horizons = List<Horizon> where it.size <= 16, "can be given at most 16 times"
+data HorizonQuery is http.Query { after_ms: Horizons = [100, 1000, 10_000, 60_000] }
+
+data Fills is Json { fills: List<Fill>, next: Int? }
+
+fn list_fills(
+  _: Analyst,
+  request: Request,
+  market: MarketName,
+  query: PageQuery,
+  horizons: HorizonQuery,
+) -> Fills {
+  database.read(request, state => {
+    history.check_market(state, market)
+    own = query.own_orders(state, market)
+    found = fills.find(state, market, own, query.window(), horizons.after_ms, query.limit)
+    next = if found.has_more { found.fills.last()?.seq } else { none }
+    Fills { fills: found.fills, next }
   })
 }
