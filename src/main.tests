@@ -325,3 +325,38 @@ test "no price is taken from inside a gap" {
       == ["1 unknown -9.0"]
   })
 }
+
+test "statistics are by place in line, and leave out what a gap cut off" {
+  with_server(() => {
+    mark_own(["front", "second", "back", "cut", "late"])
+    _ = post_snapshot(0, 0, [buy("x", 98, 50), sell("s", 104, 9)])
+    record(1, [
+      :add(buy("front", 100, 4)),
+      :add(buy("second", 100, 6)),
+      :add(buy("back", 100, 2)),
+      :add(buy("cut", 98, 7)),
+      trade("front", 4),
+      cancel("back"),
+      trade("second", 1),
+      cancel("second"),
+      trade("cut", 3),
+    ])
+
+    _ = post_snapshot(11, 110, [buy("cut", 98, 4)])
+    record(12, [trade("cut", 4), :add(buy("late", 98, 1))])
+
+    // Ten seconds after the fills at 100, the midpoint is 102 for four units and 101 for one.
+    reply = ask("statistics?edge=1&edge=2&after_ms=10000")
+    expect reply.json_at("overall")
+      == `{"fill_rates":{"placements":3,"with_fills":2,"quantity":12,"filled":5,"by_count":0.6666666666666666,"by_quantity":0.4166666666666667,"left_out":{"unknown":1,"waiting":1}},"moves":[{"after_ms":10000,"fills":2,"quantity":5,"mean_gain":1.8,"left_out":{"unknown":1,"pending":0,"one_sided":0}}]}`
+
+    fields = ["from", "fill_rates.placements", "fill_rates.filled", "moves.0.quantity"]
+    expect rows(reply, "bands", fields) == ["0 1 4 4", "1 1 1 1", "2 1 0 0"]
+    expect rows(ask("statistics?by=quantity_ahead&edge=5&after_ms=0"), "bands", fields)
+      == ["0 2 5 5", "5 1 0 0"]
+    expect rows(ask("statistics?edge=9&from={at(20)}&to={at(30)}"), "bands", fields)
+      == ["0 1 1 1", "9 0 0 0"]
+    expect ask("statistics").int_at("bands.size") == 8
+    expect ask("statistics?edge=2&edge=2").status() == 400
+  })
+}

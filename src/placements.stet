@@ -87,6 +87,11 @@ pub fn Tracker.finish(edit self, replay: Replay) {
   if replay.book is :unknown(_) { @lose_track() }
 }
 
+// What was ahead of an order when it joined the line, if it's being followed.
+pub fn Tracker.ahead_on_joining(self, order: Str) -> Depth? {
+  @placements[try @waiting.get(order)].ahead
+}
+
 // Returns true if nothing after this time can change the placements.
 pub fn Tracker.is_done(self, time: Timestamp) -> Bool {
   @waiting.is_empty() and (@has_more or @window.ends_by(time))

@@ -12,11 +12,13 @@ import ./history { Window }
 import ./own_orders
 import ./placements { Placement }
 import ./state { database, State }
+import ./statistics { Measure, Statistics }
 
 pub fn add_routes(edit router: http.Router<Text>) {
   router.read("GET /markets/:market/gaps", list_gaps)
   router.read("GET /markets/:market/placements", list_placements)
   router.read("GET /markets/:market/fills", list_fills)
+  router.read("GET /markets/:market/statistics", show_statistics)
 }
 
 data Period is http.Query { from: Timestamp?, to: Timestamp? }
@@ -92,5 +94,30 @@ fn list_fills(
     found = fills.find(state, market, own, query.window(), horizons.after_ms, query.limit)
     next = if found.has_more { found.fills.last()?.seq } else { none }
     Fills { fills: found.fills, next }
+  })
+}
+
+type Edge = Int where it >= 1
+
+type Edges = List<Edge>
+  where it.size <= 64 and every i in 1..it.size { it[i - 1] < it[i] },
+    "has to rise, and can be given at most 64 times"
+
+data BandQuery is http.Query { by: Measure = :orders_ahead, edge: Edges = [] }
+
+fn show_statistics(
+  _: Analyst,
+  request: Request,
+  market: MarketName,
+  period: Period,
+  bands: BandQuery,
+  horizons: HorizonQuery,
+) -> Statistics {
+  edges: List<Int> = if bands.edge.is_empty() { bands.by.default_edges } else { bands.edge }
+  database.read(request, state => {
+    history.check_market(state, market)
+    own = own_orders.in_market(state, market)
+    window = window_of(period.from, period.to)
+    statistics.report(state, market, own, window, bands.by, edges, horizons.after_ms)
   })
 }
