@@ -1,6 +1,9 @@
 // These tests run the real server on a simulated network, disk and clock.
+import json
 import random
 import tasks
+import server/access_test { Customer }
+import server/request_search
 import server/scenarios { Reply, anonymous, power_loss, start }
 import ./desk {
   amend, analyst, ask, at, buy, cancel, mark_own, post_events, post_snapshot, record, recorder,
@@ -59,11 +62,83 @@ test "a malformed event is refused" {
   })
 }
 
-test "only a recorder may post events" {
+const recorder_routes = [
+  ("POST", "feeds/a/events"),
+  ("POST", "snapshots"),
+  ("DELETE", "snapshots/0"),
+]
+
+const analyst_routes = [
+  ("POST", "own-orders"),
+  ("DELETE", "own-orders/x"),
+  ("GET", "book"),
+  ("GET", "queue"),
+  ("GET", "gaps"),
+  ("GET", "placements"),
+  ("GET", "fills"),
+  ("GET", "statistics"),
+]
+
+test "each route refuses a stranger, and the other role" {
   with_server(() => {
-    expect anonymous().post(feed_a, `{"events":[]}`).status() == 401
-    expect analyst().post(feed_a, `{"events":[]}`).status() == 403
+    forger = anonymous().with_header("authorization", "Bearer [REDACTED]")
+    for (client, status) in [(anonymous(), 401), (forger, 401), (analyst(), 403)] {
+      for (method, path) in recorder_routes {
+        expect client.call(method, "/markets/ACME/{path}", "").status() == status
+      }
+    }
+
+    for (client, status) in [(anonymous(), 401), (forger, 401), (recorder(), 403)] {
+      for (method, path) in analyst_routes {
+        expect client.call(method, "/markets/ACME/{path}", "").status() == status
+      }
+    }
   })
+}
+
+test "markets are kept apart" {
+  with_server(() => {
+    for market in ["ACM", "ACME", "ACME2"] {
+      _ = analyst()
+        .post("/markets/{market}/own-orders", json.object().put("orders", [market]).finish())
+    }
+
+    _ = post_snapshot(0, 0, [buy("ACM", 1, 1), buy("ACME", 1, 1), buy("ACME2", 1, 1)])
+    for market in ["ACM", "ACME2"] {
+      expect analyst().get("/markets/{market}/book").status() == 404
+      _ = recorder().post(
+        "/markets/{market}/feeds/a/events",
+        `{"events":[{"seq":9,"time":"2020-01-01T00:00:00Z","type":"other"}]}`,
+      )
+      expect recorder()
+          .post(
+            "/markets/{market}/snapshots",
+            `{"seq":5,"time":"2020-01-01T00:00:00Z","orders":[]}`,
+          )
+          .status()
+        == 204
+    }
+
+    expect verdict_at(-1) == "no_snapshot" and verdict_at(1) == "provisional"
+    expect rows(ask("queue"), "book.own_orders", ["order"]) == ["ACME"]
+  })
+}
+
+fn set_up_desk(name: Str) -> Customer {
+  _ = post_snapshot(0, 0, [buy("x", 1, 2), sell("y", 2, 2)])
+  record(1, [
+    :add(buy("mine", 1, 2)),
+    trade("mine", 1),
+    amend("mine", 1, 2),
+    reduce("x", 1),
+    cancel("y"),
+  ])
+  mark_own(["mine", "{name}"])
+  Customer { people: [recorder(), analyst()] }
+}
+
+test "no sequence of requests breaks a rule or panics" (seed: request_search.Seed) {
+  request_search.run(with_server, seed, set_up_desk)
 }
 
 test "when both feeds post an event at once, it's new to exactly one" {
