@@ -1,0 +1,131 @@
+// Puts the largest requests through the built server, kills it, and asks for every report.
+//
+// The market opens with the largest snapshot, all in one line. Each order in turn is then traded
+// in full, and comes back at the end of that line.
+import exec
+import json
+import settings
+import time { Timestamp }
+import web
+
+const line_size = 199_999  // One seller makes it 200,000 orders.
+const batch_size = 10_000
+const batches = 20
+const largest = 1_000_000_000_000
+
+const recorder_token: Literal = "recorder-token-0123456789"
+const analyst_token: Literal = "analyst-token-0123456789"
+
+fn start() -> exec.Child {
+  program = settings.program("PROGRAM") else panic("PROGRAM isn't set")
+  options = exec.Start {
+    output: :pipe,
+    error: :inherit,
+    overrides: exec.any_environment(),
+    settings: [
+      exec.EnvVar { name: "RECORDER_TOKENS", value: "rack:{recorder_token}" },
+      exec.EnvVar { name: "ANALYST_TOKENS", value: "ann:{analyst_token}" },
+    ],
+  }
+
+  :started(server) = exec.start(program, options) else panic("the server didn't start")
+  if Exec.stream(server, :output)?.next() is none { panic("the server didn't start") }
+  server
+}
+
+fn client(token: Str) -> web.Client {
+  url = settings.url("URL") else panic("URL isn't set")
+  web.Client { site: web.site(url), auth: web.bearer_from_secret(copy token, url), timeout: 120s }
+}
+
+fn id(number: Int) -> Text { number.zero_pad(64) }
+
+fn time_of(seq: Int) -> Text {
+  "{Timestamp.from_nanos(1_799_418_600_000_000_001 + seq * 1_000_000)}"
+}
+
+fn order(number: Int, side: Str, price: Int) -> Text {
+  "\"order\":\"{id(number)}\",\"side\":\"{side}\",\"price\":{price},\"quantity\":{largest}"
+}
+
+fn snapshot() -> Text {
+  var orders = List.filled_by(line_size, number => "\{{order(number, "buy", -largest)}}")
+  orders.push("\{{order(line_size, "sell", largest)}}")
+  "\{\"seq\":0,\"time\":\"{time_of(0)}\",\"orders\":[{orders.join(",")}]}"
+}
+
+fn event(seq: Int) -> Text {
+  number = (seq - 1) / 2
+  action = if seq % 2 == 1 {
+    "\"type\":\"trade\",\"order\":\"{id(number)}\",\"quantity\":{largest}"
+  } else {
+    "\"type\":\"add\",{order(number, "buy", -largest)}"
+  }
+
+  "\{\"seq\":{seq},\"time\":\"{time_of(seq)}\",{action}}"
+}
+
+fn post(by: web.Client, path: Url, body: Str) {
+  _ = by.post(path, :bytes("application/json", body))
+}
+
+fn ask(path: Url) -> json.Doc {
+  json.parse(client(analyst_token).request(path, web.Request { max_body: 64 << 20 }).body)
+}
+
+fn check(what: Str, found: Int, expected: Int) {
+  if found != expected { panic("{what} is {found}, and not {expected}") }
+}
+
+fn main() {
+  var server = start()
+  recorder = client(recorder_token)
+  post(recorder, "/markets/M/snapshots", snapshot())
+  for batch in 0..batches {
+    events = List.filled_by(batch_size, i => event(batch * batch_size + i + 1))
+    body = "\{\"events\":[{events.join(",")}]}"
+    post(recorder, "/markets/M/feeds/a/events", body)
+    post(recorder, "/markets/M/feeds/b/events", body)
+  }
+
+  own = json.object().put("orders", List.filled_by(batch_size, number => id(number))).finish()
+  post(client(analyst_token), "/markets/M/own-orders", own)
+
+  _ = exec.stop(server, :kill, 0s)
+  server = start()
+  check_reports()
+  if exec.stop(server, :term, 10s) is not :exited(0) { panic("the server didn't stop cleanly") }
+}
+
+fn check_reports() {
+  book = ask("/markets/M/book")
+  check("the last event", book.at("seq").int(), batches * batch_size)
+  check(
+    "the bid's quantity",
+    book.at("book").at("bids").item(0).at("quantity").int(),
+    line_size * largest,
+  )
+
+  queue = ask("/markets/M/queue")
+  first = queue.at("book").at("own_orders").item(0)
+  check(
+    "the first own order's place",
+    first.at("ahead").at("orders").int(),
+    line_size - batches * batch_size / 2,
+  )
+
+  placements = ask("/markets/M/placements?limit=10000")
+  last = placements.at("placements").item(batch_size - 1)
+  check("the last placement's place", last.at("ahead").at("orders").int(), line_size - 1)
+
+  fills = ask("/markets/M/fills?limit=10000")
+  move = fills.at("fills").item(batch_size - 1).at("moves").item(3)
+  if move.at("gain").float() != F64(largest) { panic("the last fill's gain is wrong") }
+
+  statistics = ask("/markets/M/statistics")
+  left_out = statistics.at("overall").at("fill_rates").at("left_out")
+  check("the count of waiting placements", left_out.at("waiting").int(), batch_size)
+
+  gaps = ask("/markets/M/gaps")
+  check("the count of gaps", gaps.at("gaps").items().count(), 1)
+}
