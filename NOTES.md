@@ -14,3 +14,15 @@
 4. An event counts once, whichever feeds brought it, however often and in whatever order.
 5. An event that was acknowledged is never lost or rewritten.
 6. Only recorders can write the exchange's record, and only analysts can see the firm's orders.
+
+## Other rules
+- A lost event may have come in the same instant as the one before it, so a gap begins at that earlier event's time, and includes it.
+- If two neighboring events' times are out of order, neither is believed. Nor is an event that's timed outside the snapshots on either side of it.
+- An order that joins a line while the book is unknown has no placement, since nobody saw its place. After the next snapshot it's in the queue and its fills are listed, but it's in no statistic. Trades inside a gap aren't listed.
+- A placement that's waiting when a gap begins is left out of fill rates, even if the next snapshot still has the order. Its fills from before the gap still count toward price movements.
+- A price movement needs a known book at the fill and at the horizon. A gap that lies wholly between them doesn't matter.
+- `by_count` is the share of ended placements that got any fill, and `by_quantity` the share of their quantity that was filled. A requeued placement counts as ended. `mean_gain` is weighted by quantity.
+- A reduction that takes all of an order counts as a cancellation.
+- The exchange's word is taken on matching: a book may be crossed, and a trade may hit an order that isn't at the front.
+- An id may be used again once its order has gone. If it's marked as the firm's, all of its uses in that market are.
+- All analysts share one firm's orders, and nothing expires.

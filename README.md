@@ -1,3 +1,80 @@
 # Order book at any instant
 
-An HTTP service that rebuilds a market's waiting orders from numbered events. SPEC.md describes it.
+An HTTP service for a trading desk. Recorders post two copies of an exchange's numbered events, and periodic snapshots. Analysts get the order book at any instant, what was ahead of each of the firm's orders, fill rates by place in line, and the price's movement after each fill.
+
+Answers are worked out from the record when they're asked for. So events and snapshots may arrive in any order, and a late copy closes its gap.
+
+## Running it
+
+    stet build
+    RECORDER_TOKENS=rack:[REDACTED] ANALYST_TOKENS=ann:[REDACTED] tmp/main
+
+Each setting is a list of `name:token` pairs with commas between them. Use random tokens. The server listens on `HOST` and `PORT` (127.0.0.1:8080), answers to the names in `HOSTS`, and keeps its data in `DATA` (data/).
+
+    M=127.0.0.1:8080/markets/ACME-2027-01-08
+    R='Authorization: Bearer [REDACTED]'
+    A='Authorization: Bearer [REDACTED]'
+
+    curl -H "$R" $M/snapshots --json '{"seq": 0, "time": "2027-01-08T14:30:00Z", "orders": [
+      {"order": "b1", "side": "buy", "price": 100, "quantity": 30},
+      {"order": "s1", "side": "sell", "price": 103, "quantity": 50}]}'
+    curl -H "$R" $M/feeds/a/events --json '{"events": [
+      {"seq": 1, "time": "2027-01-08T14:30:01Z", "type": "add", "order": "ours", "side": "buy", "price": 100, "quantity": 10},
+      {"seq": 2, "time": "2027-01-08T14:30:02Z", "type": "trade", "order": "b1", "quantity": 30},
+      {"seq": 3, "time": "2027-01-08T14:30:03Z", "type": "trade", "order": "ours", "quantity": 4},
+      {"seq": 4, "time": "2027-01-08T14:30:09Z", "type": "cancel", "order": "ours"}]}'
+    curl -H "$A" $M/own-orders --json '{"orders": ["ours"]}'
+
+    curl -H "$A" "$M/queue?at=2027-01-08T14:30:01.5Z"   # 30 are ahead of ours
+    curl -H "$A" "$M/statistics?edge=1&after_ms=1000"   # 40% was filled, and gained 1.5 a unit
+
+## Recording
+Every path begins with `/markets/NAME`. A market is one instrument with one run of event numbers, from 1, so use a new name when the numbers start again. It exists once something is posted to it.
+
+| Recorder's route | What it does |
+|-|-|
+| `POST /feeds/a/events`, `POST /feeds/b/events` | Saves up to 10,000 events, or none of them. It replies with how many were `new`, `duplicate`, or `disputed` by the other feed. A feed that posts a different event under a number it has used gets 409 |
+| `POST /snapshots` | Saves the book as it was at `time`, after event `seq`. List each price's orders from the front of the line, up to 200,000 in all. It gets 409 if it differs from one with the same number and time, or if its number and time are out of order with another's |
+| `DELETE /snapshots/SEQ` | Withdraws the snapshots with that number, if one was wrong |
+
+| An event's `type` | Its fields, besides `seq` and `time` |
+|-|-|
+| `add` | `order`, `side` (`buy` or `sell`), `price`, `quantity` |
+| `reduce`, `trade` | `order`, and the `quantity` that's taken off it. A trade is at the waiting order's price |
+| `amend` | `order`, its new `price`, and the `quantity` that it now has left |
+| `cancel` | `order` |
+| `other` | None. It's any numbered message that doesn't touch the book |
+
+Times are RFC 3339, to the nanosecond, and all from the exchange's clock. Prices are whole numbers of the market's smallest unit, within ±10¹². Quantities are 1 to 10¹². An order's id and a market's name have 1 to 64 bytes.
+
+## Analysis
+| Analyst's route | What it does |
+|-|-|
+| `POST /own-orders`, `DELETE /own-orders/ID` | Marks up to 10,000 ids as the firm's, before or after their events, or unmarks one |
+| `GET /book?at&levels` | The best `levels` prices on each side (10), each with its quantity and its line |
+| `GET /queue?at` | Each of the firm's waiting orders, with what's `ahead` of it and `behind` it at its price |
+| `GET /gaps?from&to` | When the book is unknown, and why |
+| `GET /placements?from&to&order` | Each stay of an own order in a line: what was `ahead` when it joined, how much was `filled`, and its `outcome`, which is `filled`, `canceled`, `requeued`, `waiting` or `unknown` |
+| `GET /fills?from&to&order&after_ms` | Each own fill, with the midpoint and the `gain` at each horizon. A move that isn't `measured` is `unknown`, `pending` (not yet recorded) or `one_sided` (no midpoint) |
+| `GET /statistics?from&to&by&edge&after_ms` | For the placements that began in the period, fill rates and mean gains, overall and in bands of place in line, with counts of what was `left_out` |
+
+- Every parameter is optional. `at` includes that instant's events, and defaults to the end of the record. A period includes `from` and not `to`.
+- A book's `status` is `known`, `unknown` with a `reason`, or `provisional` if nothing later has been recorded.
+- `gain` is the midpoint less the fill's price for a buy, and the reverse for a sell. Repeat `after_ms` for up to 16 horizons (100, 1000, 10000 and 60000).
+- `by` is `orders_ahead` (the default) or `quantity_ahead`. Repeat `edge` for up to 64 rising places at which a new band begins.
+- Placements and fills come `limit` at a time (1,000, and at most 10,000). If a reply has `next`, pass it as `after`.
+- An error is `{"error": CODE, "message": TEXT}`. `GET /healthz`, with no prefix, needs no token.
+
+A request replays from the last snapshot before the time that it asks about, and may take two minutes and 1 GiB. On four cores, the server took in 150,000 events a second, and statistics for a day of ten million took 8 seconds.
+
+## What's proved, and what's tested
+**Proved, for every book and event:**
+- The book's quantity at each price is the sum of its surviving orders, and its best prices are those of its best orders.
+- A new order, or one that grows or changes price, goes behind all the others. One that shrinks or is partly filled keeps its place, and an event changes no order but its own.
+- What's worked out as ahead of an order, whether it's waiting or about to join, is exactly the earlier orders at its price.
+- An event passes the replay's screening only if it's the next number, the feeds don't disagree about it and it fits the book. Otherwise the book becomes unknown, and stays so until a snapshot.
+- An unknown book gives no price movement, and no placement begins in one. A placement that's marked unknown or waiting adds nothing to a fill rate.
+
+**Checked on every write:** a feed's copy of an event is never removed or rewritten, and snapshots stay in order.
+
+**Only tested:** picking the snapshot and the events for a request and feeding them to the replay, how each placement ends, the horizons, gains and bands, the replies, who may call what, and what survives a crash. Random days with lost, garbled, repeated and shuffled events are compared with a plain exchange. Simulations add races, power cuts and disk faults to the posting of events, and a script puts the largest requests through the built server.
