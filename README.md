@@ -72,9 +72,9 @@ A request replays from the last snapshot before the time that it asks about, and
 - The book's quantity at each price is the sum of its surviving orders, and its best prices are those of its best orders.
 - A new order, or one that grows or changes price, goes behind all the others. One that shrinks or is partly filled keeps its place, and an event changes no order but its own.
 - What's worked out as ahead of an order, whether it's waiting or about to join, is exactly the earlier orders at its price.
-- An event passes the replay's screening only if it's the next number, the feeds don't disagree about it and it fits the book. Otherwise the book becomes unknown, and stays so until a snapshot.
-- An unknown book gives no price movement, and no placement begins in one. A placement that's marked unknown or waiting adds nothing to a fill rate.
+- An event passes the replay's screening only if it's the next number and the feeds don't disagree about it. Otherwise the book becomes unknown, and stays so until a snapshot.
+- An unknown book gives no price movement, and no placement begins in one. A placement that's marked unknown or waiting adds nothing to the totals that fill rates are worked out from.
 
 **Checked on every write:** a feed's copy of an event is never removed or rewritten, and snapshots stay in order.
 
-**Only tested:** picking the snapshot and the events for a request and feeding them to the replay, how each placement ends, the horizons, gains and bands, the replies, who may call what, and what survives a crash. Random days with lost, garbled, repeated and shuffled events are compared with a plain exchange. Simulations add races, power cuts and disk faults to the posting of events, and a script puts the largest requests through the built server.
+**Only tested:** picking the snapshot and the events for a request and feeding them to the book, spotting an impossible event or a snapshot that differs, how each placement ends, the horizons, gains and bands, the replies, who may call what, and what survives a crash. Random days with lost, garbled, repeated and shuffled events are compared with a plain exchange. Simulations add races, power cuts and disk faults to the posting of events, and a script puts the largest requests through the built server.

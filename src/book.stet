@@ -52,8 +52,9 @@ pub fn Book.new() -> Book {
 
 // Everything that's waiting at a price.
 pub fn Book.depth(self, side: Side, price: Price) -> Depth {
-  claim result.quantity == quantity_at(@orders, line_key(side, price))
-  claim result.orders == count_at(@orders, line_key(side, price))
+  claim result.orders == @orders.values().count(it => it.side == side and it.price == price)
+  claim result.quantity == @orders.values()
+    .sum(it => if it.side == side and it.price == price { it.quantity } else { 0 })
 
   depth_at(@lines, line_key(side, price))
 }

@@ -106,6 +106,7 @@ fn fill_rates(placements: [Placement]) -> FillRates {
   claim result.with_fills
     == placements.count(it => it.filled > 0 and it.outcome is not (:unknown | :waiting))
   claim result.with_fills <= result.placements
+  claim result.placements == placements.count(it => it.outcome is not (:unknown | :waiting))
 
   ended = placements.filter(it => it.outcome is :filled | :canceled | :requeued)
   with_fills = ended.count(it => it.filled > 0)
