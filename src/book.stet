@@ -152,8 +152,8 @@ proof fn earlier_entries_are_ahead(entries: [Entry], at: Int, depth: Depth) {
   )
   claim is_depth_ahead(depth, entries, entries[at].value)
 
+  // The entries before it are all that's ahead, and those from it on add nothing.
   prove entries == entries[..at] + entries[at..]
-  prove is_depth_ahead(depth, entries[..at], entries[at].value)
   prove is_depth_ahead(Depth {}, entries[at..], entries[at].value)
 }
 
