@@ -138,6 +138,7 @@ fn set_up_desk(name: Str) -> Customer {
 }
 
 test "no sequence of requests breaks a rule or panics" (seed: request_search.Seed) {
+  set_time_limit(5m)
   request_search.run(with_server, seed, set_up_desk)
 }
 
