@@ -18,9 +18,11 @@ pub fn analyst() -> TestClient {
   as_user("ann").with_header("authorization", "Bearer [REDACTED]")
 }
 
-pub fn at(second: Int) -> Timestamp {
-  Timestamp.from_nanos((1_799_418_600 + second) * 1_000_000_000)
-}
+pub const millisecond = 1_000_000
+pub const second = 1000 * millisecond
+
+pub fn at_nanos(nanos: Int) -> Timestamp { Timestamp.from_nanos(1_799_418_600 * second + nanos) }
+pub fn at(seconds: Int) -> Timestamp { at_nanos(seconds * second) }
 
 pub fn buy(order: OrderId, price: Price, quantity: Quantity) -> Order {
   Order { order, side: :buy, price, quantity }
@@ -43,8 +45,12 @@ pub fn amend(order: OrderId, price: Price, quantity: Quantity) -> Action {
 
 // Each event is its number, its second and its action.
 pub fn post_events(feed: Str, events: [(Int, Int, Action)]) -> Reply {
-  items = events.map(((seq, second, action)) => {
-    "\{\"seq\":{seq},\"time\":\"{at(second)}\",{json.encode(action).trim_prefix("\{")}"
+  post_timed_events(feed, events.map(((seq, seconds, action)) => (seq, at(seconds), action)))
+}
+
+pub fn post_timed_events(feed: Str, events: [(Int, Timestamp, Action)]) -> Reply {
+  items = events.map(((seq, time, action)) => {
+    "\{\"seq\":{seq},\"time\":\"{time}\",{json.encode(action).trim_prefix("\{")}"
   })
 
   recorder().post("/markets/ACME/feeds/{feed}/events", "\{\"events\":[{items.join(",")}]}")
@@ -52,9 +58,12 @@ pub fn post_events(feed: Str, events: [(Int, Int, Action)]) -> Reply {
 
 data SnapshotBody is json.Json { seq: Int, time: Timestamp, orders: List<Order> }
 
-pub fn post_snapshot(seq: Int, second: Int, orders: [Order]) -> Reply {
-  recorder()
-    .post("/markets/ACME/snapshots", json.encode(SnapshotBody { seq, time: at(second), orders }))
+pub fn post_snapshot(seq: Int, seconds: Int, orders: [Order]) -> Reply {
+  post_timed_snapshot(seq, at(seconds), orders)
+}
+
+pub fn post_timed_snapshot(seq: Int, time: Timestamp, orders: [Order]) -> Reply {
+  recorder().post("/markets/ACME/snapshots", json.encode(SnapshotBody { seq, time, orders }))
 }
 
 // Posts events on feed A, each at ten times its number in seconds.

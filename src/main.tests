@@ -2,14 +2,16 @@
 import json
 import random
 import tasks
+import time { Timestamp }
 import server/access_test { Customer }
 import server/request_search
 import server/scenarios { Reply, anonymous, power_loss, start }
+import ./answers
 import ./desk {
-  amend, analyst, ask, at, buy, cancel, mark_own, post_events, post_snapshot, record, recorder,
-  reduce, sell, trade, token_settings,
+  amend, analyst, ask, at, at_nanos, post_timed_events, post_timed_snapshot, buy, cancel, mark_own,
+  post_events, post_snapshot, record, recorder, reduce, sell, trade, token_settings,
 }
-import ./events { Action, Order, Side }
+import ./events { Action }
 import ./model { Tick }
 
 with scenarios
@@ -442,133 +444,37 @@ test "statistics are by place in line, and leave out what a gap cut off" {
 test "every answer agrees with a plain exchange, however its record arrives" (seed: u64) {
   var rng = random.new(seed)
   day = model.random_day(edit rng)
-  end = day[day.size - 1].second
-  (from, to) = (rng.below(end / 2 + 1), end + 1 - rng.below(end / 2 + 1))
   with_server(() => {
     deliver(edit rng, day)
     mark_own(model.own)
-    for second in 0..end { check_instant(second, model.book_at(day, second)) }
-    check_placements(day, from, to)
-    check_fills(day, from, to)
-    check_statistics(day, from, to)
+    answers.check_all(edit rng, day)
   })
 }
 
 // Posts a day in random order, with some events twice.
 fn deliver(edit rng: random.Rng, day: [Tick]) {
   var ticks = copy day
-  var feed_a_events = List<(Int, Int, Action)>()
-  var feed_b_events = List<(Int, Int, Action)>()
+  var feed_a_events = List<(Int, Timestamp, Action)>()
+  var feed_b_events = List<(Int, Timestamp, Action)>()
   ticks += day.filter(tick => tick.seq % 5 == 0)
   rng.shuffle(edit ticks)
   for tick in ticks {
+    time = at_nanos(tick.time)
     action = tick.action else {
-      expect post_snapshot(tick.seq, tick.second, tick.orders).status() == 204
+      expect post_timed_snapshot(tick.seq, time, tick.orders).status() == 204
       continue
     }
 
     if tick.delivery is :only_a | :both | :garbled_on_b {
-      feed_a_events.push((tick.seq, tick.second, action))
+      feed_a_events.push((tick.seq, time, action))
     }
 
-    if tick.delivery is :only_b | :both { feed_b_events.push((tick.seq, tick.second, action)) }
-    if tick.delivery is :garbled_on_b { feed_b_events.push((tick.seq, tick.second, :other)) }
+    if tick.delivery is :only_b | :both { feed_b_events.push((tick.seq, time, action)) }
+    if tick.delivery is :garbled_on_b { feed_b_events.push((tick.seq, time, :other)) }
   }
 
   half = feed_a_events.size / 2
-  expect post_events("a", feed_a_events[..half]).status() == 200
-  expect post_events("b", feed_b_events).status() == 200
-  expect post_events("a", feed_a_events[half..]).status() == 200
-}
-
-fn check_instant(second: Int, truth: List<Order>?) {
-  reply = book_at(second)
-  orders = truth else {
-    expect reply.text_at("status") == "unknown"
-    return
-  }
-
-  expect reply.text_at("status") == "known"
-  for (name, side, prices) in [("bids", Side.buy, [11, 10]), ("asks", Side.sell, [10, 11])] {
-    lines = prices.map(price => model.line(orders, side, price)).filter(line => not line.is_empty())
-    expect rows(reply, "book.{name}", ["price", "quantity"])
-      == lines.map(line => "{line[0].price} {model.total(line)}")
-    for i, line in lines {
-      expect rows(reply, "book.{name}.{i}.orders", ["order", "quantity"])
-        == line.map(it => "{it.order} {it.quantity}")
-    }
-  }
-
-  expect rows(ask("queue?at={at(second)}"), "book.own_orders", ["order", "ahead.quantity"]).sorted()
-    == orders
-      .filter(it => model.own.has(it.order))
-      .map(it => "{it.order} {model.total(model.ahead_of(orders, it.order))}")
-      .sorted()
-}
-
-fn check_placements(day: [Tick], from: Int, to: Int) {
-  expected = model.stays(day).filter(stay => from <= stay.second < to).map(stay => {
-    filled = stay.fills.sum(fill => fill.quantity)
-    "{stay.seq} {stay.ahead.size} {model.total(stay.ahead)} {filled} {stay.outcome}"
-  })
-
-  fields = ["seq", "ahead.orders", "ahead.quantity", "filled", "outcome"]
-  expect pages("placements?from={at(from)}&to={at(to)}")
-      .flat_map(page => rows(page, "placements", fields))
-    == expected
-}
-
-fn check_fills(day: [Tick], from: Int, to: Int) {
-  expected = model.own_trades(day).filter(fill => from <= fill.second < to)
-  found = pages("fills?from={at(from)}&to={at(to)}&after_ms=3000&after_ms=0")
-  expect found.flat_map(page => rows(page, "fills", ["seq", "price", "quantity"]))
-    == expected.map(fill => "{fill.seq} {fill.order.price} {fill.quantity}")
-
-  for i, fill in expected {
-    for horizon, seconds in [3, 0] {
-      (page, move) = (found[i / page_size], "fills.{i % page_size}.moves.{horizon}")
-      match model.gain_after(day, fill, seconds) {
-        :measured(gain) => expect page.json_at("{move}.gain").to_float() == gain
-        other => expect page.text_at("{move}.status") == "{other}".trim_prefix(":")
-      }
-    }
-  }
-}
-
-fn check_statistics(day: [Tick], from: Int, to: Int) {
-  reply =
-    ask("statistics?from={at(from)}&to={at(to)}&by=quantity_ahead&edge=1&edge=3&after_ms=2000")
-  for band, (low, high) in [(0, 1), (1, 3), (3, 999)] {
-    stays = model.stays(day)
-      .filter(stay => from <= stay.second < to and low <= model.total(stay.ahead) < high)
-    ended = stays.filter(stay => stay.outcome != "unknown" and stay.outcome != "waiting")
-    expect reply.int_at("bands.{band}.fill_rates.placements") == ended.size
-    expect reply.int_at("bands.{band}.fill_rates.with_fills")
-      == ended.count(stay => not stay.fills.is_empty())
-    expect reply.int_at("bands.{band}.fill_rates.left_out.unknown")
-      == stays.count(stay => stay.outcome == "unknown")
-
-    var quantity = 0, gained = 0.0
-    for fill in stays.flat_map(stay => stay.fills) {
-      :measured(gain) = model.gain_after(day, fill, 2) else continue
-      quantity += fill.quantity
-      gained += gain * F64(fill.quantity)
-    }
-
-    expect reply.int_at("bands.{band}.moves.0.quantity") == quantity
-    if quantity > 0 {
-      expect reply.json_at("bands.{band}.moves.0.mean_gain").to_float() == gained / F64(quantity)
-    }
-  }
-}
-
-const page_size = 2
-
-fn pages(query: Str) -> List<Reply> {
-  var replies: List<Reply> = [ask("{query}&limit={page_size}")]
-  while replies.last() is some(last) and last.body.contains(`"next"`) {
-    replies.push(ask("{query}&limit={page_size}&after={last.int_at("next")}"))
-  }
-
-  replies
+  expect post_timed_events("a", feed_a_events[..half]).status() == 200
+  expect post_timed_events("b", feed_b_events).status() == 200
+  expect post_timed_events("a", feed_a_events[half..]).status() == 200
 }

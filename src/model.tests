@@ -1,18 +1,20 @@
-// A plain exchange, written from the spec's words, that says what every answer should be. It keeps
-// the whole book as one list after each moment, and shares only types with the service.
+// A plain exchange, written from the spec's words, that makes up a day and says what can be known
+// of it. It keeps the whole book as one list after each moment, and shares only the types of
+// events with the service. Its times are in nanoseconds.
 import random
-import ./desk { amend, cancel, reduce, trade }
+import ./desk { amend, cancel, reduce, second, trade }
 import ./events { Action, Order, Side }
 
 pub const own: List<Text> = ["p", "q", "r"]
 const names: List<Text> = ["p", "q", "r", "w", "x", "y", "z"]
+pub const prices: List<Int> = [10, 11]
 
 pub type Delivery = only_a | only_b | both | neither | garbled_on_b
 
 // An event, or a snapshot if it has no action. `orders` is the true book afterward, oldest first.
 pub data Tick {
   seq: Int,
-  second: Int,
+  time: Int,
   orders: List<Order>,
   action: Action? = none,
   delivery: Delivery = :both,
@@ -21,19 +23,19 @@ pub data Tick {
 
 // A day begins and ends with a snapshot. Many of its events share a second.
 pub fn random_day(edit rng: random.Rng) -> List<Tick> {
-  var day: List<Tick> = [Tick { seq: 0, second: 0, orders: [] }]
+  var day: List<Tick> = [Tick { seq: 0, time: 0, orders: [] }]
   for _ in 0..60 {
     last = day[day.size - 1]
-    second = last.second + rng.below(3) / 2
-    snapshot = Tick { seq: last.seq, second, orders: last.orders }
-    day.push(if rng.below(6) == 0 { snapshot } else { random_event(edit rng, last, second) })
+    time = last.time + rng.below(3) / 2 * second
+    snapshot = Tick { seq: last.seq, time, orders: last.orders }
+    day.push(if rng.below(6) == 0 { snapshot } else { random_event(edit rng, last, time) })
   }
 
   last = day[day.size - 1]
-  day + [Tick { seq: last.seq, second: last.second + 1, orders: last.orders }]
+  day + [Tick { seq: last.seq, time: last.time + second, orders: last.orders }]
 }
 
-fn random_event(edit rng: random.Rng, last: Tick, second: Int) -> Tick {
+fn random_event(edit rng: random.Rng, last: Tick, time: Int) -> Tick {
   delivery: Delivery = match rng.below(30) {
     0 => :neither
     1 => :garbled_on_b
@@ -42,8 +44,9 @@ fn random_event(edit rng: random.Rng, last: Tick, second: Int) -> Tick {
     else => :both
   }
 
-  var tick = Tick { seq: last.seq + 1, second, orders: last.orders, delivery }
-  (name, price, quantity) = (names[rng.below(names.size)], 10 + rng.below(2), 1 + rng.below(4))
+  var tick = Tick { seq: last.seq + 1, time, orders: last.orders, delivery }
+  (name, price, quantity) =
+    (names[rng.below(names.size)], prices[rng.below(prices.size)], 1 + rng.below(4))
   at = tick.orders.find_where(order => order.order == name) else {
     order = Order {
       order: name,
@@ -82,17 +85,37 @@ fn less(order: Order, part: Int) -> Order? {
   if part == order.quantity { none } else { Order { ..order, quantity: order.quantity - part } }
 }
 
-fn is_lost(tick: Tick) -> Bool { tick.delivery is :neither | :garbled_on_b }
-
-// Whether nothing was lost between the last snapshot and this tick.
-fn is_seen(day: [Tick], at: Int) -> Bool {
-  day[at].action is none or (not is_lost(day[at]) and is_seen(day, at - 1))
+// Why the book can't be followed from the tick before into this one, if it can't.
+pub fn flaw(day: [Tick], at: Int) -> Text? {
+  match (try day.get(at)).delivery {
+    :neither => "missing_event"
+    :garbled_on_b => "disputed_event"
+    :only_a | :only_b | :both => none
+  }
 }
 
-// The book at a second before the day's last, unless a lost event may have come by then.
-pub fn book_at(day: [Tick], second: Int) -> List<Order>? {
-  at = try day.find_last_where(tick => tick.second <= second)
-  if is_seen(day, at) and not is_lost(day[at + 1]) { day[at].orders } else { none }
+// Whether there's been no flaw between the last snapshot and this tick.
+pub fn is_seen(day: [Tick], at: Int) -> Bool {
+  day[at].action is none or (at > 0 and flaw(day, at) is none and is_seen(day, at - 1))
+}
+
+// The positions of the ticks that were seen.
+pub fn seen(day: [Tick]) -> List<Int> {
+  List.filled_by(day.size, at => Int(at)).filter(at => is_seen(day, at))
+}
+
+// `tick` is the last that was seen by some time. It has no orders if there's a `reason` to doubt
+// it.
+pub data Sight { status: Text, reason: Text? = none, tick: Tick? = none }
+
+pub fn sight_at(day: [Tick], time: Int) -> Sight {
+  at = seen(day).filter(at => day[at].time <= time).max()
+    else return Sight { status: "unknown", reason: "no_snapshot" }
+  if flaw(day, at + 1) is some(reason) {
+    return Sight { status: "unknown", reason, tick: Tick { ..day[at], orders: [] } }
+  }
+
+  Sight { status: if at == day.size - 1 { "provisional" } else { "known" }, tick: day[at] }
 }
 
 pub fn line(orders: [Order], side: Side, price: Int) -> List<Order> {
@@ -101,82 +124,65 @@ pub fn line(orders: [Order], side: Side, price: Int) -> List<Order> {
 
 pub fn total(orders: [Order]) -> Int { orders.sum(order => order.quantity) }
 
-pub fn ahead_of(orders: [Order], name: Str) -> List<Order> {
+// A waiting order, and the two parts of its line.
+pub data Place { order: Order, ahead: List<Order>, behind: List<Order> }
+
+pub fn place_of(orders: [Order], name: Str) -> Place {
   at = orders.find_where(order => order.order == name) else panic("it's waiting")
-  line(orders[..at], orders[at].side, orders[at].price)
+  order = orders[at]
+  Place {
+    order,
+    ahead: line(orders[..at], order.side, order.price),
+    behind: line(orders[at + 1..], order.side, order.price),
+  }
 }
 
 pub data Stay {
   seq: Int,
-  second: Int,
-  ahead: List<Order>,
+  time: Int,
+  place: Place,
   fills: List<Trade> = [],
   outcome: Text = "waiting",
+  ended: Int? = none,
 }
 
 pub fn stays(day: [Tick]) -> List<Stay> {
   var found = List<Stay>()
-  for at, tick in day {
-    if tick.joined is some(name) and own.has(name) and is_seen(day, at) {
-      found.push(stay_from(day, at, name))
-    }
+  for at in seen(day) {
+    if day[at].joined is some(name) and own.has(name) { found.push(stay_from(day, at, name)) }
   }
 
   found
 }
 
 fn stay_from(day: [Tick], start: Int, name: Str) -> Stay {
-  var stay = Stay {
-    seq: day[start].seq,
-    second: day[start].second,
-    ahead: ahead_of(day[start].orders, name),
-  }
-
+  first = day[start]
+  var stay = Stay { seq: first.seq, time: first.time, place: place_of(first.orders, name) }
   for at in start + 1..day.size {
     tick = day[at]
-    if is_lost(tick) { return Stay { ..stay, outcome: "unknown" } }
+    if flaw(day, at) is not none { return Stay { ..stay, outcome: "unknown" } }
     if trade_at(day, at) is some(fill) and fill.order.order == name { stay.fills.push(fill) }
-    if tick.joined == name { return Stay { ..stay, outcome: "requeued" } }
+    if tick.joined == name {
+      return Stay { ..stay, outcome: "requeued", ended: tick.time }
+    }
+
     if not tick.orders.any(order => order.order == name) {
-      return Stay {
-        ..stay,
-        outcome: if tick.action is some(:trade(_)) { "filled" } else { "canceled" },
-      }
+      outcome = if tick.action is some(:trade(_)) { "filled" } else { "canceled" }
+      return Stay { ..stay, outcome, ended: tick.time }
     }
   }
 
   stay
 }
 
-pub data Trade { seq: Int, second: Int, order: Order, quantity: Int }
+pub data Trade { seq: Int, time: Int, order: Order, quantity: Int }
 
 fn trade_at(day: [Tick], at: Int) -> Trade? {
   some(:trade(fill)) = day[at].action else return none
-  order =
-    day[at - 1].orders.first_where(order => order.order == fill.order) else panic("it was waiting")
-  Trade { seq: day[at].seq, second: day[at].second, order, quantity: fill.quantity }
+  order = place_of(day[at - 1].orders, fill.order).order
+  Trade { seq: day[at].seq, time: day[at].time, order, quantity: fill.quantity }
 }
 
 pub fn own_trades(day: [Tick]) -> List<Trade> {
-  var found = List<Trade>()
-  for at in 0..day.size {
-    if trade_at(day, at) is some(fill) and own.has(fill.order.order) and is_seen(day, at) {
-      found.push(fill)
-    }
-  }
-
-  found
-}
-
-pub type Gain = measured(F64) | one_sided | unknown | pending
-
-pub fn gain_after(day: [Tick], fill: Trade, seconds: Int) -> Gain {
-  if fill.second + seconds >= day[day.size - 1].second { return :pending }
-  orders = book_at(day, fill.second + seconds) else return :unknown
-  bid = orders.filter(order => order.side is :buy).map(order => order.price).max()
-    else return :one_sided
-  ask = orders.filter(order => order.side is :sell).map(order => order.price).min()
-    else return :one_sided
-  (middle, paid) = (F64(bid + ask) / 2.0, F64(fill.order.price))
-  :measured(if fill.order.side is :buy { middle - paid } else { paid - middle })
+  seen(day).filter_map(at => trade_at(day, at)).filter(fill => own.has(fill.order.order))
 }
