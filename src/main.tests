@@ -465,12 +465,17 @@ fn deliver(edit rng: random.Rng, day: [Tick]) {
       continue
     }
 
-    if tick.delivery is :only_a | :both | :garbled_on_b {
-      feed_a_events.push((tick.seq, time, action))
+    (on_a, on_b): (Action?, Action?) = match tick.delivery {
+      :only_a => (action, none)
+      :only_b => (none, action)
+      :both => (action, action)
+      :neither => (none, none)
+      :garbled_on_b => (action, cancel("garbled"))
+      :replaced(untrue) => (untrue, untrue)
     }
 
-    if tick.delivery is :only_b | :both { feed_b_events.push((tick.seq, time, action)) }
-    if tick.delivery is :garbled_on_b { feed_b_events.push((tick.seq, time, :other)) }
+    if on_a is some(posted) { feed_a_events.push((tick.seq, time, posted)) }
+    if on_b is some(posted) { feed_b_events.push((tick.seq, time, posted)) }
   }
 
   half = feed_a_events.size / 2

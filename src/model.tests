@@ -2,51 +2,113 @@
 // of it. It keeps the whole book as one list after each moment, and shares only the types of
 // events with the service. Its times are in nanoseconds.
 import random
-import ./desk { amend, cancel, reduce, second, trade }
+import ./desk { amend, buy, cancel, millisecond, reduce, second, trade }
 import ./events { Action, Order, Side }
 
 pub const own: List<Text> = ["p", "q", "r"]
-const names: List<Text> = ["p", "q", "r", "w", "x", "y", "z"]
-pub const prices: List<Int> = [10, 11]
+const names: List<Text> = ["p", "q", "r", "v", "w", "x", "y", "z"]
+pub const prices: List<Int> = [-3, 0, 9, 10, 11]
 
-pub type Delivery = only_a | only_b | both | neither | garbled_on_b
+// Many ticks share an instant, and the rest often fall on a horizon, or a nanosecond off one.
+const pauses: List<Int> = [0, 0, 0, 0, 1, millisecond - 1, millisecond, millisecond, second]
+
+pub type Delivery =
+  | only_a
+  | only_b
+  | both
+  | neither
+  | garbled_on_b
+  | replaced(Action)  // Both feeds give this in place of what happened, and it can't be true.
 
 // An event, or a snapshot if it has no action. `orders` is the true book afterward, oldest first.
 pub data Tick {
   seq: Int,
-  time: Int,
+  time: Int,  // as it's posted, which may be out of order
   orders: List<Order>,
   action: Action? = none,
   delivery: Delivery = :both,
-  joined: Text? = none,  // the order that went to the back of a line
+  joined: Text? = none,   // the order that went to the back of a line
+  differs: Bool = false,  // whether it's a snapshot that the events don't lead to
 }
 
-// A day begins and ends with a snapshot. Many of its events share a second.
+// A day may begin and end with a snapshot, an event or a gap. One with few prices has long lines.
 pub fn random_day(edit rng: random.Rng) -> List<Tick> {
-  var day: List<Tick> = [Tick { seq: 0, time: 0, orders: [] }]
-  for _ in 0..60 {
-    last = day[day.size - 1]
-    time = last.time + rng.below(3) / 2 * second
-    snapshot = Tick { seq: last.seq, time, orders: last.orders }
-    day.push(if rng.below(6) == 0 { snapshot } else { random_event(edit rng, last, time) })
+  traded = prices[rng.below(prices.size)..]
+  var last = Tick { seq: 0, time: 0, orders: [] }, clock = 0
+  var day: List<Tick> = if rng.below(3) == 0 { [] } else { [last] }
+  for _ in 0..1 + rng.below(100) {
+    clock += pauses[rng.below(pauses.size)]
+    last = match rng.below(50) {
+      0..=7 => Tick { seq: last.seq, time: clock, orders: last.orders }
+      8 => {
+        clock += 1  // Two snapshots with one number and time have to agree.
+        orders = tampered(edit rng, last.orders)
+        Tick { seq: last.seq, time: clock, orders, differs: true }
+      }
+      9 | 10 => {
+        error =
+          (if rng.below(2) == 0 { 1 } else { -1 }) * [1, millisecond, 9 * second][rng.below(3)]
+        random_event(edit rng, last, clock + error, traded)
+      }
+      else => random_event(edit rng, last, clock, traded)
+    }
+
+    day.push(last)
   }
 
-  last = day[day.size - 1]
-  day + [Tick { seq: last.seq, time: last.time + second, orders: last.orders }]
+  // Nobody can tell that an event was lost until something follows it.
+  if last.delivery is :neither { day[day.size - 1].delivery = :only_b }
+  day
 }
 
-fn random_event(edit rng: random.Rng, last: Tick, time: Int) -> Tick {
-  delivery: Delivery = match rng.below(30) {
+// A book that differs from this one in a single way.
+fn tampered(edit rng: random.Rng, orders: [Order]) -> List<Order> {
+  var changed = copy orders
+  if orders.is_empty() { return [buy("x", 9, 1)] }
+  at = rng.below(orders.size)
+  was = orders[at]
+  match rng.below(6) {
+    0 => changed[at].quantity += 1
+    1 => changed[at].price = if was.price == 9 { 10 } else { 9 }
+    2 => changed[at].side = if was.side is :buy { :sell } else { :buy }
+    3 if absent_name(orders) is some(name) => changed.push(Order { ..was, order: name })
+    4 if not place_of(orders, was.order).behind.is_empty() => changed.push(changed.remove(at))
+    else => _ = changed.remove(at)
+  }
+
+  changed
+}
+
+fn absent_name(orders: [Order]) -> Text? {
+  names.first_where(name => orders.all(order => order.order != name))
+}
+
+fn impossible_action(edit rng: random.Rng, orders: [Order]) -> Action {
+  order = rng.choice(orders) else return cancel("nobody")
+  match rng.below(6) {
+    0 => :add(order)
+    1 => trade(order.order, order.quantity + 1)
+    2 => reduce(order.order, order.quantity + 1)
+    3 => trade("nobody", 1)
+    4 => amend("nobody", 9, 1)
+    else => cancel("nobody")
+  }
+}
+
+fn random_event(edit rng: random.Rng, last: Tick, time: Int, traded: [Int]) -> Tick {
+  delivery: Delivery = match rng.below(60) {
     0 => :neither
     1 => :garbled_on_b
-    2..=9 => :only_a
-    10..=17 => :only_b
+    2 => :replaced(impossible_action(edit rng, last.orders))
+    3..=18 => :only_a
+    19..=34 => :only_b
     else => :both
   }
 
   var tick = Tick { seq: last.seq + 1, time, orders: last.orders, delivery }
+  if rng.below(20) == 0 { return Tick { ..tick, action: :other } }
   (name, price, quantity) =
-    (names[rng.below(names.size)], prices[rng.below(prices.size)], 1 + rng.below(4))
+    (names[rng.below(names.size)], traded[rng.below(traded.size)], 1 + rng.below(4))
   at = tick.orders.find_where(order => order.order == name) else {
     order = Order {
       order: name,
@@ -64,7 +126,8 @@ fn random_event(edit rng: random.Rng, last: Tick, time: Int) -> Tick {
   (action, now) = match rng.below(7) {
     0 => (cancel(name), less(was, was.quantity))
     1 => (reduce(name, part), less(was, part))
-    2 | 3 => (amend(name, price, quantity), some(Order { ..was, price, quantity }))
+    2 => (amend(name, price, quantity), some(Order { ..was, price, quantity }))
+    3 => (amend(name, was.price, quantity), some(Order { ..was, quantity }))
     else => (trade(name, part), less(was, part))
   }
 
@@ -87,11 +150,28 @@ fn less(order: Order, part: Int) -> Order? {
 
 // Why the book can't be followed from the tick before into this one, if it can't.
 pub fn flaw(day: [Tick], at: Int) -> Text? {
-  match (try day.get(at)).delivery {
+  tick = try day.get(at)
+  if tick.action is none {
+    return if tick.differs { "snapshot_mismatch" } else { none }
+  }
+
+  match tick.delivery {
     :neither => "missing_event"
     :garbled_on_b => "disputed_event"
+    _ if is_mistimed(day, at) => "time_out_of_order"
+    :replaced(_) => "impossible_event"
     :only_a | :only_b | :both => none
   }
+}
+
+// An event's time has to lie between those of its neighbors in the record, and by the next
+// snapshot's. A disputed event has no time.
+fn is_mistimed(day: [Tick], at: Int) -> Bool {
+  (time, later) = (day[at].time, day[at + 1..])
+  next = later.first_where(tick => tick.delivery is not :neither)
+  time < day[at - 1].time
+    or (next is some(tick) and tick.delivery is not :garbled_on_b and tick.time < time)
+    or later.any(tick => tick.action is none and tick.time < time)
 }
 
 // Whether there's been no flaw between the last snapshot and this tick.
