@@ -157,10 +157,71 @@ proof fn earlier_entries_are_ahead(entries: [Entry], at: Int, depth: Depth) {
   prove is_depth_ahead(Depth {}, entries[at..], entries[at].value)
 }
 
-// Returns true if the book has just these orders, with each line in the order that's listed.
+// The waiting orders are just the listed ones, and each line is in the order that's listed.
+pub spec fn is_as_listed(orders: Map<Text, Resting>, listed: [Order]) -> Bool {
+  orders.size == listed.size and has_in_order(orders, listed)
+}
+
+spec fn has_in_order(orders: Map<Text, Resting>, listed: [Order]) -> Bool {
+  (every order in listed {
+    orders.get(order.order) is some(it)
+      and it.side == order.side
+      and it.price == order.price
+      and it.quantity == order.quantity
+  })
+    and every j in 0..listed.size {
+      every i in 0..j {
+        if listed[i].side == listed[j].side and listed[i].price == listed[j].price {
+          ticket_of(orders, listed[i]) < ticket_of(orders, listed[j])
+        }
+      }
+    }
+}
+
+spec fn ticket_of(orders: Map<Text, Resting>, order: Order) -> Int {
+  orders.get(order.order)?.ticket else 0
+}
+
+// No order survives a snapshot that doesn't list it.
+pub proof fn has_nothing_unlisted(orders: Map<Text, Resting>, listed: [Order]) {
+  require is_as_listed(orders, listed)
+  claim every id, _ in orders { listed.any(order => order.order == id) }
+
+  pigeonhole(listed, order => order.order, orders.keys())
+}
+
+// The book that a snapshot lists. No id may be listed twice.
+pub fn Book.of(listed: [Order]) -> Book {
+  claim is_as_listed(result.orders, listed)
+
+  var book = Book.new()
+  for i, order in listed {
+    invariant book.orders.size == i
+    invariant has_in_order(book.orders, listed[..i])
+
+    book.join(order)
+  }
+
+  book
+}
+
 pub fn Book.matches(self, listed: [Order]) -> Bool {
+  claim result == is_as_listed(@orders, listed)
+
   var last_tickets = Map<LineKey, Int>()
-  for order in listed {
+  for at, order in listed {
+    invariant has_in_order(@orders, listed[..at])
+    invariant every i in 0..at {
+      last_tickets.get(line_key(listed[i].side, listed[i].price)) is some(last)
+        and ticket_of(@orders, listed[i]) <= last
+    }
+
+    invariant every key, last in last_tickets {
+      any i in 0..at {
+        line_key(listed[i].side, listed[i].price) == key and ticket_of(@orders, listed[i]) == last
+      }
+    }
+
     resting = @orders.get(order.order) else return false
     if (resting.side, resting.price, resting.quantity)
         != (order.side, order.price, order.quantity) {
@@ -176,6 +237,15 @@ pub fn Book.matches(self, listed: [Order]) -> Bool {
 
 // Returns false if the action can't have happened to this book.
 pub fn Book.allows(self, action: Action) -> Bool {
+  // Only an addition may name an order that isn't waiting, and nothing takes more than is left.
+  claim result
+    == if action.order() is some(id) {
+      left = @orders.get(id)?.quantity else 0
+      (action is :add(_)) == (left == 0) and quantity_taken(action) <= left
+    } else {
+      true
+    }
+
   match action {
     :add(new) => not @orders.has(new.order)
     :reduce(less) | :trade(less) =>
@@ -183,6 +253,13 @@ pub fn Book.allows(self, action: Action) -> Bool {
     :amend(change) => @orders.has(change.order)
     :cancel(canceled) => @orders.has(canceled.order)
     :other => true
+  }
+}
+
+spec fn quantity_taken(action: Action) -> Int {
+  match action {
+    :reduce(less) | :trade(less) => less.quantity
+    :add(_) | :amend(_) | :cancel(_) | :other => 0
   }
 }
 
@@ -219,29 +296,7 @@ spec fn is_rival(entry: Entry, order: Order) -> Bool {
 
 pub fn Book.apply(edit self, action: Action) {
   require @allows(action)
-
-  // An event changes no order but its own.
-  claim every id: Text {
-    action.order() == id or @orders.get(id) == (old @orders).get(id)
-  }
-
-  claim match action {
-    :add(new) => is_last(@orders, new.order, new.side, new.price, new.quantity)
-    :reduce(less) | :trade(less) => {
-      was = (old @orders)[less.order]
-      is_in_place(@orders, less.order, was, was.quantity - less.quantity)
-    }
-    :amend(change) => {
-      was = (old @orders)[change.order]
-      if change.quantity > was.quantity or change.price != was.price {
-        is_last(@orders, change.order, was.side, change.price, change.quantity)
-      } else {
-        is_in_place(@orders, change.order, was, change.quantity)
-      }
-    }
-    :cancel(canceled) => not @orders.has(canceled.order)
-    :other => true
-  }
+  claim is_applied(old @orders, @orders, action)
 
   match action {
     :add(new) => @join(new)
@@ -255,6 +310,27 @@ pub fn Book.apply(edit self, action: Action) {
     }
     :cancel(canceled) => @shrink(canceled.order, 0)
     :other => {}
+  }
+}
+
+// What an action does to the waiting orders. It changes no order but its own.
+pub spec fn is_applied(
+  before: Map<Text, Resting>,
+  after: Map<Text, Resting>,
+  action: Action,
+) -> Bool {
+  (every id: Text { action.order() == id or after.get(id) == before.get(id) }) and match action {
+    :add(new) => is_last(after, new.order, new.side, new.price, new.quantity)
+    :reduce(less) | :trade(less) => before.get(less.order) is some(was)
+      and is_in_place(after, less.order, was, was.quantity - less.quantity)
+    :amend(change) => before.get(change.order) is some(was)
+      and if change.quantity > was.quantity or change.price != was.price {
+        is_last(after, change.order, was.side, change.price, change.quantity)
+      } else {
+        is_in_place(after, change.order, was, change.quantity)
+      }
+    :cancel(canceled) => not after.has(canceled.order)
+    :other => true
   }
 }
 

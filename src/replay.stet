@@ -1,7 +1,7 @@
 // A book that follows a market's record, and knows when it can no longer be trusted.
 import json { Json }
 import time { Timestamp }
-import ./book { Book }
+import ./book { Book, is_applied, is_as_listed }
 import ./events { Copies, Event, Feed, Order }
 
 // Why a book is unknown.
@@ -30,11 +30,14 @@ pub type Replay {
   }
 
 pub fn Replay.from_snapshot(seq: Int, time: Timestamp, orders: [Order]) -> Replay {
-  claim result.seq == seq and result.time == time and result.book is :known(_)
+  claim result.time == time and result.is_at_snapshot(seq, orders)
 
-  var book = Book.new()
-  for order in orders { book.apply(:add(order)) }
-  Replay { seq, time, book: :known(book) }
+  Replay { seq, time, book: :known(Book.of(orders)) }
+}
+
+// The book is known, and is the snapshot that lists these orders after event `seq`.
+spec fn Replay.is_at_snapshot(self, seq: Int, orders: [Order]) -> Bool {
+  @seq == seq and @book is :known(book) and is_as_listed(book.orders, orders)
 }
 
 // Returns the event that's stored under `seq` if it's fit to apply next, and otherwise marks the
@@ -49,6 +52,9 @@ pub fn Replay.screen_event(edit self, seq: Int, copies: Copies, latest: Timestam
       copies.from_feed(feed) is none or copies.from_feed(feed) == event
     }
   }
+
+  // Time never runs backward, or past whatever follows.
+  claim if result is some(event) and latest is some(limit) { @time <= event.time <= limit }
 
   // A sound event from either feed is enough.
   claim if copies.agreed() is some(event) and seq == @seq + 1 and (old self).can_apply(event) {
@@ -75,7 +81,11 @@ fn Replay.can_apply(self, event: Event) -> Bool {
 
 // Applies the event that `screen_event` has just returned.
 pub fn Replay.apply(edit self, event: Event) {
+  proved require @can_apply(event)
   claim @seq == old @seq + 1 and @time == event.time
+  claim old @book is :known(before)
+    and @book is :known(after)
+    and is_applied(before.orders, after.orders, event.action)
 
   match edit @book {
     :known(book) => book.apply(event.action)
@@ -89,7 +99,11 @@ pub fn Replay.apply(edit self, event: Event) {
 // Marks the book unknown unless the events have led to exactly this snapshot.
 pub fn Replay.screen_snapshot(edit self, seq: Int, orders: [Order]) {
   claim @seq == old @seq and @time == old @time
-  claim if seq != @seq { @book is :unknown(_) }
+  claim if (old self).is_at_snapshot(seq, orders) {
+    identical(self, old self)
+  } else {
+    @book is :unknown(_)
+  }
 
   :known(book) = @book else return
   if seq != @seq {
@@ -101,7 +115,8 @@ pub fn Replay.screen_snapshot(edit self, seq: Int, orders: [Order]) {
 
 // Goes on from the snapshot that `screen_snapshot` was just given.
 pub fn Replay.resume(edit self, seq: Int, time: Timestamp, orders: [Order]) {
-  claim @time == time and @book is :known(_)
+  proved require @book is :unknown(_) or @is_at_snapshot(seq, orders)
+  claim @time == time and @is_at_snapshot(seq, orders)
 
   if @book is :known(_) { @time = time } else { self = Replay.from_snapshot(seq, time, orders) }
 }
