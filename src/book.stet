@@ -83,9 +83,7 @@ pub data Standing { id: Text, order: Resting, ahead: Depth }
 
 // Every waiting order, such that each comes after those that are ahead of it.
 pub fn Book.standings(self) -> List<Standing> {
-  claim result.size == @orders.size
-  claim every i in 1..result.size { result[i - 1].order.ticket < result[i].order.ticket }
-  claim every standing in result { @orders.get(standing.id) == standing.order }
+  claim @is_listed_in(result)
   claim every standing in result {
     is_depth_ahead(standing.ahead, @orders.entry_list(), standing.order)
   }
@@ -116,7 +114,23 @@ pub fn Book.standings(self) -> List<Standing> {
     passed[key] = Depth { orders: ahead.orders + 1, quantity: ahead.quantity + order.quantity }
   }
 
+  prove standings.map(it => it.order) == entries.map(entry => entry.value)
+  proof permutation_map(entries, @orders.entry_list(), entry => entry.value)
   standings
+}
+
+// These are all of the waiting orders, each once, from the oldest ticket to the newest.
+pub spec fn Book.is_listed_in(self, standings: [Standing]) -> Bool {
+  is_permutation(standings.map(it => it.order), @orders.values())
+    and is_oldest_first(standings)
+    and (every standing in standings { @orders.get(standing.id) == standing.order })
+    and every id, _ in @orders { standings.any(standing => standing.id == id) }
+}
+
+pub spec fn is_oldest_first(standings: [Standing]) -> Bool {
+  every j in 0..standings.size {
+    every i in 0..j { standings[i].order.ticket < standings[j].order.ticket }
+  }
 }
 
 type Entry = MapEntry<Text, Resting>

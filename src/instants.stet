@@ -7,6 +7,7 @@ import ./access { Analyst }
 import ./book { Book, Depth, Standing }
 import ./events { MarketName, Side }
 import ./history
+import ./levels { LevelCount, Levels }
 import ./own_orders
 import ./replay { Reason }
 import ./state { database, State }
@@ -38,12 +39,7 @@ fn instant<T: Owned>(state: State, market: Str, at: Timestamp?, show: fn(Book) -
   }
 }
 
-type LevelCount = Int where it >= 1
 data BookQuery is http.Query { at: Timestamp?, levels: LevelCount = 10 }
-
-data Levels is Json { bids: List<Level>, asks: List<Level> }
-data Level { price: Int, quantity: Int, orders: List<Waiting> }
-data Waiting { order: Text, quantity: Int }
 
 fn show_book(
   _: Analyst,
@@ -51,22 +47,8 @@ fn show_book(
   market: MarketName,
   query: BookQuery,
 ) -> Instant<Levels> {
-  database.read(request, state => instant(state, market, query.at, book => {
-    standings = book.standings()
-    Levels {
-      bids: best_levels(book, standings, :buy, query.levels),
-      asks: best_levels(book, standings, :sell, query.levels),
-    }
-  }))
-}
-
-fn best_levels(book: Book, standings: [Standing], side: Side, count: LevelCount) -> List<Level> {
-  lines = standings.filter(it => it.order.side == side).group_by(it => it.order.price)
-  prices = lines.keys().sorted_by(price => if side is :buy { -price } else { price })
-  prices.first_items(count).map(price => Level {
-    price,
-    quantity: book.depth(side, price).quantity,
-    orders: lines[price].map(it => Waiting { order: it.id, quantity: it.order.quantity }),
+  database.read(request, state => {
+    instant(state, market, query.at, book => levels.best(book, query.levels))
   })
 }
 
