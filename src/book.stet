@@ -133,16 +133,22 @@ pub spec fn is_oldest_first(standings: [Standing]) -> Bool {
   }
 }
 
-type Entry = MapEntry<Text, Resting>
+pub type Entry = MapEntry<Text, Resting>
 
 spec fn is_ahead(other: Resting, order: Resting) -> Bool {
   other.side == order.side and other.price == order.price and other.ticket < order.ticket
 }
 
-spec fn is_depth_ahead(depth: Depth, entries: [Entry], order: Resting) -> Bool {
+pub spec fn is_depth_ahead(depth: Depth, entries: [Entry], order: Resting) -> Bool {
   depth.orders == entries.count(entry => is_ahead(entry.value, order))
     and depth.quantity
       == entries.sum(entry => if is_ahead(entry.value, order) { entry.value.quantity } else { 0 })
+}
+
+pub spec fn is_depth_behind(depth: Depth, entries: [Entry], order: Resting) -> Bool {
+  depth.orders == entries.count(entry => is_ahead(order, entry.value))
+    and depth.quantity
+      == entries.sum(entry => if is_ahead(order, entry.value) { entry.value.quantity } else { 0 })
 }
 
 spec fn is_depth_of(depth: Depth, entries: [Entry], key: LineKey) -> Bool {
@@ -169,6 +175,24 @@ proof fn earlier_entries_are_ahead(entries: [Entry], at: Int, depth: Depth) {
   // The entries before it are all that's ahead, and those from it on add nothing.
   prove entries == entries[..at] + entries[at..]
   prove is_depth_ahead(Depth {}, entries[at..], entries[at].value)
+}
+
+// What's behind a waiting order at its price.
+pub fn Book.behind(self, standing: Standing) -> Depth {
+  proved require @orders.get(standing.id) == standing.order
+  proved require is_depth_ahead(standing.ahead, @orders.entry_list(), standing.order)
+  claim is_depth_behind(result, @orders.entry_list(), standing.order)
+
+  Standing { id, order, ahead } = standing
+  spec entries = @orders.entry_list()
+  prove entries.count(it => it.key == id) == 1
+  prove entries.sum(it => if it.key == id { it.value.quantity } else { 0 }) == order.quantity
+  prove every it in entries { (it.key == id) == (it.value.ticket == order.ticket) }
+  line = @depth(order.side, order.price)
+  Depth {
+    orders: line.orders - ahead.orders - 1,
+    quantity: line.quantity - ahead.quantity - order.quantity,
+  }
 }
 
 // The waiting orders are just the listed ones, and each line is in the order that's listed.

@@ -4,11 +4,12 @@ import time { Timestamp }
 import server/http { Request }
 import server/verbs { Verbs }
 import ./access { Analyst }
-import ./book { Book, Depth, Standing }
-import ./events { MarketName, Side }
+import ./book { Book }
+import ./events { MarketName }
 import ./history
 import ./levels { LevelCount, Levels }
 import ./own_orders
+import ./queue { Queue }
 import ./replay { Reason }
 import ./state { database, State }
 
@@ -54,9 +55,6 @@ fn show_book(
 
 data QueueQuery is http.Query { at: Timestamp? }
 
-data Queue is Json { own_orders: List<OwnOrder> }
-data OwnOrder { order: Text, side: Side, price: Int, quantity: Int, ahead: Depth, behind: Depth }
-
 fn show_queue(
   _: Analyst,
   request: Request,
@@ -65,26 +63,6 @@ fn show_queue(
 ) -> Instant<Queue> {
   database.read(request, state => {
     own = own_orders.in_market(state, market)
-    instant(state, market, query.at, book => Queue {
-      own_orders: book.standings().filter(it => own.has(it.id)).map(it => own_order(book, it)),
-    })
+    instant(state, market, query.at, book => queue.of(book, own))
   })
-}
-
-fn own_order(book: Book, standing: Standing) -> OwnOrder {
-  Standing { id, order, ahead } = standing
-  line = book.depth(order.side, order.price)
-  behind = Depth {
-    orders: line.orders - ahead.orders - 1,
-    quantity: line.quantity - ahead.quantity - order.quantity,
-  }
-
-  OwnOrder {
-    order: id,
-    side: order.side,
-    price: order.price,
-    quantity: order.quantity,
-    ahead,
-    behind,
-  }
 }
