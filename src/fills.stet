@@ -129,8 +129,10 @@ pub fn find(
   horizons: [Horizon],
   limit: Int,
 ) -> Found {
+  var player = history.player_for(state, market, window)
+    else return Found { fills: [], has_more: false }
   var aging = Aging(horizons), has_more = false
-  last = history.play_window(state, market, window, (replay, next) => {
+  is_at_end = player.play(state, (replay, next) => {
     aging.watch(replay.book, until: next.time)
     if Fill.of(replay, next) is some(fill)
         and own.has(fill.order)
@@ -141,6 +143,6 @@ pub fn find(
     not (aging.is_done() and (has_more or window.ends_by(next.time)))
   })
 
-  if last is some(replay) { aging.finish(replay) }
+  if is_at_end { aging.finish(player.replay) }
   Found { fills: aging.fills, has_more }
 }

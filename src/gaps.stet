@@ -12,12 +12,13 @@ pub data Gap { reason: Reason, after_seq: Int?, from: Timestamp?, until: Timesta
 pub fn find(state: State, market: Str, window: Window) -> List<Gap> {
   first = history.first_snapshot(state, market)
   var gaps: List<Gap> = [Gap { reason: :no_snapshot, after_seq: none, from: none, until: first?.2 }]
-  last = history.play_window(state, market, window, (replay, next) => {
+  var player = history.player_for(state, market, window) else return gaps
+  is_at_end = player.play(state, (replay, next) => {
     if gap_at(replay, until: next.time) is some(gap) { gaps.push(gap) }
     not window.ends_by(next.time)
   })
 
-  if last is some(replay) and gap_at(replay, until: none) is some(gap) { gaps.push(gap) }
+  if is_at_end and gap_at(player.replay, until: none) is some(gap) { gaps.push(gap) }
   gaps.filter(gap => gap.touches(window))
 }
 

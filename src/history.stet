@@ -6,31 +6,32 @@ import ./events { Copies, Event }
 import ./replay { Replay }
 import ./state { Snapshot, SnapshotKey, State }
 
-// `is_at_end` is true if the record ran out before the watcher had seen enough.
-pub data Played { replay: Replay, is_at_end: Bool }
+// A replay of one market. `snapshot` is the last that it has reached.
+pub type Player { snapshot: SnapshotKey, pub readonly replay: Replay }
 
-// Plays the market from the snapshot `start`. `watch` is called before each step, with the book as
-// it stood until then, and returns whether to go on. To a watcher, a snapshot is an event that
-// doesn't touch the book. A gap is a single step, whose book is unknown.
-fn play(state: State, start: SnapshotKey, watch: fn(Replay, Event) -> Bool) -> Played {
-  (market, first_seq, first_time) = start
-  var replay = Replay.from_snapshot(first_seq, first_time, snapshot(state, start).orders)
-  var key = copy start
+fn Player.new(state: State, start: SnapshotKey) -> Player {
+  (_, seq, time) = start
+  Player { snapshot: start, replay: Replay.from_snapshot(seq, time, snapshot(state, start).orders) }
+}
+
+// Plays on. `watch` is called before each step, with the book as it stood until then, and returns
+// whether to go on. To a watcher, a snapshot is an event that doesn't touch the book. A gap is a
+// single step, whose book is unknown. Returns true if the record ran out before the watcher had
+// seen enough.
+pub fn Player.play(edit self, state: State, watch: fn(Replay, Event) -> Bool) -> Bool {
+  market = copy @snapshot.0
   loop {
-    next = state.snapshots.all().under(market).after(key).limit(1).keys().first()
-    if not play_events(state, market, edit replay, next, watch) {
-      return Played { replay, is_at_end: false }
-    }
+    next = state.snapshots.all().under(market).after(@snapshot).limit(1).keys().first()
+    if not play_events(state, market, edit @replay, next, watch) { return false }
 
-    key = next else return Played { replay, is_at_end: true }
+    key = next else return true
     (_, seq, time) = key
     orders = snapshot(state, key).orders
-    replay.screen_snapshot(seq, orders)
-    if not watch(replay, Event { time, action: :other }) {
-      return Played { replay, is_at_end: false }
-    }
+    @replay.screen_snapshot(seq, orders)
+    if not watch(@replay, Event { time, action: :other }) { return false }
 
-    replay.resume(seq, time, orders)
+    @replay.resume(seq, time, orders)
+    @snapshot = key
   }
 }
 
@@ -70,13 +71,17 @@ fn snapshot(state: State, key: SnapshotKey) -> Snapshot {
   state.snapshots.get(key) else panic("the key came from this table")
 }
 
+// `is_at_end` is true if nothing later has been recorded.
+pub data Played { replay: Replay, is_at_end: Bool }
+
 // The market as it stood at an instant, including what happened in that instant. With no instant,
 // it's as the record ends. Returns none if there's no snapshot that early.
 pub fn play_until(state: State, market: Str, instant: Timestamp?) -> Played? {
   var snapshots = state.snapshots.all_by(it => it.time).under(market)
   if instant is some(time) { snapshots = snapshots.through((market, time)) }
-  start = try snapshots.reversed().limit(1).keys().first()
-  play(state, start, (_, next) => not (instant is some(time) and next.time > time))
+  var player = Player(state, try snapshots.reversed().limit(1).keys().first())
+  is_at_end = player.play(state, (_, next) => not (instant is some(time) and next.time > time))
+  Played { replay: player.replay, is_at_end }
 }
 
 // The events that a report is about. `from` is included, and `to` isn't. `after` is the number of
@@ -90,14 +95,8 @@ pub fn Window.includes(self, seq: Int, time: Timestamp) -> Bool {
 pub fn Window.starts_after(self, time: Timestamp) -> Bool { @from is some(from) and time < from }
 pub fn Window.ends_by(self, time: Timestamp) -> Bool { @to is some(to) and to <= time }
 
-// Plays the market from the last snapshot before the window, or else from its first. The watcher
-// decides when to stop. If the record runs out first, this returns the book as it was left.
-pub fn play_window(
-  state: State,
-  market: Str,
-  window: Window,
-  watch: fn(Replay, Event) -> Bool,
-) -> Replay? {
+// A player at the last snapshot before the window, or else at the market's first, if it has any.
+pub fn player_for(state: State, market: Str, window: Window) -> Player? {
   var start = try first_snapshot(state, market)
   if window.from is some(from) {
     earlier = state.snapshots.all_by(it => it.time).under(market).before((market, from))
@@ -109,8 +108,7 @@ pub fn play_window(
     if earlier.reversed().limit(1).keys() is [key] and key > start { start = key }
   }
 
-  played = play(state, start, watch)
-  if played.is_at_end { played.replay } else { none }
+  Player(state, start)
 }
 
 pub fn first_snapshot(state: State, market: Str) -> SnapshotKey? {

@@ -49,16 +49,17 @@ pub fn track(
   limit: Int,
 ) -> Tracker {
   var tracker = Tracker(own, window, limit)
-  last = history.play_window(state, market, window, (replay, next) => {
+  var player = history.player_for(state, market, window) else return tracker
+  is_at_end = player.play(state, (replay, next) => {
     tracker.watch(replay, next)
     not tracker.is_done(next.time)
   })
 
-  if last is some(replay) { tracker.finish(replay) }
+  if is_at_end { tracker.finish(player.replay) }
   tracker
 }
 
-// Takes a step of `history.play_window`.
+// Takes a step of `Player.play`.
 pub fn Tracker.watch(edit self, replay: Replay, next: Event) {
   // Nothing begins while the book is unknown, and nothing is followed through a gap.
   claim if replay.book is :unknown(_) {

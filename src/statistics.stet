@@ -40,44 +40,59 @@ pub fn report(
   edges: [Int],
   horizons: [Horizon],
 ) -> Statistics {
+  Sample { placements, fills } = sample(state, market, own, window, horizons)
+  bands = List.filled_by(edges.size + 1, band => {
+    from = if band == 0 { 0 } else { edges[band - 1] }
+    below = edges.get(band)
+    placed = placements.filter(it => is_in_band(by.of(it.ahead), from, below))
+    filled = fills.filter(it => is_in_band(by.of(it.ahead), from, below))
+    Band { from, below, summary: format.Flat(summarize(placed, filled, horizons)) }
+  })
+
+  Statistics { by, overall: summarize(placements, fills, horizons), bands }
+}
+
+// A fill, and what was ahead of its order when that joined the line.
+data PlacedFill { fill: Fill, ahead: Depth }
+
+// The placements that begin in a window, and their fills.
+data Sample { placements: List<Placement> = [], fills: List<PlacedFill> = [] }
+
+fn sample(
+  state: State,
+  market: Str,
+  take own: Set<Text>,
+  window: Window,
+  horizons: [Horizon],
+) -> Sample {
+  var player = history.player_for(state, market, window) else return Sample {}
   var tracker = Tracker(own, window, limit: Int.max_value()), aging = Aging(horizons)
-  var fill_places = List<Int>()  // for each of `aging.fills`
-  last = history.play_window(state, market, window, (replay, next) => {
+  var aheads = List<Depth>()  // for each of `aging.fills`
+  is_at_end = player.play(state, (replay, next) => {
     aging.watch(replay.book, until: next.time)
     if Fill.of(replay, next) is some(fill) and tracker.ahead_on_joining(fill.order) is some(ahead) {
       aging.add(fill)
-      fill_places.push(by.of(ahead))
+      aheads.push(ahead)
     }
 
     tracker.watch(replay, next)
     not (tracker.is_done(next.time) and aging.is_done())
   })
 
-  if last is some(replay) {
-    tracker.finish(replay)
-    aging.finish(replay)
+  if is_at_end {
+    tracker.finish(player.replay)
+    aging.finish(player.replay)
   }
 
-  bands = List.filled_by(edges.size + 1, band => {
-    from = if band == 0 { 0 } else { edges[band - 1] }
-    below = edges.get(band)
-    placed = tracker.placements.filter(placement => is_in_band(by.of(placement.ahead), from, below))
-    var filled = List<Fill>()
-    for i, place in fill_places {
-      if is_in_band(place, from, below) { filled.push(aging.fills[i]) }
-    }
-
-    Band { from, below, summary: format.Flat(summarize(placed, filled, horizons)) }
-  })
-
-  Statistics { by, overall: summarize(tracker.placements, aging.fills, horizons), bands }
+  fills = List.filled_by(aheads.size, i => PlacedFill { fill: aging.fills[i], ahead: aheads[i] })
+  Sample { placements: tracker.placements, fills }
 }
 
 fn is_in_band(place: Int, from: Int, below: Int?) -> Bool {
   place >= from and not (below is some(end) and place >= end)
 }
 
-fn summarize(placements: [Placement], fills: [Fill], horizons: [Horizon]) -> Summary {
+fn summarize(placements: [Placement], fills: [PlacedFill], horizons: [Horizon]) -> Summary {
   moves = List.filled_by(horizons.size, i => mean_move(fills, i, horizons[i]))
   Summary { fill_rates: fill_rates(placements), moves }
 }
@@ -137,9 +152,10 @@ pub data MeanMove {
 pub data MovesLeftOut { unknown: Int, pending: Int, one_sided: Int }
 
 // `index` is the horizon's position among each fill's moves.
-fn mean_move(fills: [Fill], index: Size, after_ms: Horizon) -> MeanMove {
+fn mean_move(fills: [PlacedFill], index: Size, after_ms: Horizon) -> MeanMove {
   var measured = 0, quantity = 0, tenths_gained: i128 = 0
-  for fill in fills {
+  for placed in fills {
+    fill = placed.fill
     gain = fill.moves[index].gain else continue
     measured += 1
     quantity += fill.quantity
@@ -152,9 +168,9 @@ fn mean_move(fills: [Fill], index: Size, after_ms: Horizon) -> MeanMove {
     quantity,
     mean_gain: ratio(tenths_gained, 10 * i128(quantity)),
     left_out: MovesLeftOut {
-      unknown: fills.count(fill => fill.moves[index].status is :unknown),
-      pending: fills.count(fill => fill.moves[index].status is :pending),
-      one_sided: fills.count(fill => fill.moves[index].status is :one_sided),
+      unknown: fills.count(it => it.fill.moves[index].status is :unknown),
+      pending: fills.count(it => it.fill.moves[index].status is :pending),
+      one_sided: fills.count(it => it.fill.moves[index].status is :one_sided),
     },
   }
 }
