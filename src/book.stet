@@ -304,6 +304,19 @@ spec fn quantity_taken(action: Action) -> Int {
 // The order that an action puts at the back of a line, if it does: a new one, or one that grows or
 // changes price.
 pub fn Book.joining(self, action: Action) -> Order? {
+  claim result == match action {
+    :add(new) => some(new)
+    :amend(change)
+      if @orders.get(change.order) is some(was)
+        and (change.quantity > was.quantity or change.price != was.price) => some(Order {
+          order: change.order,
+          side: was.side,
+          price: change.price,
+          quantity: change.quantity,
+        })
+    else => none
+  }
+
   if action is :add(new) { return new }
   :amend(change) = action else return none
   Amendment { order, price, quantity } = change
@@ -314,9 +327,7 @@ pub fn Book.joining(self, action: Action) -> Order? {
 
 // What an order that's about to join a line will have ahead of it: all the others that are there.
 pub fn Book.ahead_of_joining(self, joining: Order) -> Depth {
-  claim result.orders == @orders.entry_list().count(entry => is_rival(entry, joining))
-  claim result.quantity == @orders.entry_list()
-    .sum(entry => if is_rival(entry, joining) { entry.value.quantity } else { 0 })
+  claim @is_ahead_of_joining(result, joining)
 
   line = @depth(joining.side, joining.price)
   if @orders.get(joining.order) is some(was)
@@ -326,6 +337,13 @@ pub fn Book.ahead_of_joining(self, joining: Order) -> Depth {
   }
 
   line
+}
+
+pub spec fn Book.is_ahead_of_joining(self, depth: Depth, joining: Order) -> Bool {
+  entries = @orders.entry_list()
+  depth.orders == entries.count(entry => is_rival(entry, joining))
+    and depth.quantity
+      == entries.sum(entry => if is_rival(entry, joining) { entry.value.quantity } else { 0 })
 }
 
 spec fn is_rival(entry: Entry, order: Order) -> Bool {

@@ -44,12 +44,10 @@ fn play_events(
   watch: fn(Replay, Event) -> Bool,
 ) -> Bool {
   last_seq = end?.1 else Int.max_value()
-  var rows = state.events.all().after((market, replay.seq)).through((market, last_seq))
-  var upcoming = next_row(edit rows)
-  while upcoming.take() is some((seq, copies)) {
+  var rows = Rows(state.events.all().after((market, replay.seq)).through((market, last_seq)))
+  while rows.next() is some((seq, copies)) {
     // If two events' times are out of order, either may be the wrong one, so neither is believed.
-    upcoming = next_row(edit rows)
-    latest = earlier_of(end?.2, upcoming?.1.agreed()?.time)
+    latest = earlier_of(end?.2, rows.upcoming?.1.agreed()?.time)
     event = replay.screen_event(seq, copies, latest) else break
     if not watch(replay, event) { return false }
     replay.apply(event)
@@ -58,7 +56,19 @@ fn play_events(
   true
 }
 
-fn next_row(edit rows: store.Iter<(Text, Int), Copies, store.OnDisk>) -> (Int, Copies)? {
+type Walk = store.Iter<(Text, Int), Copies, store.OnDisk>
+
+// Stored events and their numbers, read one ahead.
+type Rows { upcoming: (Int, Copies)?, rest: Walk }
+
+fn Rows.new(take rest: Walk) -> Rows {
+  upcoming = next_row(edit rest)
+  Rows { upcoming, rest }
+}
+
+fn Rows.next(edit self) -> (Int, Copies)? { replace(edit @upcoming, next_row(edit @rest)) }
+
+fn next_row(edit rows: Walk) -> (Int, Copies)? {
   row = try rows.next()
   (row.key().1, row.value())
 }
@@ -89,6 +99,11 @@ pub fn play_until(state: State, market: Str, instant: Timestamp?) -> Played? {
 pub data Window { from: Timestamp? = none, to: Timestamp? = none, after: Int? = none }
 
 pub fn Window.includes(self, seq: Int, time: Timestamp) -> Bool {
+  claim result
+    == ((@from else time) <= time
+      and (if @to is some(to) { time < to } else { true })
+      and (if @after is some(after) { seq > after } else { true }))
+
   not @starts_after(time) and not @ends_by(time) and not (@after is some(after) and seq <= after)
 }
 

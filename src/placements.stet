@@ -1,6 +1,6 @@
 // Follows the firm's orders from when they join a line until they leave it.
 import time { Timestamp }
-import ./book { Book, Depth }
+import ./book { Book, Depth, Resting, is_applied }
 import ./events { Action, Event, Order, Side }
 import ./history { Window }
 import ./replay { Replay }
@@ -36,6 +36,38 @@ pub type Tracker {
   pub readonly has_more: Bool = false,
   waiting: Map<Text, Size> = Map(),  // where each order that's still in line is in `placements`
 }
+  claim every placement in @placements { is_sound(placement) and @own.has(placement.order) }
+
+  // The placements that are being followed are just those that say they're waiting.
+  claim every id, at in @waiting {
+    at < @placements.size and @placements[at].order == id and @placements[at].outcome is :waiting
+  }
+  claim every at, placement in @placements {
+    placement.outcome is not :waiting or @waiting.get(placement.order) == at
+  }
+
+// No more is filled than was placed, and only a placement that was seen to end says when.
+pub spec fn is_sound(placement: Placement) -> Bool {
+  0 <= placement.filled <= placement.quantity
+    and (placement.outcome is not :filled or placement.filled > 0)
+    and (placement.ended is none) == (placement.outcome is :waiting | :unknown)
+    and placement.ahead.orders >= 0
+    and placement.ahead.quantity >= 0
+}
+
+// Each waiting placement's order is in the book, with no more left than the placement has unfilled.
+spec fn Tracker.agrees_with(self, orders: Map<Text, Resting>) -> Bool {
+  every placement in @placements {
+    if placement.outcome is :waiting {
+      orders.get(placement.order) is some(order)
+        and placement.filled + order.quantity <= placement.quantity
+    }
+  }
+}
+
+pub spec fn Tracker.keeps_up_with(self, replay: Replay) -> Bool {
+  if replay.book is :known(book) { @agrees_with(book.orders) } else { true }
+}
 
 pub fn Tracker.new(take own: Set<Text>, window: Window, limit: Int) -> Tracker {
   Tracker { own, window, limit }
@@ -51,6 +83,8 @@ pub fn track(
   var tracker = Tracker(own, window, limit)
   var player = history.player_for(state, market, window) else return tracker
   is_at_end = player.play(state, (replay, next) => {
+    invariant tracker.keeps_up_with(player.replay)
+
     tracker.watch(replay, next)
     not tracker.is_done(next.time)
   })
@@ -61,9 +95,41 @@ pub fn track(
 
 // Takes a step of `Player.play`.
 pub fn Tracker.watch(edit self, replay: Replay, next: Event) {
+  proved require @keeps_up_with(replay)
+  proved require if replay.book is :known(book) { book.allows(next.action) }
+  claim if replay.book is :known(book) {
+    every after: Book {
+      if is_applied(book.orders, after.orders, next.action) { @agrees_with(after.orders) }
+    }
+  }
+
+  // An event is entered in its order's waiting placement, and changes no other.
+  claim if replay.book is :known(book) {
+    @placements.size >= old @placements.size and every at, was in old @placements {
+      if was.outcome is :waiting and next.action.order() == was.order {
+        book.orders.get(was.order) is some(order) and is_entered(was, @placements[at], order, next)
+      } else {
+        @placements[at] == was
+      }
+    }
+  }
+
+  // A placement begins just when an own order joins a line in the window, if there's room for it.
+  claim if replay.book is :known(book) {
+    if book.joining(next.action) is some(order)
+        and @own.has(order.order)
+        and @window.includes(replay.seq + 1, next.time)
+        and old @placements.size != @limit {
+      @placements.size == old @placements.size + 1
+        and is_begun(@placements[old @placements.size], book, order, replay.seq + 1, next.time)
+    } else {
+      @placements.size == old @placements.size
+    }
+  }
+
   // Nothing begins while the book is unknown, and nothing is followed through a gap.
   claim if replay.book is :unknown(_) {
-    @placements.size == old @placements.size and @waiting.is_empty()
+    is_cut_off(old @placements, @placements) and @waiting.is_empty()
   }
 
   :known(book) = replay.book else return @lose_track()
@@ -83,9 +149,58 @@ pub fn Tracker.watch(edit self, replay: Replay, next: Event) {
   if book.joining(next.action) is some(order) { @begin(book, order, replay.seq + 1, next.time) }
 }
 
+// What an event does to the placement of its order, which was waiting as `order`.
+spec fn is_entered(was: Placement, now: Placement, order: Resting, event: Event) -> Bool {
+  outcome: Outcome = match event.action {
+    :trade(less) if less.quantity >= order.quantity => :filled
+    :reduce(less) if less.quantity >= order.quantity => :canceled
+    :cancel(_) => :canceled
+    :amend(change) if change.quantity > order.quantity or change.price != order.price => :requeued
+    else => :waiting
+  }
+
+  ended = if outcome is :waiting { none } else { some(event.time) }
+  now.filled == was.filled + (if event.action is :trade(fill) { fill.quantity } else { 0 })
+    and now == Placement { ..was, filled: now.filled, outcome, ended }
+}
+
+spec fn is_begun(
+  placement: Placement,
+  book: Book,
+  joining: Order,
+  seq: Int,
+  time: Timestamp,
+) -> Bool {
+  Order { order, side, price, quantity } = joining
+  placement.seq == seq
+    and placement == Placement {
+      order,
+      seq: placement.seq,
+      time,
+      side,
+      price,
+      quantity,
+      ahead: placement.ahead,
+    }
+    and book.is_ahead_of_joining(placement.ahead, joining)
+}
+
 // Takes the book as it was left when the record ran out.
 pub fn Tracker.finish(edit self, replay: Replay) {
+  claim if replay.book is :unknown(_) {
+    is_cut_off(old @placements, @placements)
+  } else {
+    @placements == old @placements
+  }
+
   if replay.book is :unknown(_) { @lose_track() }
+}
+
+// Those that were waiting are marked unknown, and nothing else has changed.
+spec fn is_cut_off(before: [Placement], after: [Placement]) -> Bool {
+  after.size == before.size and every at, was in before {
+    after[at] == if was.outcome is :waiting { Placement { ..was, outcome: :unknown } } else { was }
+  }
 }
 
 // What was ahead of an order when it joined the line, if it's being followed.
@@ -99,6 +214,8 @@ pub fn Tracker.is_done(self, time: Timestamp) -> Bool {
 }
 
 fn Tracker.begin(edit self, book: Book, joining: Order, seq: Int, time: Timestamp) {
+  proved require @own.has(joining.order) and not @waiting.has(joining.order)
+
   if not @window.includes(seq, time) { return }
   if @placements.size == @limit {
     @has_more = true
@@ -119,6 +236,8 @@ fn Tracker.begin(edit self, book: Book, joining: Order, seq: Int, time: Timestam
 }
 
 fn Tracker.lose_track(edit self) {
+  claim is_cut_off(old @placements, @placements) and @waiting.is_empty()
+
   for _, at in @waiting { @placements[at].outcome = :unknown }
   @waiting.clear()
 }

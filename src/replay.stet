@@ -117,6 +117,7 @@ pub fn Replay.screen_snapshot(edit self, seq: Int, orders: [Order]) {
 pub fn Replay.resume(edit self, seq: Int, time: Timestamp, orders: [Order]) {
   proved require @book is :unknown(_) or @is_at_snapshot(seq, orders)
   claim @time == time and @is_at_snapshot(seq, orders)
+  claim if old @book is :known(_) { identical(@book, old @book) }
 
   if @book is :known(_) { @time = time } else { self = Replay.from_snapshot(seq, time, orders) }
 }
