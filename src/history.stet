@@ -26,6 +26,7 @@ pub fn Player.play(edit self, state: State, watch: fn(Replay, Event) -> Bool) ->
 
     key = next else return true
     (_, seq, time) = key
+    if time < @replay.time { panic("`State.rules` keeps the snapshots in order") }
     orders = snapshot(state, key).orders
     @replay.screen_snapshot(seq, orders)
     if not watch(@replay, Event { time, action: :other }) { return false }

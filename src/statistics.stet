@@ -69,9 +69,9 @@ fn sample(
   var tracker = Tracker(own, window, limit: Int.max_value()), aging = Aging(horizons)
   var aheads = List<Depth>()  // for each of `aging.fills`
   is_at_end = player.play(state, (replay, next) => {
-    invariant tracker.keeps_up_with(player.replay)
+    invariant tracker.keeps_up_with(player.replay) and aging.is_up_to(player.replay.time)
 
-    aging.watch(replay.book, until: next.time)
+    aging.watch(replay, until: next.time)
     if Fill.of(replay, next) is some(fill) and tracker.ahead_on_joining(fill.order) is some(ahead) {
       aging.add(fill)
       aheads.push(ahead)
