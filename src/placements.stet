@@ -205,6 +205,14 @@ spec fn is_cut_off(before: [Placement], after: [Placement]) -> Bool {
 
 // What was ahead of an order when it joined the line, if it's being followed.
 pub fn Tracker.ahead_on_joining(self, order: Str) -> Depth? {
+  claim if result is some(ahead) {
+    @placements.any(it => it.order == order and it.outcome is :waiting and it.ahead == ahead)
+  }
+
+  claim if result is none {
+    @placements.all(it => it.order != order or it.outcome is not :waiting)
+  }
+
   @placements[try @waiting.get(order)].ahead
 }
 

@@ -12,7 +12,7 @@ import ./history { Window }
 import ./own_orders
 import ./placements { Placement }
 import ./state { database, State }
-import ./statistics { Measure, Statistics }
+import ./statistics { Edges, Measure, Statistics }
 
 pub fn add_routes(edit router: http.Router<Text>) {
   router.read("GET /markets/:market/gaps", list_gaps)
@@ -97,12 +97,6 @@ fn list_fills(
   })
 }
 
-type Edge = Int where it >= 1
-
-type Edges = List<Edge>
-  where it.size <= 64 and every i in 1..it.size { it[i - 1] < it[i] },
-    "has to rise, and can be given at most 64 times"
-
 data BandQuery is http.Query { by: Measure = :orders_ahead, edge: Edges = [] }
 
 fn show_statistics(
@@ -113,7 +107,7 @@ fn show_statistics(
   bands: BandQuery,
   horizons: HorizonQuery,
 ) -> Statistics {
-  edges: List<Int> = if bands.edge.is_empty() { bands.by.default_edges } else { bands.edge }
+  edges: Edges = if bands.edge.is_empty() { bands.by.default_edges } else { bands.edge }
   database.read(request, state => {
     history.check_market(state, market)
     own = own_orders.in_market(state, market)

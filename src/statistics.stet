@@ -2,13 +2,21 @@
 import format
 import json { Json }
 import ./book { Depth }
-import ./fills { Aging, Fill, Horizon }
+import ./fills { Aging, Fill, Horizon, has_moves_for }
 import ./history { Window }
-import ./placements { Placement, Tracker }
+import ./placements { Placement, Tracker, is_sound }
 import ./state { State }
+import ./summaries { MoveTotal, PlacedFill, PlacementTotal, Summary, is_summary_of, summarize }
+
+// Where the bands after the first begin.
+pub type Edges = List<Edge>
+  where it.size <= 64 and every i in 1..it.size { it[i - 1] < it[i] },
+    "has to rise, and can be given at most 64 times"
+
+pub type Edge = Int where it >= 1
 
 // What a place in line is counted in.
-pub table Measure | default_edges: List<Int> {
+pub table Measure | default_edges: Edges {
   orders_ahead    | [1, 2, 5, 10, 20, 50, 100]
   quantity_ahead  | [1, 10, 100, 1000, 10_000, 100_000]
 }
@@ -27,36 +35,173 @@ pub data Statistics is Json { by: Measure, overall: Summary, bands: List<Band> }
 // The places from `from` up to, but not including, `below`. The last band has no end.
 pub data Band { from: Int, below: Int?, summary: format.Flat<Summary> }
 
-pub data Summary { fill_rates: FillRates, moves: List<MeanMove> }
-
 // Reports on the placements that begin in a window, and on their fills, whenever those came.
-// `edges` are where the bands after the first begin, in rising order.
 pub fn report(
   state: State,
   market: Str,
   take own: Set<Text>,
   window: Window,
   by: Measure,
-  edges: [Int],
+  edges: Edges,
   horizons: [Horizon],
 ) -> Statistics {
-  Sample { placements, fills } = sample(state, market, own, window, horizons)
-  bands = List.filled_by(edges.size + 1, band => {
-    from = if band == 0 { 0 } else { edges[band - 1] }
-    below = edges.get(band)
-    placed = placements.filter(it => is_in_band(by.of(it.ahead), from, below))
-    filled = fills.filter(it => is_in_band(by.of(it.ahead), from, below))
-    Band { from, below, summary: format.Flat(summarize(placed, filled, horizons)) }
-  })
+  by_bands(sample(state, market, own, window, horizons), by, edges, horizons)
+}
+
+fn by_bands(sample: Sample, by: Measure, edges: Edges, horizons: [Horizon]) -> Statistics {
+  proved require sample.is_sound(horizons)
+  claim is_summary_of(result.overall, sample.placements, sample.fills, horizons)
+
+  // Each band sums up the placements and the fills whose place lies between its edges.
+  claim result.bands.size == edges.size + 1
+  claim every at, band in result.bands {
+    band.from == (edges.get(at - 1) else 0)
+      and band.below == edges.get(at)
+      and is_band_of(band, sample, by, horizons)
+  }
+
+  // The bands add up to `overall`, so nothing is in two of them or in none.
+  claim every total: PlacementTotal {
+    result.bands.sum(band => total.in_summary(band.summary.value))
+      == total.in_summary(result.overall)
+  }
+
+  claim every total: MoveTotal {
+    every i in 0..horizons.size {
+      result.bands.sum(band => total.in_summary(band.summary.value, i))
+        == total.in_summary(result.overall, i)
+    }
+  }
+
+  Sample { placements, fills } = sample
+  var bands = List<Band>()
+  for at in 0..edges.size + 1 {
+    invariant bands.size == at
+    invariant every k, band in bands {
+      band.from == (edges.get(k - 1) else 0)
+        and band.below == edges.get(k)
+        and is_band_of(band, sample, by, horizons)
+    }
+
+    invariant every total: PlacementTotal {
+      bands.sum(band => total.in_summary(band.summary.value))
+        == sample.placed_before(by, edges, at, total)
+    }
+
+    invariant every total: MoveTotal {
+      every i in 0..horizons.size {
+        bands.sum(band => total.in_summary(band.summary.value, i))
+          == sample.filled_before(by, edges, at, total, i)
+      }
+    }
+
+    from = if at == 0 { 0 } else { edges[at - 1] }
+    next = band_of(sample, by, from, edges.get(at), horizons)
+    proof band_adds_its_own(sample, by, edges, horizons, at, next)
+    bands.push(next)
+  }
 
   Statistics { by, overall: summarize(placements, fills, horizons), bands }
 }
 
-// A fill, and what was ahead of its order when that joined the line.
-data PlacedFill { fill: Fill, ahead: Depth }
+// A total over the bands before the one at `at`.
+spec fn Sample.placed_before(
+  self,
+  by: Measure,
+  edges: [Int],
+  at: Int,
+  total: PlacementTotal,
+) -> Int {
+  @placements.sum(it => if is_before_band(by.of(it.ahead), edges, at) {
+    total.share(it)
+  } else {
+    0
+  })
+}
+
+spec fn Sample.filled_before(
+  self,
+  by: Measure,
+  edges: [Int],
+  at: Int,
+  total: MoveTotal,
+  i: Int,
+) -> Int {
+  @fills.sum(it => if is_before_band(by.of(it.ahead), edges, at) {
+    total.share(it.fill, i)
+  } else {
+    0
+  })
+}
+
+proof fn band_adds_its_own(
+  sample: Sample,
+  by: Measure,
+  edges: Edges,
+  horizons: [Horizon],
+  at: Int,
+  band: Band,
+) {
+  require sample.is_sound(horizons) and is_band_of(band, sample, by, horizons)
+  require 0 <= at <= edges.size
+    and band.from == (edges.get(at - 1) else 0)
+    and band.below == edges.get(at)
+  claim every total: PlacementTotal {
+    sample.placed_before(by, edges, at + 1, total)
+      == sample.placed_before(by, edges, at, total) + total.in_summary(band.summary.value)
+  }
+
+  claim every total: MoveTotal {
+    every i in 0..horizons.size {
+      sample.filled_before(by, edges, at + 1, total, i)
+        == sample.filled_before(by, edges, at, total, i) + total.in_summary(band.summary.value, i)
+    }
+  }
+}
+
+spec fn is_before_band(place: Int, edges: [Int], band: Int) -> Bool {
+  band > edges.size or (band > 0 and place < edges[band - 1])
+}
+
+fn band_of(sample: Sample, by: Measure, from: Int, below: Int?, horizons: [Horizon]) -> Band {
+  proved require sample.is_sound(horizons)
+  claim result.from == from and result.below == below and is_band_of(result, sample, by, horizons)
+
+  placed = sample.placements.filter(it => is_in_band(by.of(it.ahead), from, below))
+  filled = sample.fills.filter(it => is_in_band(by.of(it.ahead), from, below))
+  Band { from, below, summary: format.Flat(summarize(placed, filled, horizons)) }
+}
+
+spec fn is_band_of(band: Band, sample: Sample, by: Measure, horizons: [Horizon]) -> Bool {
+  (every total: PlacementTotal {
+    total.in_summary(band.summary.value)
+      == sample.placements.sum(it => if band.has(it.ahead, by) { total.share(it) } else { 0 })
+  })
+    and every total: MoveTotal {
+      every i in 0..horizons.size {
+        total.in_summary(band.summary.value, i)
+          == sample.fills.sum(it => if band.has(it.ahead, by) {
+            total.share(it.fill, i)
+          } else {
+            0
+          })
+      }
+    }
+}
+
+spec fn Band.has(self, ahead: Depth, by: Measure) -> Bool {
+  place = if by is :orders_ahead { ahead.orders } else { ahead.quantity }
+  if @below is some(end) { @from <= place < end } else { @from <= place }
+}
 
 // The placements that begin in a window, and their fills.
 data Sample { placements: List<Placement> = [], fills: List<PlacedFill> = [] }
+
+spec fn Sample.is_sound(self, horizons: [Horizon]) -> Bool {
+  (every placement in @placements { is_sound(placement) }) and every it in @fills {
+    has_moves_for(it.fill, horizons) and it.ahead.orders >= 0 and it.ahead.quantity >= 0
+  }
+}
 
 fn sample(
   state: State,
@@ -65,11 +210,15 @@ fn sample(
   window: Window,
   horizons: [Horizon],
 ) -> Sample {
+  claim result.is_sound(horizons)
+
   var player = history.player_for(state, market, window) else return Sample {}
   var tracker = Tracker(own, window, limit: Int.max_value()), aging = Aging(horizons)
   var aheads = List<Depth>()  // for each of `aging.fills`
   is_at_end = player.play(state, (replay, next) => {
     invariant tracker.keeps_up_with(player.replay) and aging.is_up_to(player.replay.time)
+    invariant aheads.size == aging.fills.size
+    invariant every ahead in aheads { ahead.orders >= 0 and ahead.quantity >= 0 }
 
     aging.watch(replay, until: next.time)
     if Fill.of(replay, next) is some(fill) and tracker.ahead_on_joining(fill.order) is some(ahead) {
@@ -92,91 +241,4 @@ fn sample(
 
 fn is_in_band(place: Int, from: Int, below: Int?) -> Bool {
   place >= from and not (below is some(end) and place >= end)
-}
-
-fn summarize(placements: [Placement], fills: [PlacedFill], horizons: [Horizon]) -> Summary {
-  moves = List.filled_by(horizons.size, i => mean_move(fills, i, horizons[i]))
-  Summary { fill_rates: fill_rates(placements), moves }
-}
-
-// The counts and rates are of the placements that were seen to end. A rate is none if there are
-// none.
-pub data FillRates {
-  placements: Int,
-  with_fills: Int,
-  quantity: Int,
-  filled: Int,
-  by_count: F64?,
-  by_quantity: F64?,
-  left_out: PlacementsLeftOut,
-}
-
-pub data PlacementsLeftOut { unknown: Int, waiting: Int }
-
-fn fill_rates(placements: [Placement]) -> FillRates {
-  // Each placement is counted once or left out once, and one that a gap cut off adds to no total.
-  claim result.placements + result.left_out.unknown + result.left_out.waiting == placements.size
-  claim result.quantity
-    == placements.sum(it => if it.outcome is :unknown | :waiting { 0 } else { it.quantity })
-  claim result.filled
-    == placements.sum(it => if it.outcome is :unknown | :waiting { 0 } else { it.filled })
-  claim result.with_fills
-    == placements.count(it => it.filled > 0 and it.outcome is not (:unknown | :waiting))
-  claim result.with_fills <= result.placements
-  claim result.placements == placements.count(it => it.outcome is not (:unknown | :waiting))
-
-  ended = placements.filter(it => it.outcome is :filled | :canceled | :requeued)
-  with_fills = ended.count(it => it.filled > 0)
-  (quantity, filled) = (ended.sum(it => it.quantity), ended.sum(it => it.filled))
-  FillRates {
-    placements: ended.size,
-    with_fills,
-    quantity,
-    filled,
-    by_count: ratio(with_fills, ended.size),
-    by_quantity: ratio(filled, quantity),
-    left_out: PlacementsLeftOut {
-      unknown: placements.count(it => it.outcome is :unknown),
-      waiting: placements.count(it => it.outcome is :waiting),
-    },
-  }
-}
-
-// `mean_gain` is for each unit of quantity, over the fills that were measured.
-pub data MeanMove {
-  after_ms: Horizon,
-  fills: Int,
-  quantity: Int,
-  mean_gain: F64?,
-  left_out: MovesLeftOut,
-}
-
-pub data MovesLeftOut { unknown: Int, pending: Int, one_sided: Int }
-
-// `index` is the horizon's position among each fill's moves.
-fn mean_move(fills: [PlacedFill], index: Size, after_ms: Horizon) -> MeanMove {
-  var measured = 0, quantity = 0, tenths_gained: i128 = 0
-  for placed in fills {
-    fill = placed.fill
-    gain = fill.moves[index].gain else continue
-    measured += 1
-    quantity += fill.quantity
-    tenths_gained += i128(gain.units) * fill.quantity
-  }
-
-  MeanMove {
-    after_ms,
-    fills: measured,
-    quantity,
-    mean_gain: ratio(tenths_gained, 10 * i128(quantity)),
-    left_out: MovesLeftOut {
-      unknown: fills.count(it => it.fill.moves[index].status is :unknown),
-      pending: fills.count(it => it.fill.moves[index].status is :pending),
-      one_sided: fills.count(it => it.fill.moves[index].status is :one_sided),
-    },
-  }
-}
-
-fn ratio(part: i128, whole: i128) -> F64? {
-  if whole == 0 { none } else { F64(part) / F64(whole) }
 }
