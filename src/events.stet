@@ -81,6 +81,11 @@ pub fn Copies.agreed(self) -> read Event? {
   }
 }
 
+// It makes no difference which feed is heard first.
+pub proof fn either_feed_may_be_first(from_a: Event, from_b: Event) {
+  claim Copies.first(:a, from_a).with_second(from_b) == Copies.first(:b, from_b).with_second(from_a)
+}
+
 // Adds the copy from the feed that hasn't been heard yet.
 pub fn Copies.with_second(self, take event: Event) -> Copies {
   require self is :only_a(_) | :only_b(_)

@@ -4,10 +4,11 @@ import format
 import json { Json }
 import time { Timestamp }
 import server/http { Request, Response }
+import server/store
 import server/verbs { Verbs }
 import ./access { Recorder }
 import ./events { Action, Copies, Event, Feed, MarketName, Order, Seq }
-import ./state { database, Snapshot, State }
+import ./state { database, Snapshot }
 
 pub fn add_routes(edit router: http.Router<Text>) {
   router.with(http.Options { max_body: 8 << 20, cpu: 2s }, group => {
@@ -22,6 +23,8 @@ pub fn add_routes(edit router: http.Router<Text>) {
 
 type EventNumber = Seq where it >= 1
 data PostedEvent { seq: EventNumber, time: Timestamp, action: format.Flat<Action> }
+fn PostedEvent.event(self) -> Event { Event { time: @time, action: @action.value } }
+
 type PostedEvents = List<PostedEvent> where it.size <= 10_000, "can have at most 10,000 events"
 data Batch is Json { events: PostedEvents }
 
@@ -36,31 +39,85 @@ fn post_events(
   batch: Batch,
 ) -> Response {
   database.write(request, recorder.caller, (state, _) => {
-    var receipt = Receipt {}
-    for posted in batch.events {
-      event = Event { time: posted.time, action: posted.action.value }
-      match record_event(edit state, market, feed, posted.seq, event) {
-        :new => receipt.new += 1
-        :duplicate => receipt.duplicate += 1
-        :disputed => receipt.disputed += 1
-      }
+    http.json_of(200, record_batch(edit state.events, market, feed, batch.events))
+  })
+}
+
+type Events = store.Table<(Text, Int), Copies, store.OnDisk>
+
+fn record_batch(edit events: Events, market: Str, feed: Feed, batch: [PostedEvent]) -> Receipt {
+  // Every event that's acknowledged is stored as this feed's copy, and nothing else is.
+  claim if succeeds {
+    every posted in batch {
+      copy_of(events, (market, posted.seq), feed) == posted.event()
+    }
+  }
+
+  claim every key: (Text, Int) {
+    every by: Feed {
+      copy_of(events, key, by) == copy_of(old events, key, by)
+        or (copy_of(old events, key, by) is none
+          and key.0 == market
+          and by == feed
+          and batch.any(posted => posted.seq == key.1))
+    }
+  }
+
+  // Each is counted once, and as new only if it added a number to the record.
+  claim if succeeds {
+    result.new + result.duplicate + result.disputed == batch.size
+      and result.new == events.count_in(:all) - (old events).count_in(:all)
+  }
+
+  // A batch is accepted unless it contradicts itself, or what this feed has said before.
+  claim if fails {
+    any posted in batch {
+      (copy_of(old events, (market, posted.seq), feed) is some(earlier)
+          and earlier != posted.event())
+        or batch.any(other => other.seq == posted.seq and other.event() != posted.event())
+    }
+  }
+
+  var receipt = Receipt {}
+  for done, posted in batch {
+    invariant every key: (Text, Int) {
+      copy_of(events, key, feed) == copy_of(old events, key, feed)
+        or (key.0 == market and any i in 0..done {
+          batch[i].seq == key.1 and copy_of(events, key, feed) == batch[i].event()
+        })
     }
 
-    http.json_of(200, receipt)
-  })
+    match record_event(edit events, market, feed, posted.seq, posted.event()) {
+      :new => receipt.new += 1
+      :duplicate => receipt.duplicate += 1
+      :disputed => receipt.disputed += 1
+    }
+  }
+
+  receipt
+}
+
+spec fn copy_of(events: Events, key: (Text, Int), feed: Feed) -> Event? {
+  (try events.row(key)).from_feed(feed)
 }
 
 type Recorded = new | duplicate | disputed
 
 fn record_event(
-  edit state: State,
+  edit events: Events,
   market: Str,
   feed: Feed,
   seq: Seq,
   take event: Event,
 ) -> Recorded {
-  var copies = state.events.get((market, seq)) else {
-    state.events.insert((market, seq), Copies.first(feed, event))
+  claim fails
+    == (copy_of(old events, (market, seq), feed) is some(earlier) and earlier != old event)
+  claim if succeeds {
+    (result is :new) == ((old events).row((market, seq)) is none)
+  }
+
+  var copies = events.get((market, seq)) else {
+    events.insert((market, seq), Copies.first(feed, event))
     return :new
   }
 
@@ -73,7 +130,7 @@ fn record_event(
     }
   } else {
     copies = copies.with_second(event)
-    state.events.put((market, seq), copies)
+    events.put((market, seq), copies)
   }
 
   if copies is :disputed(_, _) { :disputed } else { :duplicate }

@@ -45,7 +45,8 @@ pub State is saved_state.Stored {
       keeps_copy(was, now, :a) and keeps_copy(was, now, :b)
     })
 
-    tx.guard_rule("a feed's copy of an event is never removed or rewritten", copies_kept)
+    kept = tx.keeps_rule("a feed's copy of an event is never removed or rewritten", copies_kept)
+    proved require kept
 
     // A replay looks snapshots up by time and then walks them by number.
     in_order = snapshots.all_changes(before.snapshots, (key, _, later) => {
