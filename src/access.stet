@@ -35,6 +35,8 @@ pub check Recorder { pub caller: SignedIn<Text> }
 pub Recorder is verbs.Caller<Text> {
   checks = ["recorder"]
   fn admit(take by: SignedIn<Text>, _given: (), edit _tx: verbs.NoDatabase) -> Recorder {
+    claim succeeds == (old by.role == recorder_role)
+
     if by.role != recorder_role { fail error.forbidden("only a recorder may do this") }
     Recorder { caller: by }
   }
@@ -45,6 +47,8 @@ pub check Analyst { pub caller: SignedIn<Text> }
 pub Analyst is verbs.Caller<Text> {
   checks = ["analyst"]
   fn admit(take by: SignedIn<Text>, _given: (), edit _tx: verbs.NoDatabase) -> Analyst {
+    claim succeeds == (old by.role == analyst_role)
+
     if by.role != analyst_role { fail error.forbidden("only an analyst may do this") }
     Analyst { caller: by }
   }

@@ -8,7 +8,6 @@ import ./book { Book }
 import ./events { MarketName }
 import ./history
 import ./levels { LevelCount, Levels }
-import ./own_orders
 import ./queue { Queue }
 import ./replay { Reason }
 import ./state { database, State }
@@ -56,13 +55,13 @@ fn show_book(
 data QueueQuery is http.Query { at: Timestamp? }
 
 fn show_queue(
-  _: Analyst,
+  analyst: Analyst,
   request: Request,
   market: MarketName,
   query: QueueQuery,
 ) -> Instant<Queue> {
   database.read(request, state => {
-    own = own_orders.in_market(state, market)
+    own = state.own_orders_in(analyst, market)
     instant(state, market, query.at, book => queue.of(book, own))
   })
 }

@@ -6,6 +6,7 @@ import time { Timestamp }
 import server/access_test { Customer }
 import server/request_search
 import server/scenarios { Reply, anonymous, power_loss, start }
+import server/two_worlds
 import ./answers
 import ./desk {
   amend, analyst, ask, at, at_nanos, post_timed_events, post_timed_snapshot, buy, cancel, mark_own,
@@ -95,6 +96,30 @@ test "each route refuses a stranger, and the other role" {
         expect client.call(method, "/markets/ACME/{path}", "").status() == status
       }
     }
+  })
+}
+
+test "a recorder can't tell which orders are the firm's" {
+  set_time_limit(5m)
+  two_worlds.run(with_server, worlds => {
+    _ = post_snapshot(0, 0, [buy("mine", 1, 3), sell("theirs", 2, 2)])
+    _ = worlds.secretly(owner: analyst(), outsiders: [recorder(), anonymous()], () => {
+      _ = analyst().post("/markets/NEXT/own-orders", `{"orders":["mine"]}`)
+      analyst().post("/markets/ACME/own-orders", `{"orders":["mine","later"]}`)
+    })
+
+    // The recorder names the firm's orders in every kind of post, and is refused in every way.
+    record(1, [:add(buy("later", 1, 2)), trade("mine", 1), amend("mine", 1, 9), reduce("later", 1)])
+    _ = post_events("b", [(1, 10, :add(buy("later", 1, 2))), (2, 20, cancel("mine"))])
+    expect post_events("a", [(2, 20, cancel("mine"))]).status() == 409
+    expect post_snapshot(4, 40, [buy("later", 1, 1), buy("mine", 1, 9)]).status() == 204
+    expect post_snapshot(4, 40, []).status() == 409
+    expect post_snapshot(5, 30, [buy("mine", 1, 1)]).status() == 409
+    expect post_snapshot(5, 50, [buy("mine", 1, 1), buy("mine", 1, 1)]).status() == 400
+    expect recorder().delete("/markets/ACME/snapshots/4").status() == 204
+    expect recorder().delete("/markets/NEXT/snapshots/0").status() == 404
+    for order in ["mine", "theirs"] { _ = recorder().delete("/markets/ACME/own-orders/{order}") }
+    worlds.also_get(["/markets/ACME/queue", "/markets/ACME/fills?order=mine"])
   })
 }
 

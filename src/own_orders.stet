@@ -6,7 +6,7 @@ import server/http { Request, Response }
 import server/verbs { Verbs }
 import ./access { Analyst }
 import ./events { MarketName, OrderId }
-import ./state { database, OwnOrder, State }
+import ./state { database }
 
 pub fn add_routes(edit router: http.Router<Text>) {
   router.with(http.Options { max_body: 1 << 20 }, group => {
@@ -15,16 +15,12 @@ pub fn add_routes(edit router: http.Router<Text>) {
   })
 }
 
-pub fn in_market(state: State, market: Str) -> Set<Text> {
-  Set.of(state.own_orders.all().under(market).map(row => row.key().1))
-}
-
 type OrderIds = List<OrderId> where it.size <= 10_000, "can have at most 10,000 orders"
 data Marked is Json { orders: OrderIds }
 
 fn mark(analyst: Analyst, request: Request, market: MarketName, marked: Marked) -> Response {
   database.write(request, analyst.caller, (state, _) => {
-    for order in marked.orders { state.own_orders.put((market, order), OwnOrder {}) }
+    for order in marked.orders { state.mark(analyst, market, order) }
     http.empty(204)
   })
 }
@@ -36,9 +32,7 @@ fn unmark(
   order: http.WithSlashes,
 ) -> Response {
   database.write(request, analyst.caller, (state, _) => {
-    key = (market, order.text)
-    if not state.own_orders.has(key) { fail error.not_found() }
-    state.own_orders.remove(key)
+    if not state.unmark(analyst, market, order.text) { fail error.not_found() }
     http.empty(204)
   })
 }

@@ -9,7 +9,6 @@ import ./events { MarketName, OrderId, Seq }
 import ./fills { Fill, Horizon }
 import ./gaps { Gap }
 import ./history { Window }
-import ./own_orders
 import ./placements { Placement }
 import ./state { database, State }
 import ./statistics { Edges, Measure, Statistics }
@@ -53,8 +52,8 @@ data PageQuery is http.Query {
 
 fn PageQuery.window(self) -> Window { window_of(@from, @to, @after) }
 
-fn PageQuery.own_orders(self, state: State, market: Str) -> Set<Text> {
-  var own = own_orders.in_market(state, market)
+fn PageQuery.own_orders(self, state: State, analyst: Analyst, market: Str) -> Set<Text> {
+  var own = state.own_orders_in(analyst, market)
   if @order is some(wanted) { own.retain(order => order == wanted) }
   own
 }
@@ -62,15 +61,20 @@ fn PageQuery.own_orders(self, state: State, market: Str) -> Set<Text> {
 data Placements is Json { placements: List<Placement>, next: Int? }
 
 fn list_placements(
-  _: Analyst,
+  analyst: Analyst,
   request: Request,
   market: MarketName,
   query: PageQuery,
 ) -> Placements {
   database.read(request, state => {
     history.check_market(state, market)
-    found =
-      placements.track(state, market, query.own_orders(state, market), query.window(), query.limit)
+    found = placements.track(
+      state,
+      market,
+      query.own_orders(state, analyst, market),
+      query.window(),
+      query.limit,
+    )
     next = if found.has_more { found.placements.last()?.seq } else { none }
     Placements { placements: found.placements, next }
   })
@@ -82,7 +86,7 @@ data HorizonQuery is http.Query { after_ms: Horizons = [100, 1000, 10_000, 60_00
 data Fills is Json { fills: List<Fill>, next: Int? }
 
 fn list_fills(
-  _: Analyst,
+  analyst: Analyst,
   request: Request,
   market: MarketName,
   query: PageQuery,
@@ -90,7 +94,7 @@ fn list_fills(
 ) -> Fills {
   database.read(request, state => {
     history.check_market(state, market)
-    own = query.own_orders(state, market)
+    own = query.own_orders(state, analyst, market)
     found = fills.find(state, market, own, query.window(), horizons.after_ms, query.limit)
     next = if found.has_more { found.fills.last()?.seq } else { none }
     Fills { fills: found.fills, next }
@@ -100,7 +104,7 @@ fn list_fills(
 data BandQuery is http.Query { by: Measure = :orders_ahead, edge: Edges = [] }
 
 fn show_statistics(
-  _: Analyst,
+  analyst: Analyst,
   request: Request,
   market: MarketName,
   period: Period,
@@ -110,7 +114,7 @@ fn show_statistics(
   edges: Edges = if bands.edge.is_empty() { bands.by.default_edges } else { bands.edge }
   database.read(request, state => {
     history.check_market(state, market)
-    own = own_orders.in_market(state, market)
+    own = state.own_orders_in(analyst, market)
     window = window_of(period.from, period.to)
     statistics.report(state, market, own, window, bands.by, edges, horizons.after_ms)
   })

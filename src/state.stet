@@ -3,6 +3,7 @@
 import time { Timestamp }
 import server/saved_state { Tx }
 import server/store
+import ./access { Analyst }
 import ./events { Copies, Feed, Order }
 
 // A snapshot's market, the number of the last event that it includes, and when it was taken. A
@@ -24,11 +25,12 @@ SnapshotIndexes is store.Indexes<SnapshotKey, Snapshot> {
 // Marks an order as the firm's.
 pub data OwnOrder {}
 
-// Every key begins with the market's name.
+// Every key begins with the market's name. `own_orders` is a secret from recorders, so other
+// modules only reach it by the methods that take an Analyst.
 pub type State {
   pub events: store.Table<(Text, Int), Copies, store.OnDisk> = store.Table(),  // by number
   pub snapshots: store.Table<SnapshotKey, Snapshot, store.OnDisk, SnapshotIndexes> = store.Table(),
-  pub own_orders: store.Table<(Text, Text), OwnOrder, store.OnDisk> = store.Table(),  // by order id
+  own_orders: store.Table<(Text, Text), OwnOrder, store.OnDisk> = store.Table(),  // by order id
 }
 
 pub State is store.Tables
@@ -37,7 +39,7 @@ pub const database = saved_state.Database<State>.new()
 
 pub State is saved_state.Stored {
   fn rules(before: State, after: State, edit tx: Tx) {
-    State { events, snapshots, own_orders: _ } = after
+    State { events, snapshots, own_orders } = after
 
     copies_kept = events.all_changes(before.events, (_, earlier, later) => {
       was = earlier else return true
@@ -54,7 +56,32 @@ pub State is saved_state.Stored {
     })
 
     tx.guard_rule("a snapshot with a higher number isn't from an earlier time", in_order)
+
+    // Recorders' replies depend on the record, so marking an order must leave no trace there.
+    same_record = events.all_changes(before.events, (_, _, _) => false)
+      and snapshots.all_changes(before.snapshots, (_, _, _) => false)
+    same_marks = own_orders.all_changes(before.own_orders, (_, _, _) => false)
+    kept_apart = tx.keeps_rule(
+      "no change is to both the record and the firm's orders",
+      same_record or same_marks,
+    )
+    proved require kept_apart
   }
+}
+
+pub fn State.own_orders_in(self, _by: Analyst, market: Str) -> Set<Text> {
+  Set.of(@own_orders.all().under(market).map(row => row.key().1))
+}
+
+pub fn State.mark(edit self, _by: Analyst, market: Str, order: Str) {
+  @own_orders.put((market, order), OwnOrder {})
+}
+
+// Returns false if the order wasn't marked.
+pub fn State.unmark(edit self, _by: Analyst, market: Str, order: Str) -> Bool {
+  if not @own_orders.has((market, order)) { return false }
+  @own_orders.remove((market, order))
+  true
 }
 
 // Returns the number of a stored snapshot whose time and number disagree about which side of this

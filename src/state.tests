@@ -30,6 +30,21 @@ fn add_snapshot(edit state: State, seq: Int, nanos: Int) {
   state.snapshots.insert(("m", seq, Timestamp.from_nanos(nanos)), Snapshot { orders: [] })
 }
 
+test "no change is to both the record and the firm's orders" {
+  expect is_allowed(state => mark(edit state))
+  expect not is_allowed(state => {
+    mark(edit state)
+    state.events.put(key, :both(event_at(1)))
+  })
+
+  expect not is_allowed(state => {
+    mark(edit state)
+    add_snapshot(edit state, seq: 6, nanos: 6)
+  })
+}
+
+fn mark(edit state: State) { state.own_orders.put(("m", "x"), OwnOrder {}) }
+
 test "a snapshot with a higher number isn't from an earlier time" {
   expect is_allowed(state => add_snapshot(edit state, seq: 6, nanos: 5))
   expect not is_allowed(state => add_snapshot(edit state, seq: 6, nanos: 4))
