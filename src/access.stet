@@ -7,8 +7,8 @@ import server/config
 import server/http { SignedIn }
 import server/verbs
 
-const recorder_role = 1
-const analyst_role = 2
+pub const recorder_role = 1
+pub const analyst_role = 2
 
 pub type Tokens { recorders: config.Tokens, analysts: config.Tokens }
 

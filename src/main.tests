@@ -99,6 +99,15 @@ test "each route refuses a stranger, and the other role" {
   })
 }
 
+test "the server won't start if a recorder could pass for an analyst" {
+  analysts = each("ann:recorder-token-0123456789", "rack:analyst-token-0123456789")
+  settings = [token_settings[0][..], "ANALYST_TOKENS={analysts}"]
+  scenarios.run(main, autostart: false, settings, () => {
+    ran = scenarios.run_command("")
+    expect ran.exit_code == 2 and ran.stderr.contains("shares a name or a token")
+  })
+}
+
 test "a recorder can't tell which orders are the firm's" {
   set_time_limit(5m)
   two_worlds.run(with_server, worlds => {

@@ -3,7 +3,7 @@
 import time { Timestamp }
 import server/saved_state { Tx }
 import server/store
-import ./access { Analyst }
+import ./access { Analyst, analyst_role, recorder_role }
 import ./events { Copies, Feed, Order }
 
 // A snapshot's market, the number of the last event that it includes, and when it was taken. A
@@ -66,6 +66,12 @@ pub State is saved_state.Stored {
       same_record or same_marks,
     )
     proved require kept_apart
+
+    tx.guard_rule("only a recorder changes the record", same_record or tx.role == recorder_role)
+    tx.guard_rule(
+      "only an analyst changes the firm's orders",
+      same_marks or tx.role == analyst_role,
+    )
   }
 }
 

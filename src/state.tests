@@ -6,16 +6,17 @@ const key = ("m", 1)
 
 fn event_at(nanos: Int) -> Event { Event { time: Timestamp.from_nanos(nanos), action: :other } }
 
-// Returns whether the rules allow this edit, once feed A has posted an event, and there's a
-// snapshot.
-fn is_allowed(make_edit: fn(edit State)) -> Bool {
+fn is_allowed(make_edit: fn(edit State)) -> Bool { broken_rule(recorder_role, make_edit) is none }
+
+// The rule that this edit breaks, once feed A has posted an event, and there's a snapshot.
+fn broken_rule(role: Int, make_edit: fn(edit State)) -> Text? {
   var before = State {}
   before.events.insert(key, :only_a(event_at(1)))
   add_snapshot(edit before, seq: 5, nanos: 5)
-  var after = copy before, tx = saved_state.fake_tx("recorder", Moment.epoch())
+  var after = copy before, tx = saved_state.fake_tx("caller", Moment.epoch(), role)
   make_edit(edit after)
   saved_state.run_rules(before, after, edit tx)
-  tx.broken_rule is none
+  "{(try tx.broken_rule).text()}"
 }
 
 test "a feed's copy of an event is never removed or rewritten" {
@@ -31,16 +32,28 @@ fn add_snapshot(edit state: State, seq: Int, nanos: Int) {
 }
 
 test "no change is to both the record and the firm's orders" {
-  expect is_allowed(state => mark(edit state))
-  expect not is_allowed(state => {
+  (role, is_event) = (each(recorder_role, analyst_role), each(true, false))
+  broken = broken_rule(role, state => {
     mark(edit state)
-    state.events.put(key, :both(event_at(1)))
+    change_record(edit state, is_event)
   })
 
-  expect not is_allowed(state => {
-    mark(edit state)
+  expect broken == "no change is to both the record and the firm's orders"
+}
+
+test "only a recorder changes the record, and only an analyst the firm's orders" {
+  (role, is_event) = (each(0, recorder_role, analyst_role), each(true, false))
+  expect (broken_rule(role, state => change_record(edit state, is_event)) is none)
+    == (role == recorder_role)
+  expect (broken_rule(role, state => mark(edit state)) is none) == (role == analyst_role)
+}
+
+fn change_record(edit state: State, is_event: Bool) {
+  if is_event {
+    state.events.put(key, :both(event_at(1)))
+  } else {
     add_snapshot(edit state, seq: 6, nanos: 6)
-  })
+  }
 }
 
 fn mark(edit state: State) { state.own_orders.put(("m", "x"), OwnOrder {}) }
