@@ -172,8 +172,10 @@ proof fn earlier_entries_are_ahead(entries: [Entry], at: Int, depth: Depth) {
   )
   claim is_depth_ahead(depth, entries, entries[at].value)
 
-  // The entries before it are all that's ahead, and those from it on add nothing.
+  // The entries before it are all that's ahead.
   prove entries == entries[..at] + entries[at..]
+
+  // Those from it on add nothing.
   prove is_depth_ahead(Depth {}, entries[at..], entries[at].value)
 }
 
@@ -243,6 +245,7 @@ pub fn Book.of(listed: [Order]) -> Book {
   book
 }
 
+// Whether the book is the one that a snapshot lists.
 pub fn Book.matches(self, listed: [Order]) -> Bool {
   claim result == is_as_listed(@orders, listed)
 

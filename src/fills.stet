@@ -138,12 +138,7 @@ pub fn Aging.watch(edit self, replay: Replay, until: Timestamp?) {
       @measured[k] == @fills.size or not is_due(before[@measured[k]], @horizons[k], until)
     }
 
-    invariant every k in 0..@measured.size {
-      every at in (old @measured)[k]..@measured[k] { is_due(before[at], @horizons[k], until) }
-    }
-
     while @measured[i] < @fills.size {
-      invariant @measured.size == @horizons.size
       invariant is_aged_so_far(before, @fills, old @measured, @measured, replay.book)
       invariant every k in 0..i {
         @measured[k] == @fills.size or not is_due(before[@measured[k]], @horizons[k], until)
@@ -181,6 +176,7 @@ spec fn is_aged(before: [Fill], after: [Fill], replay: Replay, until: Timestamp?
   }
 }
 
+// At each horizon, the fills between the counts `from` and `to` are measured, and no others.
 spec fn is_aged_so_far(
   before: [Fill],
   after: [Fill],

@@ -99,6 +99,7 @@ fn level_of(book: Book, side: Side, price: Int, line: [Standing]) -> Level {
   }
 }
 
+// What `is_line` says of a level, for the standings that it's made from.
 spec fn is_whole_line(line: [Standing], book: Book, side: Side, price: Int) -> Bool {
   line.sum(it => it.order.quantity)
       == book.orders.values()

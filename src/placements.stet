@@ -65,6 +65,7 @@ spec fn Tracker.agrees_with(self, orders: Map<Text, Resting>) -> Bool {
   }
 }
 
+// This holds at every step of a replay, and is why no more is filled than was placed.
 pub spec fn Tracker.keeps_up_with(self, replay: Replay) -> Bool {
   if replay.book is :known(book) { @agrees_with(book.orders) } else { true }
 }

@@ -134,6 +134,7 @@ spec fn Sample.filled_before(
   })
 }
 
+// A band takes up just where the ones before it left off.
 proof fn band_adds_its_own(
   sample: Sample,
   by: Measure,
@@ -217,7 +218,6 @@ fn sample(
   var aheads = List<Depth>()  // for each of `aging.fills`
   is_at_end = player.play(state, (replay, next) => {
     invariant tracker.keeps_up_with(player.replay) and aging.is_up_to(player.replay.time)
-    invariant aheads.size == aging.fills.size
     invariant every ahead in aheads { ahead.orders >= 0 and ahead.quantity >= 0 }
 
     aging.watch(replay, until: next.time)
