@@ -214,14 +214,22 @@ pub fn Aging.finish(edit self, replay: Replay) {
   if replay.book is :unknown(_) { @watch(replay, until: none) }
 }
 
-pub fn Aging.is_done(self) -> Bool { @measured.all(count => count == @fills.size) }
+pub fn Aging.is_done(self) -> Bool {
+  claim if result {
+    every fill in @fills { fill.moves.all(move => move.status is not :pending) }
+  }
+
+  @measured.all(count => count == @fills.size)
+}
 
 fn nanos(time: Timestamp) -> i128 {
   (seconds, fraction) = time.to_parts()
   i128(seconds) * 1_000_000_000 + fraction
 }
 
-pub proof fn nanos_are_in_time_order(a: Timestamp, b: Timestamp) {
+// The claims on horizons share `nanos` with the code, so it has claims of its own.
+pub proof fn nanos_count_time(a: Timestamp, b: Timestamp, count: Int) {
+  claim nanos(Timestamp.from_nanos(count)) == count
   claim (a <= b) == (nanos(a) <= nanos(b))
 }
 

@@ -219,6 +219,8 @@ pub fn Tracker.ahead_on_joining(self, order: Str) -> Depth? {
 
 // Returns true if nothing after this time can change the placements.
 pub fn Tracker.is_done(self, time: Timestamp) -> Bool {
+  claim if result { @placements.all(it => it.outcome is not :waiting) }
+
   @waiting.is_empty() and (@has_more or @window.ends_by(time))
 }
 
