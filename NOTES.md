@@ -13,7 +13,7 @@
 3. After a gap in both feeds, the book is unknown until the next snapshot, and no statistic is taken from an unknown book.
 4. An event counts once, whichever feeds brought it, however often and in whatever order.
 5. An event that was acknowledged is never lost or rewritten.
-6. Only recorders can write the exchange's record, and only analysts can see the firm's orders.
+6. Only recorders can write the exchange's record, and only analysts can see the firm's orders. No reply to a recorder depends on which they are.
 
 ## Other rules
 - A lost event may have come in the same instant as the one before it, so a gap begins at that earlier event's time, and includes it.

@@ -68,13 +68,37 @@ Times are RFC 3339, to the nanosecond, and all from the exchange's clock. Prices
 A request replays from the last snapshot before the time that it asks about, and may take two minutes and 1 GiB. On four cores, the server took in 150,000 events a second, and statistics for a day of ten million took 8 seconds.
 
 ## What's proved, and what's tested
-**Proved, for every book and event:**
-- The book's quantity at each price is the sum of its surviving orders, and its best prices are those of its best orders.
+The proofs are about calls that return. They take the store's word for reading and writing rows, and stop before a reply is turned into JSON.
+
+**Proved of the book:**
+- The quantity at each price is the sum of its surviving orders.
 - A new order, or one that grows or changes price, goes behind all the others. One that shrinks or is partly filled keeps its place, and an event changes no order but its own.
-- What's worked out as ahead of an order, whether it's waiting or about to join, is exactly the earlier orders at its price.
-- An event passes the replay's screening only if it's the next number and the feeds don't disagree about it. Otherwise the book becomes unknown, and stays so until a snapshot.
-- An unknown book gives no price movement, and no placement begins in one. A placement that's marked unknown or waiting adds nothing to the totals that fill rates are worked out from.
+- For a given book, `/book` lists the best `levels` prices, in order. Each has just the orders that wait there, from the front, and they add up to its quantity.
+- For a given book, `/queue` lists each of the firm's waiting orders once, with exactly what's ahead of it and behind it.
 
-**Checked on every write:** a feed's copy of an event is never removed or rewritten, and snapshots stay in order.
+**Proved of a replay:**
+- The book after a snapshot is that snapshot: the same number, the same orders, and each line in the same order. If the events led to any other book, it's first marked unknown.
+- An event is applied only if it's the next number, the feeds don't disagree about it, it can have happened to the book, and it isn't earlier than the last. Such an event passes, unless it's later than what follows it, and then it does reach the book. Any other makes the book unknown, which it stays until a snapshot.
+- Picking the snapshot to start from and the rows that follow it, and where to stop, is only tested. So are the `reason` that's given, `provisional`, and `/gaps`.
 
-**Only tested:** picking the snapshot and the events for a request and feeding them to the book, spotting an impossible event or a snapshot that differs, how each placement ends, the horizons, gains and bands, the replies, who may call what, and what survives a crash. Random days with lost, garbled, repeated and shuffled events are compared with a plain exchange. Simulations add races, power cuts and disk faults to the posting of events, and a script puts the largest requests through the built server.
+**Proved of the reports:**
+- A placement begins just when an own order joins a line in a known book, within the period and the page, and has all the others at its price ahead of it. Each event adds to its `filled` or ends it as the event's type says, and `filled` never passes `quantity`.
+- A gap marks every waiting placement `unknown`, and changes no other. A trade inside a gap is no fill.
+- A fill's move is taken from the book that stood at its own horizon, and is `pending` until the replay has passed that. An unknown book gives no gain, and a known one gives the distance from the midpoint of its best prices.
+- In `/statistics`, a placement that's unknown or waiting, or a move that wasn't measured, adds to no count or quantity but `left_out`. Each band has just the places between its edges, and the bands' counts and quantities add up to `overall`'s.
+- Only tested: which fills a report takes and which placement each belongs to, that a report replays far enough and sees a gap at the record's end, paging, and working out `by_count`, `by_quantity` and `mean_gain`.
+
+**Proved of the stored data:**
+- No route removes or rewrites a feed's copy of an event, or changes both the record and the firm's orders.
+- A batch that's accepted has all of its events stored as that feed's copies, and changes no other copy. An event is `new` only if it adds a number to the record, and it makes no difference which feed is first. A well-formed batch is refused with `event_differs` only if it contradicts itself or its feed.
+- That a refused batch saves nothing, and that what's acknowledged survives a crash, is only tested.
+
+**Checked by the compiler:** every route under `/markets` takes a recorder or an analyst, and only one that takes an analyst can read or change which orders are the firm's. Each of the two is proved to admit just its own role. Finding a token's role is only tested.
+
+**Checked on every write:** snapshots stay in order, only a recorder changes the record, and only an analyst changes the firm's orders. A replay that met snapshots out of order would fail, and give no answer.
+
+**The tests:**
+- Random days are compared with a plain exchange, in every field of every report and on both sides of every instant. They have lost, garbled, impossible, mistimed, repeated and shuffled events, and snapshots that differ. They're small, with up to 100 steps, eight ids and five prices.
+- Simulations add races, power cuts and disk faults to posting events, posting and withdrawing snapshots, and marking and unmarking orders.
+- Two worlds that differ only in which orders are marked send a recorder the same replies. That's tested and not proved, and doesn't cover how long a reply takes or when the disk fills.
+- Each route is tried by each kind of caller, and a script puts the largest requests through the built server.
