@@ -7,4 +7,6 @@ limits src/main.stet
   // `including` lets an operator link a subfolder to another disk, which they name in MORE_DATA.
   may edit ($DATA or data) including $MORE_DATA
   // Every route's caller is one of the two roles.
-  only src/access may use http.SignedIn.admit, http.Anyone.admit
+  only src/access may use http.SignedIn.admit, http.Anyone.admit, http.IfSignedIn.admit
+  only src/access may use http.Visitor.admit, http.Staff.admit, http.MaybeStaff.admit
+  only src/access may use verbs.HasRole.admit
