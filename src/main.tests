@@ -385,6 +385,27 @@ test "an event that can't be believed counts as a gap" {
   })
 }
 
+test "a snapshot whose time contradicts the events gives no book and no price" {
+  (p, s, x) = (buy("p", 100, 8), sell("s", 102, 1), buy("x", 90, 1))
+
+  // The first was taken between 10 and 20, and the second between 30 and 40.
+  (seq, second, orders) = each((1, 999_999_999, [p, s]), (3, 12, [x, s]))
+  with_server(() => {
+    mark_own(["p"])
+    _ = post_snapshot(0, 0, [buy("p", 100, 9), s])
+    record(1, [trade("p", 1), cancel("p"), :add(x), :other, :other])
+    expect post_snapshot(seq, second, orders).status() == 204
+
+    moves = "fills?after_ms=5000&after_ms=25000"
+    expect verdict_at(9) == "known"
+    expect verdict_at(15) == "time_out_of_order" and verdict_at(35) == "time_out_of_order"
+    expect rows(ask(moves), "fills.0.moves", ["status"]) == ["unknown", "unknown"]
+
+    _ = recorder().delete("/markets/ACME/snapshots/{seq}")
+    expect rows(ask(moves), "fills.0.moves", ["gain"]) == ["1.0", "-4.0"]
+  })
+}
+
 test "the queue shows what's ahead of each own order, even one that's marked afterward" {
   with_server(() => {
     _ = post_snapshot(0, 0, [buy("x", 100, 5), buy("better", 101, 9), buy("mine", 100, 2)])
