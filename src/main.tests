@@ -588,6 +588,23 @@ test "every answer agrees with a plain exchange, however its record arrives" (se
   })
 }
 
+// This compares with what really happened, and knows none of the rules about what to believe.
+test "whichever time is wrong, a book that's shown has just the events up to its instant" (
+  seed: u64,
+) {
+  var rng = random.new(seed)
+  day = model.sound_day(edit rng)
+  posted = model.with_wrong_time(edit rng, day)
+  with_server(() => {
+    deliver(edit rng, posted)
+    for time in Set.of((day + posted).flat_map(tick => [tick.time - 1, tick.time])) {
+      truth = day.last_where(tick => tick.time <= time) else continue
+      reply = ask("book?at={at_nanos(time)}")
+      if reply.text_at("status") != "unknown" { expect reply.int_at("seq") == truth.seq }
+    }
+  })
+}
+
 // Posts a day in random order, with some events twice.
 fn deliver(edit rng: random.Rng, day: [Tick]) {
   var ticks = copy day

@@ -61,6 +61,45 @@ pub fn random_day(edit rng: random.Rng) -> List<Tick> {
   day
 }
 
+// A day on which nothing goes wrong.
+pub fn sound_day(edit rng: random.Rng) -> List<Tick> {
+  var last = Tick { seq: 0, time: 0, orders: [] }
+  var day: List<Tick> = [last]
+  for _ in 0..1 + rng.below(30) {
+    time = last.time + pauses[rng.below(pauses.size)]
+    last = if rng.below(4) == 0 {
+      Tick { seq: last.seq, time, orders: last.orders }
+    } else {
+      Tick { ..random_event(edit rng, last, time, prices), delivery: :both }
+    }
+
+    day.push(last)
+  }
+
+  day
+}
+
+// A sound day's record, with a wrong time on one event or snapshot.
+pub fn with_wrong_time(edit rng: random.Rng, day: [Tick]) -> List<Tick> {
+  loop {
+    at = rng.below(day.size)
+    time = day[rng.below(day.size)].time + [-9 * second, -1, 0, 1, 9 * second][rng.below(5)]
+    (earlier, wrong, later) = (day[..at], Tick { ..day[at], time }, day[at + 1..])
+
+    // A wrong snapshot keeps out the ones that it contradicts.
+    if wrong.action is none {
+      return earlier.filter(tick => tick.action is not none or tick.time <= time)
+        + [wrong]
+        + later.filter(tick => tick.action is not none or tick.time >= time)
+    }
+
+    // Nobody can tell that an event's time is wrong unless something contradicts it.
+    if earlier.any(tick => tick.time > time) or later.any(tick => tick.time < time) {
+      return earlier + [wrong] + later
+    }
+  }
+}
+
 // A book that differs from this one in a single way.
 fn tampered(edit rng: random.Rng, orders: [Order]) -> List<Order> {
   var changed = copy orders
