@@ -17,7 +17,8 @@
 
 ## Other rules
 - A lost event may have come in the same instant as the one before it, so a gap begins at that earlier event's time, and includes it.
-- If two neighboring events' times are out of order, neither is believed. Nor is an event that's timed outside the snapshots on either side of it. Events count as neighbors across a missing number too, and a disputed one has no time.
+- If two neighboring events' times are out of order, with no snapshot between them, neither is believed. Nor is an event that's timed outside the snapshots on either side of it. Events count as neighbors across a missing number too, and a disputed one gives its neighbor no time to go by.
+- If a snapshot's time is out of order with the nearest recorded event on either side, the book is unknown on both sides of it, until a later snapshot that fits. A disputed event counts against it only if both copies do.
 - `/gaps` lists a gap that ends just as the period begins, since a lost event may have come in that instant.
 - An order that joins a line while the book is unknown has no placement, since nobody saw its place. After the next snapshot it's in the queue and its fills are listed, but it's in no statistic. Trades inside a gap aren't listed.
 - A placement that's waiting when a gap begins is left out of fill rates, even if the next snapshot still has the order. Its fills from before the gap still count toward price movements.

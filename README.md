@@ -78,6 +78,7 @@ The proofs are about calls that return. They take the store's word for reading a
 
 **Proved of a replay:**
 - The book after a snapshot is that snapshot: the same number, the same orders, and each line in the same order. If the events led to any other book, it's first marked unknown.
+- A snapshot whose time is out of order with the event on either side of it makes the book unknown. Finding those events, and checking both before and after the snapshot, is only tested.
 - An event is applied only if it's the next number, the feeds don't disagree about it, it can have happened to the book, and it isn't earlier than the last. Such an event passes, unless it's later than what follows it, and then it does reach the book. Any other makes the book unknown, which it stays until a snapshot.
 - Picking the snapshot to start from and the rows that follow it, and where to stop, is only tested. So are the `reason` that's given, `provisional`, and `/gaps`.
 
@@ -99,6 +100,7 @@ The proofs are about calls that return. They take the store's word for reading a
 
 **The tests:**
 - Random days are compared with a plain exchange, in every field of every report and on both sides of every instant. They have lost, garbled, impossible, mistimed, repeated and shuffled events, and snapshots that differ. They're small, with up to 100 steps, eight ids and five prices.
+- Days with one wrong time, on an event or a snapshot, are compared with what really happened. If the record shows the mistake, no book is given with the wrong events in it.
 - Simulations add races, power cuts and disk faults to posting events, posting and withdrawing snapshots, and marking and unmarking orders.
 - Two worlds that differ only in which orders are marked send a recorder the same replies. That's tested and not proved, and doesn't cover how long a reply takes or when the disk fills.
 - Each route is tried by each kind of caller, and a script puts the largest requests through the built server.

@@ -81,6 +81,14 @@ pub fn Copies.agreed(self) -> read Event? {
   }
 }
 
+// Whether this is true of each copy that has been heard.
+pub fn Copies.all(self, is_true: fn(Event) -> Bool) -> Bool {
+  match self {
+    :only_a(event) | :only_b(event) | :both(event) => is_true(event)
+    :disputed(a, b) => is_true(a) and is_true(b)
+  }
+}
+
 // It makes no difference which feed is heard first.
 pub proof fn either_feed_may_be_first(from_a: Event, from_b: Event) {
   claim Copies.first(:a, from_a).with_second(from_b) == Copies.first(:b, from_b).with_second(from_a)

@@ -3,7 +3,7 @@ import error
 import time { Timestamp }
 import server/store
 import ./events { Copies, Event }
-import ./replay { Replay }
+import ./replay { Neighbors, Replay }
 import ./state { Snapshot, SnapshotKey, State }
 
 // A replay of one market. `snapshot` is the last that it has reached.
@@ -11,7 +11,9 @@ pub type Player { snapshot: SnapshotKey, pub readonly replay: Replay }
 
 fn Player.new(state: State, start: SnapshotKey) -> Player {
   (_, seq, time) = start
-  Player { snapshot: start, replay: Replay.from_snapshot(seq, time, snapshot(state, start).orders) }
+  var replay = Replay.from_snapshot(seq, time, snapshot(state, start).orders)
+  replay.screen_time(time, neighbors_of(state, start))
+  Player { snapshot: start, replay }
 }
 
 // Plays on. `watch` is called before each step, with the book as it stood until then, and returns
@@ -28,10 +30,13 @@ pub fn Player.play(edit self, state: State, watch: fn(Replay, Event) -> Bool) ->
     (_, seq, time) = key
     if time < @replay.time { panic("`State.rules` keeps the snapshots in order") }
     orders = snapshot(state, key).orders
+    neighbors = neighbors_of(state, key)
     @replay.screen_snapshot(seq, orders)
+    @replay.screen_time(time, neighbors)
     if not watch(@replay, Event { time, action: :other }) { return false }
 
     @replay.resume(seq, time, orders)
+    @replay.screen_time(time, neighbors)
     @snapshot = key
   }
 }
@@ -80,6 +85,13 @@ fn earlier_of(first: Timestamp?, second: Timestamp?) -> Timestamp? {
 
 fn snapshot(state: State, key: SnapshotKey) -> Snapshot {
   state.snapshots.get(key) else panic("the key came from this table")
+}
+
+fn neighbors_of(state: State, key: SnapshotKey) -> Neighbors {
+  (market, seq, _) = key
+  before = state.events.all().under(market).through((market, seq)).reversed().limit(1).values()
+  after = state.events.all().under(market).after((market, seq)).limit(1).values()
+  Neighbors { before: before.first(), after: after.first() }
 }
 
 // `is_at_end` is true if nothing later has been recorded.

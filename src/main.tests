@@ -381,7 +381,15 @@ test "an event that can't be believed counts as a gap" {
     _ = post_events("b", [(seq, second, action)])
     _ = post_snapshot(3, 50, [buy("x", 100, 5)])
     expect verdict_at(9) == "known" and verdict_at(30) == reason and verdict_at(49) == reason
-    expect book_at(50).int_at("book.bids.0.quantity") == 5
+    if second <= 50 {
+      expect book_at(50).int_at("book.bids.0.quantity") == 5
+    } else {
+      // The snapshot's time may be the wrong one, so it takes another to end the gap.
+      _ = post_events("a", [(4, 55, :other)])
+      _ = post_snapshot(4, 60, [buy("x", 100, 5)])
+      expect verdict_at(50) == reason and verdict_at(59) == reason
+      expect book_at(60).int_at("book.bids.0.quantity") == 5
+    }
   })
 }
 

@@ -189,9 +189,11 @@ fn less(order: Order, part: Int) -> Order? {
 
 // Why the book can't be followed from the tick before into this one, if it can't.
 pub fn flaw(day: [Tick], at: Int) -> Text? {
+  if at > 0 and is_mistimed_snapshot(day, at - 1) { return "time_out_of_order" }
   tick = try day.get(at)
   if tick.action is none {
-    return if tick.differs { "snapshot_mismatch" } else { none }
+    if tick.differs { return "snapshot_mismatch" }
+    return if is_mistimed_snapshot(day, at) { "time_out_of_order" } else { none }
   }
 
   match tick.delivery {
@@ -211,6 +213,19 @@ fn is_mistimed(day: [Tick], at: Int) -> Bool {
   time < day[at - 1].time
     or (next is some(tick) and tick.delivery is not :garbled_on_b and tick.time < time)
     or later.any(tick => tick.action is none and tick.time < time)
+}
+
+// A snapshot's time has to lie between those of the nearest events in the record. Both copies of a
+// garbled one have the same time.
+fn is_mistimed_snapshot(day: [Tick], at: Int) -> Bool {
+  time = day[at].time
+  day[at].action is none
+    and ((day[..at].last_where(is_recorded_event) is some(tick) and tick.time > time)
+      or (day[at..].first_where(is_recorded_event) is some(tick) and tick.time < time))
+}
+
+fn is_recorded_event(tick: Tick) -> Bool {
+  tick.action is not none and tick.delivery is not :neither
 }
 
 // Whether there's been no flaw between the last snapshot and this tick.

@@ -9,7 +9,7 @@ pub type Reason =
   | no_snapshot        // There's nothing to start from yet.
   | missing_event      // Neither feed has the next number.
   | disputed_event     // The feeds disagree about it.
-  | time_out_of_order  // Its time doesn't lie between its neighbors'.
+  | time_out_of_order  // Its time, or a snapshot's, doesn't lie between its neighbors'.
   | impossible_event   // It can't have happened to this book.
   | snapshot_mismatch  // The next snapshot shows a different book.
 
@@ -111,6 +111,30 @@ pub fn Replay.screen_snapshot(edit self, seq: Int, orders: [Order]) {
   } else if not book.matches(orders) {
     @book = :unknown(:snapshot_mismatch)
   }
+}
+
+// The recorded events on either side of a snapshot, by number.
+pub data Neighbors { before: Copies?, after: Copies? }
+
+// Marks the book unknown if a snapshot's time is out of order with a neighbor's. Either may be the
+// wrong one, so this goes for the books on both sides of the snapshot.
+pub fn Replay.screen_time(edit self, time: Timestamp, neighbors: Neighbors) {
+  claim @seq == old @seq and @time == old @time
+  claim if neighbors.contradict(time) { @book is :unknown(_) } else { identical(self, old self) }
+
+  is_early = neighbors.before is some(copies) and copies.all(event => event.time > time)
+  is_late = neighbors.after is some(copies) and copies.all(event => event.time < time)
+  if (is_early or is_late) and @book is :known(_) { @book = :unknown(:time_out_of_order) }
+}
+
+// No feed's copy of some neighbor lies on its own side of this time.
+spec fn Neighbors.contradict(self, time: Timestamp) -> Bool {
+  (@before is some(copies) and every feed: Feed {
+    if copies.from_feed(feed) is some(event) { event.time > time } else { true }
+  })
+    or (@after is some(copies) and every feed: Feed {
+      if copies.from_feed(feed) is some(event) { event.time < time } else { true }
+    })
 }
 
 // Goes on from the snapshot that `screen_snapshot` was just given.
