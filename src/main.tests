@@ -311,6 +311,20 @@ test "snapshots' times and numbers go the same way, and a wrong one can be withd
   })
 }
 
+test "one wrong snapshot of a quiet market can be withdrawn alone" {
+  with_server(() => {
+    for second in [10, 20, 999_999_999] { _ = post_snapshot(7, second, []) }
+    expect post_snapshot(8, 30, []).text_at("message")
+      == "its time is out of order with snapshot 7 at {at(999_999_999)}"
+
+    wrong = "/markets/ACME/snapshots/7/{at(999_999_999)}"
+    expect recorder().delete(wrong).status() == 204
+    expect recorder().delete(wrong).status() == 404
+    expect post_snapshot(8, 30, []).status() == 204
+    expect verdict_at(10) == "known"
+  })
+}
+
 fn book_at(second: Int) -> Reply { ask("book?at={at(second)}") }
 
 // The status of the book at an instant, or the reason if it's unknown.
