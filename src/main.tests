@@ -325,6 +325,36 @@ test "one wrong snapshot of a quiet market can be withdrawn alone" {
   })
 }
 
+type Few = Int where 0 <= it <= 3
+
+test "any snapshot gets in by withdrawing just the ones that its refusals name" (
+  posts: [(Few, Few); 6],
+) {
+  with_server(() => {
+    var stored = List<(Few, Few)>()
+    for (seq, second) in posts {
+      var rivals = stored.filter(it => (Int(it.0) - seq) * (Int(it.1) - second) < 0)
+      stored.retain(it => not rivals.has(it))
+      while not rivals.is_empty() {
+        refusal = post_snapshot(seq, second, []).text_at("message")
+        named = rivals.find_where(it => refusal.ends_with("snapshot {it.0} at {at(it.1)}"))
+        expect withdraw(rivals.remove(named else panic("it names no rival"))).status() == 204
+      }
+
+      expect post_snapshot(seq, second, []).status() == 204
+      stored.push_unique((seq, second))
+    }
+
+    for key in Set.of(posts) {
+      expect withdraw(key).status() == if stored.has(key) { 204 } else { 404 }
+    }
+  })
+}
+
+fn withdraw(key: (Few, Few)) -> Reply {
+  recorder().delete("/markets/ACME/snapshots/{key.0}/{at(key.1)}")
+}
+
 fn book_at(second: Int) -> Reply { ask("book?at={at(second)}") }
 
 // The status of the book at an instant, or the reason if it's unknown.
