@@ -34,8 +34,9 @@ Every path begins with `/markets/NAME`. A market is one instrument with one run 
 | Recorder's route | What it does |
 |-|-|
 | `POST /feeds/a/events`, `POST /feeds/b/events` | Saves up to 10,000 events, or none of them. It replies with how many were `new`, `duplicate`, or `disputed` by the other feed. A feed that posts a different event under a number it has used gets 409 |
-| `POST /snapshots` | Saves the book as it was at `time`, after event `seq`. List each price's orders from the front of the line, up to 200,000 in all. It gets 409 if it differs from one with the same number and time, or if its number and time are out of order with another's |
-| `DELETE /snapshots/SEQ` | Withdraws the snapshots with that number, if one was wrong |
+| `POST /snapshots` | Saves the book as it was at `time`, after event `seq`. List each price's orders from the front of the line, up to 200,000 in all. It gets 409 if it differs from one with the same number and time, or if its number and time are out of order with another's, which the message names |
+| `DELETE /snapshots/SEQ/TIME` | Withdraws one snapshot, if it was wrong |
+| `DELETE /snapshots/SEQ` | Withdraws all the snapshots with that number. If they hold tens of millions of orders, it gets 422 and withdraws none |
 
 | An event's `type` | Its fields, besides `seq` and `time` |
 |-|-|

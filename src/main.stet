@@ -32,7 +32,7 @@ fn main() {
   host = settings.host("HOST") else "127.0.0.1"
   port = settings.port("PORT") else 8080
   tokens = access.Tokens.from_env()
-  http_config = http.Config { max_body: 65_536, logged_params: ["market", "feed", "seq"] }
+  http_config = http.Config { max_body: 65_536, logged_params: ["market", "feed", "seq", "time"] }
 
   // Check the settings first, since opening the data may upgrade it, and that can't be undone.
   http_config.validate(host)

@@ -69,6 +69,7 @@ const recorder_routes = [
   ("POST", "feeds/a/events"),
   ("POST", "snapshots"),
   ("DELETE", "snapshots/0"),
+  ("DELETE", "snapshots/0/2027-01-08T14:30:00Z"),
 ]
 
 const analyst_routes = [
@@ -108,8 +109,11 @@ test "the server won't start if a recorder could pass for an analyst" {
   })
 }
 
+// The recorder names the firm's orders in every kind of post, and is refused in every way. The two
+// kinds have a scene each, since one that has both is more than the harness can hold.
 test "a recorder can't tell which orders are the firm's" {
   set_time_limit(5m)
+  posts_events = each(true, false)
   two_worlds.run(with_server, worlds => {
     _ = post_snapshot(0, 0, [buy("mine", 1, 3), sell("theirs", 2, 2)])
     _ = worlds.secretly(owner: analyst(), outsiders: [recorder(), anonymous()], () => {
@@ -117,19 +121,27 @@ test "a recorder can't tell which orders are the firm's" {
       analyst().post("/markets/ACME/own-orders", `{"orders":["mine","later"]}`)
     })
 
-    // The recorder names the firm's orders in every kind of post, and is refused in every way.
-    record(1, [:add(buy("later", 1, 2)), trade("mine", 1), amend("mine", 1, 9), reduce("later", 1)])
-    _ = post_events("b", [(1, 10, :add(buy("later", 1, 2))), (2, 20, cancel("mine"))])
-    expect post_events("a", [(2, 20, cancel("mine"))]).status() == 409
-    expect post_snapshot(4, 40, [buy("later", 1, 1), buy("mine", 1, 9)]).status() == 204
-    expect post_snapshot(4, 40, []).status() == 409
-    expect post_snapshot(5, 30, [buy("mine", 1, 1)]).status() == 409
-    expect post_snapshot(5, 50, [buy("mine", 1, 1), buy("mine", 1, 1)]).status() == 400
-    expect recorder().delete("/markets/ACME/snapshots/4").status() == 204
-    expect recorder().delete("/markets/NEXT/snapshots/0").status() == 404
+    if posts_events { post_every_kind_of_event() } else { post_and_withdraw_snapshots() }
     for order in ["mine", "theirs"] { _ = recorder().delete("/markets/ACME/own-orders/{order}") }
     worlds.also_get(["/markets/ACME/queue", "/markets/ACME/fills?order=mine"])
   })
+}
+
+fn post_every_kind_of_event() {
+  record(1, [:add(buy("later", 1, 2)), trade("mine", 1), amend("mine", 1, 9), reduce("later", 1)])
+  _ = post_events("b", [(1, 10, :add(buy("later", 1, 2))), (2, 20, cancel("mine"))])
+  expect post_events("a", [(2, 20, cancel("mine"))]).status() == 409
+}
+
+fn post_and_withdraw_snapshots() {
+  expect post_snapshot(4, 40, [buy("later", 1, 1), buy("mine", 1, 9)]).status() == 204
+  expect post_snapshot(4, 40, []).status() == 409
+  expect post_snapshot(5, 30, [buy("mine", 1, 1)]).status() == 409
+  expect post_snapshot(5, 50, [buy("mine", 1, 1), buy("mine", 1, 1)]).status() == 400
+  expect recorder().delete("/markets/ACME/snapshots/4").status() == 204
+  expect recorder().delete("/markets/NEXT/snapshots/0").status() == 404
+  expect post_snapshot(4, 40, [buy("mine", 1, 9)]).status() == 204
+  expect recorder().delete("/markets/ACME/snapshots/4/{at(40)}").status() == 204
 }
 
 test "markets are kept apart" {
@@ -169,6 +181,11 @@ fn set_up_desk(name: Str) -> Customer {
     reduce("x", 1),
     cancel("y"),
   ])
+  for second in [1, 2] {
+    _ = post_snapshot(0, second, [buy("x", 1, 2), sell("y", 2, 2)])
+  }
+
+  _ = recorder().delete("/markets/ACME/snapshots/0/{at(1)}")
   mark_own(["mine", "{name}"])
   Customer { people: [recorder(), analyst()] }
 }

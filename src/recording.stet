@@ -8,7 +8,7 @@ import server/store
 import server/verbs { Verbs }
 import ./access { Recorder }
 import ./events { Action, Copies, Event, Feed, MarketName, Order, Seq }
-import ./state { database, Snapshot }
+import ./state { database, Snapshot, SnapshotKey }
 
 pub fn add_routes(edit router: http.Router<Text>) {
   router.with(http.Options { max_body: 8 << 20, cpu: 2s }, group => {
@@ -18,6 +18,7 @@ pub fn add_routes(edit router: http.Router<Text>) {
   router.with(http.Options { max_body: 32 << 20, cpu: 5s, memory: 1 << 30 }, group => {
     group.write("POST /markets/:market/snapshots", post_snapshot)
     group.write("DELETE /markets/:market/snapshots/:seq", withdraw_snapshots)
+    group.write("DELETE /markets/:market/snapshots/:seq/:time", withdraw_snapshot)
   })
 }
 
@@ -153,16 +154,22 @@ fn post_snapshot(
       fail error.conflict("a different snapshot has this number and time", code: "snapshot_differs")
     }
 
-    if state.snapshot_out_of_order_with(key) is some(seq) {
-      fail error.conflict(
-        "its time is out of order with snapshot {seq}",
-        code: "snapshot_out_of_order",
-      )
-    }
+    if state.snapshot_out_of_order_with(key) is some(rival) { return out_of_order_with(rival) }
 
     state.snapshots.insert(key, snapshot)
     http.empty(204)
   })
+}
+
+// The recorder needs the rival's exact time to withdraw it, and an `error.Error` can't hold a
+// Timestamp.
+fn out_of_order_with(rival: SnapshotKey) -> Response {
+  (_, seq, time) = rival
+  message = "its time is out of order with snapshot {seq} at {time}"
+  http.json(
+    409,
+    json.object().put("error", "snapshot_out_of_order").put("message", message).finish(),
+  )
 }
 
 // Recorders may list the prices in any order, so this sorts them, which lets two copies be
@@ -176,6 +183,22 @@ fn snapshot_of(orders: [Order]) -> Snapshot {
 }
 
 // Without this, one snapshot with a wrong time would keep out all the ones that follow it.
+fn withdraw_snapshot(
+  recorder: Recorder,
+  request: Request,
+  market: MarketName,
+  seq: Seq,
+  time: Timestamp,
+) -> Response {
+  key = (market, seq, time)
+  database.write(request, recorder.caller, (state, _) => {
+    if not state.snapshots.has(key) { fail error.not_found() }
+    state.snapshots.remove(key)
+    http.empty(204)
+  })
+}
+
+// The store reads each row that it removes, so a quiet night's snapshots may be too many for this.
 fn withdraw_snapshots(
   recorder: Recorder,
   request: Request,

@@ -90,16 +90,16 @@ pub fn State.unmark(edit self, _by: Analyst, market: Str, order: Str) -> Bool {
   true
 }
 
-// Returns the number of a stored snapshot whose time and number disagree about which side of this
-// one it's on. The stored ones are in order, so only the two neighbors can.
-pub fn State.snapshot_out_of_order_with(self, key: SnapshotKey) -> Int? {
+// Returns a stored snapshot whose time and number disagree about which side of this one it's on.
+// The stored ones are in order, so if any does, one of the two neighbors does.
+pub fn State.snapshot_out_of_order_with(self, key: SnapshotKey) -> SnapshotKey? {
   (market, _, time) = key
-  for (_, seq, earlier) in @snapshots.all().under(market).before(key).reversed().limit(1).keys() {
-    if earlier > time { return seq }
+  for earlier in @snapshots.all().under(market).before(key).reversed().limit(1).keys() {
+    if earlier.2 > time { return earlier }
   }
 
-  for (_, seq, later) in @snapshots.all().under(market).after(key).limit(1).keys() {
-    if later < time { return seq }
+  for later in @snapshots.all().under(market).after(key).limit(1).keys() {
+    if later.2 < time { return later }
   }
 
   none

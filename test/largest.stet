@@ -94,6 +94,7 @@ fn main() {
   _ = exec.stop(server, :kill, 0s)
   server = start()
   check_reports()
+  _ = recorder.request("/markets/M/snapshots/0/{time_of(0)}", web.Request { method: "DELETE" })
   if exec.stop(server, :term, 10s) is not :exited(0) { panic("the server didn't stop cleanly") }
 }
 
