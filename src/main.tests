@@ -172,6 +172,24 @@ test "markets are kept apart" {
   })
 }
 
+test "a market's name may have a slash" {
+  with_server(() => {
+    empty = `{"seq":0,"time":"2027-01-08T14:30:00Z","orders":[]}`
+    expect recorder().post("/markets/EUR%2FUSD/snapshots", empty).status() == 204
+    expect analyst().get("/markets/EUR%2FUSD/book").text_at("status") == "provisional"
+    expect analyst().get("/markets/EUR/book").status() == 404
+  })
+}
+
+test "an id that's padded with zero bytes can be unmarked" {
+  with_server(() => {
+    _ = post_snapshot(0, 0, [buy("A7\0\0", 100, 1)])
+    mark_own(["A7\0\0"])
+    expect analyst().delete("/markets/ACME/own-orders?order=A7%00%00").status() == 204
+    expect ask("queue").int_at("book.own_orders.size") == 0
+  })
+}
+
 fn set_up_desk(name: Str) -> Customer {
   _ = post_snapshot(0, 0, [buy("x", 1, 2), sell("y", 2, 2)])
   record(1, [
