@@ -5,7 +5,7 @@ import tasks
 import time { Timestamp }
 import server/access_test { Customer }
 import server/request_search
-import server/scenarios { Reply, anonymous, power_loss, start }
+import server/scenarios { Reply, TestClient, anonymous, power_loss, start }
 import server/two_worlds
 import ./answers
 import ./desk {
@@ -188,6 +188,65 @@ test "an id that's padded with zero bytes can be unmarked" {
     expect analyst().delete("/markets/ACME/own-orders?order=A7%00%00").status() == 204
     expect ask("queue").int_at("book.own_orders.size") == 0
   })
+}
+
+table Piece | text: Str {
+  letter    | "é"
+  slash     | "/"
+  dot       | "."
+  escaped   | "%2F"
+  syntax    | "?#&=+ \\"
+  zero      | "\0"
+  newline   | "\n"
+}
+
+type Pieces = List<Piece> where 1 <= it.size <= 4
+
+test "any id can be marked, looked up and unmarked" (pieces: Pieces) {
+  id = pieces.map(piece => piece.text).join("")
+  by_id = "order={id.percent_encode()}"
+  with_server(() => {
+    _ = post_snapshot(0, 0, [])
+    record(1, [:add(buy("other", 100, 1)), :add(buy(id, 100, 1))])
+    mark_own(["other", id])
+    expect rows(ask("placements?{by_id}"), "placements", ["seq"]) == ["2"]
+    expect analyst().delete("/markets/ACME/own-orders?{by_id}").status() == 204
+    expect analyst().delete("/markets/ACME/own-orders?{by_id}").status() == 404
+    expect rows(ask("placements"), "placements", ["seq"]) == ["1"]
+  })
+}
+
+test "a market's name works on every route, unless no URL can carry it" (pieces: Pieces) {
+  name = pieces.map(piece => piece.text).join("")
+  is_ambiguous = pieces.any(piece => piece is :zero | :newline)
+    or name.split('/').any(part => part == "." or part == "..")
+  with_server(() => {
+    for (client, method, path, body) in a_call_to_every_route() {
+      status = client.call(method, "/markets/{name.percent_encode()}/{path}", body).status()
+      expect if is_ambiguous { status == 400 } else { status is 200 | 204 }
+    }
+  })
+}
+
+// Each of these succeeds, if they're made in order on a new market.
+fn a_call_to_every_route() -> List<(TestClient, Str, Str, Str)> {
+  snapshot = `{"seq":0,"time":"2027-01-08T14:30:00Z","orders":[]}`
+  event = `{"events":[{"seq":1,"time":"2027-01-08T14:30:00Z","type":"other"}]}`
+  var calls: List<(TestClient, Str, Str, Str)> = [
+    (recorder(), "POST", "snapshots", snapshot),
+    (recorder(), "DELETE", "snapshots/0", ""),
+    (recorder(), "POST", "snapshots", snapshot),
+    (recorder(), "DELETE", "snapshots/0/2027-01-08T14:30:00Z", ""),
+    (recorder(), "POST", "feeds/a/events", event),
+    (analyst(), "POST", "own-orders", `{"orders":["x","y"]}`),
+    (analyst(), "DELETE", "own-orders?order=y", ""),
+  ]
+
+  for (method, path) in analyst_routes {
+    if method == "GET" { calls.push((analyst(), method, path, "")) }
+  }
+
+  calls + [(analyst(), "DELETE", "own-orders/x", "")]
 }
 
 fn set_up_desk(name: Str) -> Customer {
