@@ -29,7 +29,7 @@ Each setting is a list of `name:token` pairs with commas between them. Use rando
     curl -H "$A" "$M/statistics?edge=1&after_ms=1000"   # 40% was filled, and gained 1.5 a unit
 
 ## Recording
-Every path begins with `/markets/NAME`. A market is one instrument with one run of event numbers, from 1, so use a new name when the numbers start again. It exists once something is posted to it.
+Every path begins with `/markets/NAME`. A market is one instrument with one run of event numbers, from 1, so use a new name when the numbers start again. It exists once it has an event or a snapshot. Percent-encode its name, as in `EUR%2FUSD`. A name with a control byte, or with `.` or `..` as a part between slashes, gets 400.
 
 | Recorder's route | What it does |
 |-|-|
@@ -51,7 +51,8 @@ Times are RFC 3339, to the nanosecond, and all from the exchange's clock. Prices
 ## Analysis
 | Analyst's route | What it does |
 |-|-|
-| `POST /own-orders`, `DELETE /own-orders/ID` | Marks up to 10,000 ids as the firm's, before or after their events, or unmarks one |
+| `POST /own-orders` | Marks up to 10,000 ids as the firm's, before or after their events |
+| `DELETE /own-orders?order=ID` | Unmarks one. So does `DELETE /own-orders/ID`, if a path can carry the id |
 | `GET /book?at&levels` | The best `levels` prices on each side (10), each with its quantity and its line |
 | `GET /queue?at` | Each of the firm's waiting orders, with what's `ahead` of it and `behind` it at its price |
 | `GET /gaps?from&to` | When the book is unknown, and why |
@@ -59,7 +60,7 @@ Times are RFC 3339, to the nanosecond, and all from the exchange's clock. Prices
 | `GET /fills?from&to&order&after_ms` | Each own fill, with the midpoint and the `gain` at each horizon. A move that isn't `measured` is `unknown`, `pending` (not yet recorded) or `one_sided` (no midpoint) |
 | `GET /statistics?from&to&by&edge&after_ms` | For the placements that began in the period, fill rates and mean gains, overall and in bands of place in line, with counts of what was `left_out` |
 
-- Every parameter is optional. `at` includes that instant's events, and defaults to the end of the record. A period includes `from` and not `to`.
+- Every parameter of a `GET` is optional. `at` includes that instant's events, and defaults to the end of the record. A period includes `from` and not `to`.
 - A book's `status` is `known`, `unknown` with a `reason`, or `provisional` if nothing later has been recorded.
 - `gain` is the midpoint less the fill's price for a buy, and the reverse for a sell. Repeat `after_ms` for up to 16 horizons (100, 1000, 10000 and 60000).
 - `by` is `orders_ahead` (the default) or `quantity_ahead`. Repeat `edge` for up to 64 rising places at which a new band begins.

@@ -12,7 +12,6 @@ pub type Seq = Int where 0 <= it <= max_seq
 pub type Price = Int where -1_000_000_000_000 <= it <= 1_000_000_000_000
 pub type Quantity = Int where 1 <= it <= 1_000_000_000_000
 pub type OrderId = Text where 1 <= it.size <= 64
-pub type MarketName = Text where 1 <= it.size <= 64
 pub type Side = buy | sell
 
 pub data Order { order: OrderId, side: Side, price: Price, quantity: Quantity }

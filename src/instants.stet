@@ -5,16 +5,16 @@ import server/http { Request }
 import server/verbs { Verbs }
 import ./access { Analyst }
 import ./book { Book }
-import ./events { MarketName }
 import ./history
 import ./levels { LevelCount, Levels }
+import ./markets { Market }
 import ./queue { Queue }
 import ./replay { Reason }
 import ./state { database, State }
 
 pub fn add_routes(edit router: http.Router<Text>) {
-  router.read("GET /markets/:market/book", show_book)
-  router.read("GET /markets/:market/queue", show_queue)
+  router.read("GET /markets/:market*/book", show_book)
+  router.read("GET /markets/:market*/queue", show_queue)
 }
 
 // A book is provisional if nothing later has been recorded, so more events may be on their way.
@@ -41,14 +41,9 @@ fn instant<T: Owned>(state: State, market: Str, at: Timestamp?, show: fn(Book) -
 
 data BookQuery is http.Query { at: Timestamp?, levels: LevelCount = 10 }
 
-fn show_book(
-  _: Analyst,
-  request: Request,
-  market: MarketName,
-  query: BookQuery,
-) -> Instant<Levels> {
+fn show_book(_: Analyst, request: Request, market: Market, query: BookQuery) -> Instant<Levels> {
   database.read(request, state => {
-    instant(state, market, query.at, book => levels.best(book, query.levels))
+    instant(state, market.text, query.at, book => levels.best(book, query.levels))
   })
 }
 
@@ -57,11 +52,11 @@ data QueueQuery is http.Query { at: Timestamp? }
 fn show_queue(
   analyst: Analyst,
   request: Request,
-  market: MarketName,
+  market: Market,
   query: QueueQuery,
 ) -> Instant<Queue> {
   database.read(request, state => {
-    own = state.own_orders_in(analyst, market)
-    instant(state, market, query.at, book => queue.of(book, own))
+    own = state.own_orders_in(analyst, market.text)
+    instant(state, market.text, query.at, book => queue.of(book, own))
   })
 }

@@ -75,6 +75,7 @@ const recorder_routes = [
 const analyst_routes = [
   ("POST", "own-orders"),
   ("DELETE", "own-orders/x"),
+  ("DELETE", "own-orders?order=x"),
   ("GET", "book"),
   ("GET", "queue"),
   ("GET", "gaps"),
@@ -178,6 +179,8 @@ test "a market's name may have a slash" {
     expect recorder().post("/markets/EUR%2FUSD/snapshots", empty).status() == 204
     expect analyst().get("/markets/EUR%2FUSD/book").text_at("status") == "provisional"
     expect analyst().get("/markets/EUR/book").status() == 404
+    expect recorder().post("/markets/{"x".repeat(64)}/snapshots", empty).status() == 204
+    expect recorder().post("/markets/{"x".repeat(65)}/snapshots", empty).status() == 404
   })
 }
 
@@ -263,7 +266,8 @@ fn set_up_desk(name: Str) -> Customer {
   }
 
   _ = recorder().delete("/markets/ACME/snapshots/0/{at(1)}")
-  mark_own(["mine", "{name}"])
+  mark_own(["mine", "{name}", "x"])
+  _ = analyst().delete("/markets/ACME/own-orders?order=x")
   Customer { people: [recorder(), analyst()] }
 }
 

@@ -7,18 +7,19 @@ import server/http { Request, Response }
 import server/store
 import server/verbs { Verbs }
 import ./access { Recorder }
-import ./events { Action, Copies, Event, Feed, MarketName, Order, Seq }
+import ./events { Action, Copies, Event, Feed, Order, Seq }
+import ./markets { Market }
 import ./state { database, Snapshot, SnapshotKey }
 
 pub fn add_routes(edit router: http.Router<Text>) {
   router.with(http.Options { max_body: 8 << 20, cpu: 2s }, group => {
-    group.write("POST /markets/:market/feeds/:feed/events", post_events)
+    group.write("POST /markets/:market*/feeds/:feed/events", post_events)
   })
 
   router.with(http.Options { max_body: 32 << 20, cpu: 5s, memory: 1 << 30 }, group => {
-    group.write("POST /markets/:market/snapshots", post_snapshot)
-    group.write("DELETE /markets/:market/snapshots/:seq", withdraw_snapshots)
-    group.write("DELETE /markets/:market/snapshots/:seq/:time", withdraw_snapshot)
+    group.write("POST /markets/:market*/snapshots", post_snapshot)
+    group.write("DELETE /markets/:market*/snapshots/:seq", withdraw_snapshots)
+    group.write("DELETE /markets/:market*/snapshots/:seq/:time", withdraw_snapshot)
   })
 }
 
@@ -35,12 +36,12 @@ data Receipt is Json { new: Int = 0, duplicate: Int = 0, disputed: Int = 0 }
 fn post_events(
   recorder: Recorder,
   request: Request,
-  market: MarketName,
+  market: Market,
   feed: Feed,
   batch: Batch,
 ) -> Response {
   database.write(request, recorder.caller, (state, _) => {
-    http.json_of(200, record_batch(edit state.events, market, feed, batch.events))
+    http.json_of(200, record_batch(edit state.events, market.text, feed, batch.events))
   })
 }
 
@@ -143,11 +144,11 @@ data PostedSnapshot is Json { seq: Seq, time: Timestamp, orders: PostedOrders }
 fn post_snapshot(
   recorder: Recorder,
   request: Request,
-  market: MarketName,
+  market: Market,
   posted: PostedSnapshot,
 ) -> Response {
   snapshot = request.compute(() => snapshot_of(posted.orders))
-  key = (market, posted.seq, posted.time)
+  key = (market.text, posted.seq, posted.time)
   database.write(request, recorder.caller, (state, _) => {
     if state.snapshots.get(key) is some(earlier) {
       if earlier == snapshot { return http.empty(204) }
@@ -186,11 +187,11 @@ fn snapshot_of(orders: [Order]) -> Snapshot {
 fn withdraw_snapshot(
   recorder: Recorder,
   request: Request,
-  market: MarketName,
+  market: Market,
   seq: Seq,
   time: Timestamp,
 ) -> Response {
-  key = (market, seq, time)
+  key = (market.text, seq, time)
   database.write(request, recorder.caller, (state, _) => {
     if not state.snapshots.has(key) { fail error.not_found() }
     state.snapshots.remove(key)
@@ -199,14 +200,9 @@ fn withdraw_snapshot(
 }
 
 // The store reads each row that it removes, so a quiet night's snapshots may be too many for this.
-fn withdraw_snapshots(
-  recorder: Recorder,
-  request: Request,
-  market: MarketName,
-  seq: Seq,
-) -> Response {
+fn withdraw_snapshots(recorder: Recorder, request: Request, market: Market, seq: Seq) -> Response {
   database.write(request, recorder.caller, (state, _) => {
-    keys = state.snapshots.all().under((market, seq)).keys()
+    keys = state.snapshots.all().under((market.text, seq)).keys()
     if keys.is_empty() { fail error.not_found() }
     for key in keys { state.snapshots.remove(key) }
     http.empty(204)

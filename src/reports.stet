@@ -5,19 +5,20 @@ import time { Timestamp }
 import server/http { Request }
 import server/verbs { Verbs }
 import ./access { Analyst }
-import ./events { MarketName, OrderId, Seq }
+import ./events { OrderId, Seq }
 import ./fills { Fill, Horizon }
 import ./gaps { Gap }
 import ./history { Window }
+import ./markets { Market }
 import ./placements { Placement }
 import ./state { database, State }
 import ./statistics { Edges, Measure, Statistics }
 
 pub fn add_routes(edit router: http.Router<Text>) {
-  router.read("GET /markets/:market/gaps", list_gaps)
-  router.read("GET /markets/:market/placements", list_placements)
-  router.read("GET /markets/:market/fills", list_fills)
-  router.read("GET /markets/:market/statistics", show_statistics)
+  router.read("GET /markets/:market*/gaps", list_gaps)
+  router.read("GET /markets/:market*/placements", list_placements)
+  router.read("GET /markets/:market*/fills", list_fills)
+  router.read("GET /markets/:market*/statistics", show_statistics)
 }
 
 data Period is http.Query { from: Timestamp?, to: Timestamp? }
@@ -32,10 +33,10 @@ fn window_of(from: Timestamp?, to: Timestamp?, after: Seq? = none) -> Window {
 
 data Gaps is Json { gaps: List<Gap> }
 
-fn list_gaps(_: Analyst, request: Request, market: MarketName, period: Period) -> Gaps {
+fn list_gaps(_: Analyst, request: Request, market: Market, period: Period) -> Gaps {
   database.read(request, state => {
-    history.check_market(state, market)
-    Gaps { gaps: gaps.find(state, market, window_of(period.from, period.to)) }
+    history.check_market(state, market.text)
+    Gaps { gaps: gaps.find(state, market.text, window_of(period.from, period.to)) }
   })
 }
 
@@ -63,15 +64,15 @@ data Placements is Json { placements: List<Placement>, next: Int? }
 fn list_placements(
   analyst: Analyst,
   request: Request,
-  market: MarketName,
+  market: Market,
   query: PageQuery,
 ) -> Placements {
   database.read(request, state => {
-    history.check_market(state, market)
+    history.check_market(state, market.text)
     found = placements.track(
       state,
-      market,
-      query.own_orders(state, analyst, market),
+      market.text,
+      query.own_orders(state, analyst, market.text),
       query.window(),
       query.limit,
     )
@@ -88,14 +89,14 @@ data Fills is Json { fills: List<Fill>, next: Int? }
 fn list_fills(
   analyst: Analyst,
   request: Request,
-  market: MarketName,
+  market: Market,
   query: PageQuery,
   horizons: HorizonQuery,
 ) -> Fills {
   database.read(request, state => {
-    history.check_market(state, market)
-    own = query.own_orders(state, analyst, market)
-    found = fills.find(state, market, own, query.window(), horizons.after_ms, query.limit)
+    history.check_market(state, market.text)
+    own = query.own_orders(state, analyst, market.text)
+    found = fills.find(state, market.text, own, query.window(), horizons.after_ms, query.limit)
     next = if found.has_more { found.fills.last()?.seq } else { none }
     Fills { fills: found.fills, next }
   })
@@ -106,16 +107,16 @@ data BandQuery is http.Query { by: Measure = :orders_ahead, edge: Edges = [] }
 fn show_statistics(
   analyst: Analyst,
   request: Request,
-  market: MarketName,
+  market: Market,
   period: Period,
   bands: BandQuery,
   horizons: HorizonQuery,
 ) -> Statistics {
   edges: Edges = if bands.edge.is_empty() { bands.by.default_edges } else { bands.edge }
   database.read(request, state => {
-    history.check_market(state, market)
-    own = state.own_orders_in(analyst, market)
+    history.check_market(state, market.text)
+    own = state.own_orders_in(analyst, market.text)
     window = window_of(period.from, period.to)
-    statistics.report(state, market, own, window, bands.by, edges, horizons.after_ms)
+    statistics.report(state, market.text, own, window, bands.by, edges, horizons.after_ms)
   })
 }
