@@ -157,7 +157,7 @@ test "markets are kept apart" {
       expect analyst().get("/markets/{market}/book").status() == 404
       _ = recorder().post(
         "/markets/{market}/feeds/a/events",
-        `{"events":[{"seq":9,"time":"2020-01-01T00:00:00Z","type":"other"}]}`,
+        `{"events":[{"seq":9,"time":"2020-01-01T00:00:00Z","type":"other"},{"seq":10,"time":"2030-01-01T00:00:00Z","type":"other"}]}`,
       )
       expect recorder()
           .post(
