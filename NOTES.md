@@ -3,7 +3,11 @@
 ## Open questions about the spec
 - **How does an order grow or change price?** The spec lists no event that does either, but has a rule for both. There's an `amend` event for it. There's also an `other` event, so that a numbered message that doesn't touch the book isn't taken for a gap.
 - **What if the two feeds disagree?** Neither copy is believed, and the number counts as a gap. So does an event that can't be true, such as a trade of more than the order has left.
-- **What if a snapshot differs from the rebuilt book, with no gap before it?** The snapshot wins. Nothing says where the rebuilt book went wrong, so it's unknown only from its last event to that snapshot, and earlier answers stand.
+- **What if a snapshot differs from the rebuilt book, with no gap before it?** The snapshot wins. Nothing says where the rebuilt book went wrong, so it's unknown only from its last event to that snapshot, and earlier answers stand. So if a feed's only copy of an addition says 500 for 5, an order behind it is in the statistics with 500 ahead. The alternative is to make the whole stretch since the last snapshot unknown.
+- **What if a snapshot's time contradicts the events?** Neither is believed, so the book is unknown until a later snapshot that fits. If a recorder rounds every snapshot's time, much of a busy day is unknown. The alternative is to ignore such a snapshot, and take the events' word.
+- **What if the exchange's clock runs ahead for several events, and then steps back?** That happens at a leap second too. Only neighbors' times are compared, so the gap begins at the step, and the book before it is `known` for instants that later events also claim. The alternative is to make all of those instants unknown, and then one garbled time could blank the whole stretch between two snapshots.
+- **Can a wrong event be withdrawn?** Not now (rule 5). One stray event with a huge number leaves the end of the record unknown for good, though earlier instants are known. The alternative is a route that withdraws one feed's copy.
+- **Should `left_out` count the orders that have no placement?** It doesn't count those that joined inside a gap or came in the first snapshot, so it can be 0 when some of the firm's fills are in no statistic. The alternative is a count in `overall` alone, since they have no band.
 - **Is a market empty before event 1?** Orders may be carried over from the day before, so that isn't assumed. The book is unknown until the first snapshot, which may be an empty one at number 0.
 - **What's the "price movement" after a fill?** Here it's the midpoint of the best prices some time later, against the fill's price, and is positive if that's in the firm's favor.
 

@@ -58,7 +58,7 @@ Times are RFC 3339, to the nanosecond, and all from the exchange's clock. Prices
 | `GET /gaps?from&to` | When the book is unknown, and why |
 | `GET /placements?from&to&order` | Each stay of an own order in a line: what was `ahead` when it joined, how much was `filled`, and its `outcome`, which is `filled`, `canceled`, `requeued`, `waiting` or `unknown` |
 | `GET /fills?from&to&order&after_ms` | Each own fill, with the midpoint and the `gain` at each horizon. A move that isn't `measured` is `unknown`, `pending` (not yet recorded) or `one_sided` (no midpoint) |
-| `GET /statistics?from&to&by&edge&after_ms` | For the placements that began in the period, fill rates and mean gains, overall and in bands of place in line, with counts of what was `left_out` |
+| `GET /statistics?from&to&by&edge&after_ms` | For the placements that began in the period, fill rates and mean gains, overall and in bands of place in line, with counts of the placements and moves that were `left_out` |
 
 - Every parameter of a `GET` is optional. `at` includes that instant's events, and defaults to the end of the record. A period includes `from` and not `to`.
 - A book's `status` is `known`, `unknown` with a `reason`, or `provisional` if nothing later has been recorded.
@@ -67,7 +67,7 @@ Times are RFC 3339, to the nanosecond, and all from the exchange's clock. Prices
 - Placements and fills come `limit` at a time (1,000, and at most 10,000). If a reply has `next`, pass it as `after`.
 - An error is `{"error": CODE, "message": TEXT}`. `GET /healthz`, with no prefix, needs no token.
 
-A request replays from the last snapshot before the time that it asks about, and may take two minutes and 1 GiB. On four cores, the server took in 150,000 events a second, and statistics for a day of ten million took 8 seconds.
+A request replays from the last snapshot before the time that it asks about, and may take two minutes and 1 GiB. On four cores, the server took in 150,000 events a second, and statistics for a day of ten million took 8 seconds. Statistics for half a million placements fit in that memory, but nearly three million get 507, and need a shorter period. A long request may get 503 while the store merges its files, and can be sent again.
 
 ## What's proved, and what's tested
 The proofs are about calls that return. They take the store's word for reading and writing rows, and stop before a reply is turned into JSON.
@@ -79,8 +79,8 @@ The proofs are about calls that return. They take the store's word for reading a
 - For a given book, `/queue` lists each of the firm's waiting orders once, with exactly what's ahead of it and behind it.
 
 **Proved of a replay:**
-- The book after a snapshot is that snapshot: the same number, the same orders, and each line in the same order. If the events led to any other book, it's first marked unknown.
-- A snapshot whose time is out of order with the event on either side of it makes the book unknown. Finding those events, and checking both before and after the snapshot, is only tested.
+- The book after a snapshot is that snapshot: the same number, the same orders, and each line in the same order. If the events led to any other book, it's first marked unknown. That storing a posted snapshot keeps each line's order is only tested.
+- But a snapshot whose time is out of order with the event on either side of it makes the book unknown. Finding those events, and checking both before and after the snapshot, is only tested.
 - An event is applied only if it's the next number, the feeds don't disagree about it, it can have happened to the book, and it isn't earlier than the last. Such an event passes, unless it's later than what follows it, and then it does reach the book. Any other makes the book unknown, which it stays until a snapshot.
 - Picking the snapshot to start from and the rows that follow it, and where to stop, is only tested. So are the `reason` that's given, `provisional`, and `/gaps`.
 
