@@ -556,6 +556,17 @@ test "a snapshot whose time contradicts the events gives no book and no price" {
   })
 }
 
+test "a mistimed snapshot that's posted twice makes one gap on each side" {
+  with_server(() => {
+    _ = post_snapshot(0, 0, [])
+    record(1, [:other, :other])
+    for _ in 0..2 { _ = post_snapshot(1, 25, []) }
+    _ = post_snapshot(2, 30, [])
+    expect rows(ask("gaps?from={at(1)}"), "gaps", ["from", "until"])
+      == ["{at(10)} {at(25)}", "{at(25)} {at(30)}"]
+  })
+}
+
 test "the queue shows what's ahead of each own order, even one that's marked afterward" {
   with_server(() => {
     _ = post_snapshot(0, 0, [buy("x", 100, 5), buy("better", 101, 9), buy("mine", 100, 2)])

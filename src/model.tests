@@ -189,6 +189,7 @@ fn less(order: Order, part: Int) -> Order? {
 
 // Why the book can't be followed from the tick before into this one, if it can't.
 pub fn flaw(day: [Tick], at: Int) -> Text? {
+  if is_repeated_snapshot(day, at) { return none }
   if at > 0 and is_mistimed_snapshot(day, at - 1) { return "time_out_of_order" }
   tick = try day.get(at)
   if tick.action is none {
@@ -203,6 +204,12 @@ pub fn flaw(day: [Tick], at: Int) -> Text? {
     :replaced(_) => "impossible_event"
     :only_a | :only_b | :both => none
   }
+}
+
+// Two snapshots with one number and time are the same one, so no gap lies between them.
+fn is_repeated_snapshot(day: [Tick], at: Int) -> Bool {
+  (some(last), some(tick)) = (day.get(at - 1), day.get(at)) else return false
+  last.action is none and tick.action is none and last.time == tick.time
 }
 
 // An event's time has to lie between those of its neighbors in the record, and by the next
