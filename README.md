@@ -29,7 +29,7 @@ Each setting is a list of `name:token` pairs with commas between them. Use rando
     curl -H "$A" "$M/statistics?edge=1&after_ms=1000"   # 40% was filled, and gained 1.5 a unit
 
 ## Recording
-Every path begins with `/markets/NAME`. A market is one instrument with one run of event numbers, from 1, so use a new name when the numbers start again. It exists once it has an event or a snapshot. Percent-encode its name, as in `EUR%2FUSD`. A name with a control byte, or with `.` or `..` as a part between slashes, gets 400.
+Every path begins with `/markets/NAME`. A market is one instrument with one run of event numbers, from 1, so use a new name when the numbers start again. It exists once it has an event or a snapshot. Percent-encode its name, as in `EUR%2FUSD`. A name gets 400 if it has a control byte, or looks like a relative path, as `a/../b` and `.\b` do.
 
 | Recorder's route | What it does |
 |-|-|
@@ -52,7 +52,7 @@ Times are RFC 3339, to the nanosecond, and all from the exchange's clock. Prices
 | Analyst's route | What it does |
 |-|-|
 | `POST /own-orders` | Marks up to 10,000 ids as the firm's, before or after their events |
-| `DELETE /own-orders?order=ID` | Unmarks one. So does `DELETE /own-orders/ID`, if a path can carry the id |
+| `DELETE /own-orders?order=ID` | Unmarks one. So does `DELETE /own-orders/ID`, if the market's name has no slash or `%2F`, and the id could be a market's name |
 | `GET /book?at&levels` | The best `levels` prices on each side (10), each with its quantity and its line |
 | `GET /queue?at` | Each of the firm's waiting orders, with what's `ahead` of it and `behind` it at its price |
 | `GET /gaps?from&to` | When the book is unknown, and why |

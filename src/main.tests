@@ -193,6 +193,14 @@ test "an id that's padded with zero bytes can be unmarked" {
   })
 }
 
+test "a path unmarks an id, wherever its slashes are" {
+  id = each("a/b", "/a", "a/", "a//b")
+  with_server(() => {
+    mark_own([id])
+    expect analyst().delete("/markets/ACME/own-orders/{id.percent_encode()}").status() == 204
+  })
+}
+
 table Piece | text: Str {
   letter    | "é"
   slash     | "/"
@@ -222,16 +230,20 @@ test "any id can be marked, looked up and unmarked" (pieces: Pieces) {
 test "a market's name works on every route, unless no URL can carry it" (pieces: Pieces) {
   name = pieces.map(piece => piece.text).join("")
   is_ambiguous = pieces.any(piece => piece is :zero | :newline)
-    or name.split('/').any(part => part == "." or part == "..")
+    or name.replace("\\", "/").split('/').any(part => part == "." or part == "..")
   with_server(() => {
     for (client, method, path, body) in a_call_to_every_route() {
       status = client.call(method, "/markets/{name.percent_encode()}/{path}", body).status()
       expect if is_ambiguous { status == 400 } else { status is 200 | 204 }
     }
+
+    by_path = analyst().delete("/markets/{name.percent_encode()}/own-orders/x")
+    has_slash = pieces.any(piece => piece is :slash | :escaped)
+    expect by_path.status() == if is_ambiguous or has_slash { 400 } else { 204 }
   })
 }
 
-// Each of these succeeds, if they're made in order on a new market.
+// Each of these succeeds, if they're made in order on a new market. They leave x marked.
 fn a_call_to_every_route() -> List<(TestClient, Str, Str, Str)> {
   snapshot = `{"seq":0,"time":"2027-01-08T14:30:00Z","orders":[]}`
   event = `{"events":[{"seq":1,"time":"2027-01-08T14:30:00Z","type":"other"}]}`
@@ -249,7 +261,7 @@ fn a_call_to_every_route() -> List<(TestClient, Str, Str, Str)> {
     if method == "GET" { calls.push((analyst(), method, path, "")) }
   }
 
-  calls + [(analyst(), "DELETE", "own-orders/x", "")]
+  calls
 }
 
 fn set_up_desk(name: Str) -> Customer {

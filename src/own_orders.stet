@@ -12,7 +12,7 @@ import ./state { database }
 pub fn add_routes(edit router: http.Router<Text>) {
   router.with(http.Options { max_body: 1 << 20 }, group => {
     group.write("POST /markets/:market*/own-orders", mark)
-    group.write("DELETE /markets/:market*/own-orders/:order*", unmark_by_path)
+    group.write("DELETE /markets/:market/own-orders/:order*", unmark_by_path)
     group.write("DELETE /markets/:market*/own-orders", unmark_by_query)
   })
 }
@@ -27,16 +27,18 @@ fn mark(analyst: Analyst, request: Request, market: Market, marked: Marked) -> R
   })
 }
 
+// This takes no slash in the market's name. In a path that has two starred parts, the library
+// refuses an id that begins or ends with one.
 fn unmark_by_path(
   analyst: Analyst,
   request: Request,
-  market: Market,
+  market: Str,
   order: http.WithSlashes,
 ) -> Response {
   unmark(analyst, request, market, order.text)
 }
 
-// A path can't carry an id that has a control byte or a dot segment, but a query can.
+// This takes any market and any id, even one with a control byte or a dot segment.
 data Unmarked is http.Query { order: OrderId }
 
 fn unmark_by_query(
@@ -45,12 +47,12 @@ fn unmark_by_query(
   market: Market,
   query: Unmarked,
 ) -> Response {
-  unmark(analyst, request, market, query.order)
+  unmark(analyst, request, market.text, query.order)
 }
 
-fn unmark(analyst: Analyst, request: Request, market: Market, order: Str) -> Response {
+fn unmark(analyst: Analyst, request: Request, market: Str, order: Str) -> Response {
   database.write(request, analyst.caller, (state, _) => {
-    if not state.unmark(analyst, market.text, order) { fail error.not_found() }
+    if not state.unmark(analyst, market, order) { fail error.not_found() }
     http.empty(204)
   })
 }
