@@ -63,6 +63,7 @@ Times are RFC 3339, to the nanosecond, and all from the exchange's clock. Prices
 - Every parameter of a `GET` is optional. `at` includes that instant's events, and defaults to the end of the record. A period includes `from` and not `to`.
 - A book's `status` is `known`, `unknown` with a `reason`, or `provisional` if nothing later has been recorded.
 - `gain` is the midpoint less the fill's price for a buy, and the reverse for a sell. Repeat `after_ms` for up to 16 horizons (100, 1000, 10000 and 60000).
+- `/statistics` also has `own_orders`. Its `marked` is how many ids are marked in the market, and `without_placement` is how many of those have no placement that began in the period: an order that joined in a gap, came in a snapshot or joined only outside the period, or a mistyped id.
 - `by` is `orders_ahead` (the default) or `quantity_ahead`. Repeat `edge` for up to 64 rising places at which a new band begins.
 - Placements and fills come `limit` at a time (1,000, and at most 10,000). If a reply has `next`, pass it as `after`.
 - An error is `{"error": CODE, "message": TEXT}`. `GET /healthz`, with no prefix, needs no token.

@@ -223,7 +223,14 @@ fn check_fills(day: [Tick], period: Period) {
   )
 }
 
-data Statistics is Json { by: Text, overall: Summary, bands: List<Band> }
+data Statistics is Json {
+  by: Text,
+  own_orders: OwnOrderCounts,
+  overall: Summary,
+  bands: List<Band>,
+}
+
+data OwnOrderCounts { marked: Int, without_placement: Int }
 data Summary { fill_rates: FillRates, moves: List<MeanMove> }
 data Band { from: Int, below: Int?, fill_rates: FillRates, moves: List<MeanMove> }
 
@@ -261,9 +268,14 @@ fn check_statistics(day: [Tick], period: Period, by: Str, edges: [Int]) {
     Band { from: edges.get(band - 1) else 0, below: edges.get(band), fill_rates, moves }
   })
 
+  own_orders = OwnOrderCounts {
+    marked: model.own.size,
+    without_placement: model.own.count(id => stays.all(stay => stay.place.order.order != id)),
+  }
+
   edge_query = edges.map(edge => "edge={edge}").join("&")
   expect answer<Statistics>("statistics?by={by}&{edge_query}&{horizon_query}&{period.query()}")
-    == Statistics { by, overall: summary_of(day, stays), bands }
+    == Statistics { by, own_orders, overall: summary_of(day, stays), bands }
 }
 
 fn summary_of(day: [Tick], stays: [Stay]) -> Summary {

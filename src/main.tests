@@ -751,6 +751,38 @@ test "statistics are by place in line, and leave out what a gap cut off" {
   })
 }
 
+fn own_order_counts(query: Str) -> (Int, Int) {
+  reply = ask("statistics?{query}")
+  (reply.int_at("own_orders.marked"), reply.int_at("own_orders.without_placement"))
+}
+
+test "statistics count each marked id that has no placement in the period, once" {
+  with_server(() => {
+    mark_own(["carried", "reused", "cut", "in gap", "waiting", "typo"])
+    mark_own(["reused", "typo"])
+    _ = analyst().post("/markets/ACME2/own-orders", `{"orders":["elsewhere"]}`)
+    record(1, [
+      :add(buy("reused", 100, 1)),
+      amend("reused", 100, 2),
+      cancel("reused"),
+      :add(buy("reused", 100, 1)),
+      :add(buy("cut", 100, 1)),
+    ])
+
+    record(7, [:add(buy("in gap", 100, 1)), :add(buy("waiting", 100, 1))])
+    expect own_order_counts("") == (6, 6)
+
+    _ = post_snapshot(0, 0, [buy("carried", 100, 1)])
+    _ = post_snapshot(7, 75, [buy("carried", 100, 1), buy("in gap", 100, 1)])
+    expect ask("statistics").json_at("own_orders") == `{"marked":6,"without_placement":3}`
+    expect own_order_counts("from={at(50)}") == (6, 4)
+    expect own_order_counts("to={at(50)}") == (6, 5)
+
+    _ = analyst().delete("/markets/ACME/own-orders/typo")
+    expect own_order_counts("") == (5, 2)
+  })
+}
+
 test "every answer agrees with a plain exchange, however its record arrives" (seed: u64) {
   var rng = random.new(seed)
   day = model.random_day(edit rng)

@@ -29,7 +29,7 @@ pub data Placement {
 
 // Collects the first `limit` placements that begin in a window.
 pub type Tracker {
-  own: Set<Text>,
+  pub readonly own: Set<Text>,
   window: Window,
   limit: Int,
   pub readonly placements: List<Placement> = [],

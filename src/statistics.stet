@@ -30,7 +30,15 @@ fn Measure.of(self, ahead: Depth) -> Int {
   }
 }
 
-pub data Statistics is Json { by: Measure, overall: Summary, bands: List<Band> }
+pub data Statistics is Json {
+  by: Measure,
+  own_orders: OwnOrderCounts,
+  overall: Summary,
+  bands: List<Band>,
+}
+
+// How many ids are marked, and how many of those are in no other count.
+pub data OwnOrderCounts { marked: Int, without_placement: Int }
 
 // The places from `from` up to, but not including, `below`. The last band has no end.
 pub data Band { from: Int, below: Int?, summary: format.Flat<Summary> }
@@ -46,6 +54,11 @@ pub fn report(
   horizons: [Horizon],
 ) -> Statistics {
   by_bands(sample(state, market, own, window, horizons), by, edges, horizons)
+}
+
+fn count_own(own: Set<Text>, placements: [Placement]) -> OwnOrderCounts {
+  placed = Set.of(placements.map(it => it.order[..]))
+  OwnOrderCounts { marked: own.size, without_placement: own.count(id => not placed.has(id)) }
 }
 
 fn by_bands(sample: Sample, by: Measure, edges: Edges, horizons: [Horizon]) -> Statistics {
@@ -73,7 +86,7 @@ fn by_bands(sample: Sample, by: Measure, edges: Edges, horizons: [Horizon]) -> S
     }
   }
 
-  Sample { placements, fills } = sample
+  Sample { own_orders, placements, fills } = sample
   var bands = List<Band>()
   for at in 0..edges.size + 1 {
     invariant bands.size == at
@@ -101,7 +114,7 @@ fn by_bands(sample: Sample, by: Measure, edges: Edges, horizons: [Horizon]) -> S
     bands.push(next)
   }
 
-  Statistics { by, overall: summarize(placements, fills, horizons), bands }
+  Statistics { by, own_orders, overall: summarize(placements, fills, horizons), bands }
 }
 
 // A total over the bands before the one at `at`.
@@ -196,7 +209,11 @@ spec fn Band.has(self, ahead: Depth, by: Measure) -> Bool {
 }
 
 // The placements that begin in a window, and their fills.
-data Sample { placements: List<Placement> = [], fills: List<PlacedFill> = [] }
+data Sample {
+  own_orders: OwnOrderCounts,
+  placements: List<Placement> = [],
+  fills: List<PlacedFill> = [],
+}
 
 spec fn Sample.is_sound(self, horizons: [Horizon]) -> Bool {
   (every placement in @placements { is_sound(placement) }) and every it in @fills {
@@ -213,7 +230,8 @@ fn sample(
 ) -> Sample {
   claim result.is_sound(horizons)
 
-  var player = history.player_for(state, market, window) else return Sample {}
+  var player = history.player_for(state, market, window)
+    else return Sample { own_orders: count_own(own, []) }
   var tracker = Tracker(own, window, limit: Int.max_value()), aging = Aging(horizons)
   var aheads = List<Depth>()  // for each of `aging.fills`
   is_at_end = player.play(state, (replay, next) => {
@@ -236,7 +254,8 @@ fn sample(
   }
 
   fills = List.filled_by(aheads.size, i => PlacedFill { fill: aging.fills[i], ahead: aheads[i] })
-  Sample { placements: tracker.placements, fills }
+  own_orders = count_own(tracker.own, tracker.placements)
+  Sample { own_orders, placements: tracker.placements, fills }
 }
 
 fn is_in_band(place: Int, from: Int, below: Int?) -> Bool {

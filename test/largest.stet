@@ -126,6 +126,9 @@ fn check_reports() {
   statistics = ask("/markets/M/statistics")
   left_out = statistics.at("overall").at("fill_rates").at("left_out")
   check("the count of waiting placements", left_out.at("waiting").int(), batch_size)
+  own_orders = statistics.at("own_orders")
+  check("the count of marked ids", own_orders.at("marked").int(), batch_size)
+  check("the count without a placement", own_orders.at("without_placement").int(), 0)
 
   gaps = ask("/markets/M/gaps")
   check("the count of gaps", gaps.at("gaps").items().count(), 1)
