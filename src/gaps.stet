@@ -3,6 +3,7 @@ import time { Timestamp }
 import ./history { Window }
 import ./replay { Reason, Replay }
 import ./state { State }
+import ./timeline
 
 // The book is unknown from `from`, the time of event `after_seq`, until the snapshot at `until`.
 // The first gap has no beginning, and one that no snapshot has followed yet has no end.
@@ -10,8 +11,8 @@ pub data Gap { reason: Reason, after_seq: Int?, from: Timestamp?, until: Timesta
 
 // Returns the gaps that touch the window, in order.
 pub fn find(state: State, market: Str, window: Window) -> List<Gap> {
-  first = history.first_snapshot(state, market)
-  var gaps: List<Gap> = [Gap { reason: :no_snapshot, after_seq: none, from: none, until: first?.2 }]
+  until = timeline.first(state, market)?.timing.time
+  var gaps: List<Gap> = [Gap { reason: :no_snapshot, after_seq: none, from: none, until }]
   var player = history.player_for(state, market, window) else return gaps
   is_at_end = player.play(state, (replay, next) => {
     if gap_at(replay, until: next.time) is some(gap) { gaps.push(gap) }

@@ -3,16 +3,17 @@ import error
 import time { Timestamp }
 import server/store
 import ./events { Copies, Event }
-import ./replay { Neighbors, Replay }
+import ./replay { Replay }
 import ./state { Snapshot, SnapshotKey, State }
+import ./timeline { Timed }
 
 // A replay of one market. `snapshot` is the last that it has reached.
-pub type Player { snapshot: SnapshotKey, pub readonly replay: Replay }
+pub type Player { snapshot: Timed, pub readonly replay: Replay }
 
-fn Player.new(state: State, start: SnapshotKey) -> Player {
-  (_, seq, time) = start
-  var replay = Replay.from_snapshot(seq, time, snapshot(state, start).orders)
-  replay.screen_time(time, neighbors_of(state, start))
+fn Player.new(state: State, start: Timed) -> Player {
+  Timed { key, timing } = start
+  var replay = Replay.from_snapshot(key.1, timing.time, snapshot(state, key).orders)
+  replay.screen_time(timing)
   Player { snapshot: start, replay }
 }
 
@@ -21,23 +22,23 @@ fn Player.new(state: State, start: SnapshotKey) -> Player {
 // single step, whose book is unknown. Returns true if the record ran out before the watcher had
 // seen enough.
 pub fn Player.play(edit self, state: State, watch: fn(Replay, Event) -> Bool) -> Bool {
-  market = copy @snapshot.0
+  market = copy @snapshot.key.0
   loop {
-    next = state.snapshots.all().under(market).after(@snapshot).limit(1).keys().first()
+    next = timeline.next(state, @snapshot)
     if not play_events(state, market, edit @replay, next, watch) { return false }
 
-    key = next else return true
-    (_, seq, time) = key
+    reached = next else return true
+    Timed { key, timing } = reached
+    (seq, time) = (key.1, timing.time)
     if time < @replay.time { panic("`State.rules` keeps the snapshots in order") }
     orders = snapshot(state, key).orders
-    neighbors = neighbors_of(state, key)
     @replay.screen_snapshot(seq, orders)
-    @replay.screen_time(time, neighbors)
+    @replay.screen_time(timing)
     if not watch(@replay, Event { time, action: :other }) { return false }
 
     @replay.resume(seq, time, orders)
-    @replay.screen_time(time, neighbors)
-    @snapshot = key
+    @replay.screen_time(timing)
+    @snapshot = reached
   }
 }
 
@@ -46,14 +47,14 @@ fn play_events(
   state: State,
   market: Str,
   edit replay: Replay,
-  end: SnapshotKey?,
+  end: Timed?,
   watch: fn(Replay, Event) -> Bool,
 ) -> Bool {
-  last_seq = end?.1 else Int.max_value()
+  last_seq = end?.key.1 else Int.max_value()
   var rows = Rows(state.events.all().after((market, replay.seq)).through((market, last_seq)))
   while rows.next() is some((seq, copies)) {
     // If two events' times are out of order, either may be the wrong one, so neither is believed.
-    latest = earlier_of(end?.2, rows.upcoming?.1.agreed()?.time)
+    latest = earlier_of(end?.timing.time, rows.upcoming?.1.agreed()?.time)
     event = replay.screen_event(seq, copies, latest) else break
     if not watch(replay, event) { return false }
     replay.apply(event)
@@ -87,22 +88,18 @@ fn snapshot(state: State, key: SnapshotKey) -> Snapshot {
   state.snapshots.get(key) else panic("the key came from this table")
 }
 
-fn neighbors_of(state: State, key: SnapshotKey) -> Neighbors {
-  (market, seq, _) = key
-  before = state.events.all().under(market).through((market, seq)).reversed().limit(1).values()
-  after = state.events.all().under(market).after((market, seq)).limit(1).values()
-  Neighbors { before: before.first(), after: after.first() }
-}
-
 // `is_at_end` is true if nothing later has been recorded.
 pub data Played { replay: Replay, is_at_end: Bool }
 
 // The market as it stood at an instant, including what happened in that instant. With no instant,
 // it's as the record ends. Returns none if there's no snapshot that early.
 pub fn play_until(state: State, market: Str, instant: Timestamp?) -> Played? {
-  var snapshots = state.snapshots.all_by(it => it.time).under(market)
-  if instant is some(time) { snapshots = snapshots.through((market, time)) }
-  var player = Player(state, try snapshots.reversed().limit(1).keys().first())
+  start = match instant {
+    some(time) => timeline.last_by(state, market, time, includes_end: true)
+    none => timeline.last_through(state, market, Int.max_value())
+  }
+
+  var player = Player(state, try start)
   is_at_end = player.play(state, (_, next) => not (instant is some(time) and next.time > time))
   Played { replay: player.replay, is_at_end }
 }
@@ -125,26 +122,23 @@ pub fn Window.ends_by(self, time: Timestamp) -> Bool { @to is some(to) and to <=
 
 // A player at the last snapshot before the window, or else at the market's first, if it has any.
 pub fn player_for(state: State, market: Str, window: Window) -> Player? {
-  var start = try first_snapshot(state, market)
-  if window.from is some(from) {
-    earlier = state.snapshots.all_by(it => it.time).under(market).before((market, from))
-    if earlier.reversed().limit(1).keys() is [key] { start = key }
+  var start = try timeline.first(state, market)
+  if window.from is some(from)
+      and timeline.last_by(state, market, from, includes_end: false) is some(found) {
+    start = found
   }
 
-  if window.after is some(after) {
-    earlier = state.snapshots.all().under(market).through((market, after))
-    if earlier.reversed().limit(1).keys() is [key] and key > start { start = key }
+  if window.after is some(after)
+      and timeline.last_through(state, market, after) is some(found)
+      and found.key > start.key {
+    start = found
   }
 
   Player(state, start)
 }
 
-pub fn first_snapshot(state: State, market: Str) -> SnapshotKey? {
-  state.snapshots.all().under(market).limit(1).keys().first()
-}
-
 // Fails with 404 unless a recorder has posted something to this market.
 pub fn check_market(state: State, market: Str) {
   has_events = not state.events.all().under(market).limit(1).keys().is_empty()
-  if not has_events and first_snapshot(state, market) is none { fail error.not_found() }
+  if not has_events and timeline.first(state, market) is none { fail error.not_found() }
 }

@@ -3,6 +3,7 @@ import json { Json }
 import time { Timestamp }
 import ./book { Book, is_applied, is_as_listed }
 import ./events { Copies, Event, Feed, Order }
+import ./timing { Timing }
 
 // Why a book is unknown.
 pub type Reason =
@@ -113,28 +114,13 @@ pub fn Replay.screen_snapshot(edit self, seq: Int, orders: [Order]) {
   }
 }
 
-// The recorded events on either side of a snapshot, by number.
-pub data Neighbors { before: Copies?, after: Copies? }
-
-// Marks the book unknown if a snapshot's time is out of order with a neighbor's. Either may be the
-// wrong one, so this goes for the books on both sides of the snapshot.
-pub fn Replay.screen_time(edit self, time: Timestamp, neighbors: Neighbors) {
+// Marks the book unknown if a snapshot's time is doubted. The events' times may be the wrong ones,
+// so this goes for the books on both sides of the snapshot.
+pub fn Replay.screen_time(edit self, timing: Timing) {
   claim @seq == old @seq and @time == old @time
-  claim if neighbors.contradict(time) { @book is :unknown(_) } else { identical(self, old self) }
+  claim if timing.is_doubted { @book is :unknown(_) } else { identical(self, old self) }
 
-  is_early = neighbors.before is some(copies) and copies.all(event => event.time > time)
-  is_late = neighbors.after is some(copies) and copies.all(event => event.time < time)
-  if (is_early or is_late) and @book is :known(_) { @book = :unknown(:time_out_of_order) }
-}
-
-// No feed's copy of some neighbor lies on its own side of this time.
-spec fn Neighbors.contradict(self, time: Timestamp) -> Bool {
-  (@before is some(copies) and every feed: Feed {
-    if copies.from_feed(feed) is some(event) { event.time > time } else { true }
-  })
-    or (@after is some(copies) and every feed: Feed {
-      if copies.from_feed(feed) is some(event) { event.time < time } else { true }
-    })
+  if timing.is_doubted and @book is :known(_) { @book = :unknown(:time_out_of_order) }
 }
 
 // Goes on from the snapshot that `screen_snapshot` was just given.
