@@ -8,13 +8,13 @@ import ./state { Snapshot, SnapshotKey, State }
 import ./timeline { Timed }
 
 // A replay of one market. `snapshot` is the last that it has reached.
-pub type Player { snapshot: Timed, pub readonly replay: Replay }
+pub type Player { snapshot: SnapshotKey, pub readonly replay: Replay }
 
 fn Player.new(state: State, start: Timed) -> Player {
   Timed { key, timing } = start
   var replay = Replay.from_snapshot(key.1, timing.time, snapshot(state, key).orders)
   replay.screen_time(timing)
-  Player { snapshot: start, replay }
+  Player { snapshot: key, replay }
 }
 
 // Plays on. `watch` is called before each step, with the book as it stood until then, and returns
@@ -22,15 +22,13 @@ fn Player.new(state: State, start: Timed) -> Player {
 // single step, whose book is unknown. Returns true if the record ran out before the watcher had
 // seen enough.
 pub fn Player.play(edit self, state: State, watch: fn(Replay, Event) -> Bool) -> Bool {
-  market = copy @snapshot.key.0
+  market = copy @snapshot.0
   loop {
-    next = timeline.next(state, @snapshot)
+    next = timeline.next(state, @snapshot, @replay.time)
     if not play_events(state, market, edit @replay, next, watch) { return false }
 
-    reached = next else return true
-    Timed { key, timing } = reached
+    Timed { key, timing } = next else return true
     (seq, time) = (key.1, timing.time)
-    if time < @replay.time { panic("`State.rules` keeps the snapshots in order") }
     orders = snapshot(state, key).orders
     @replay.screen_snapshot(seq, orders)
     @replay.screen_time(timing)
@@ -38,7 +36,7 @@ pub fn Player.play(edit self, state: State, watch: fn(Replay, Event) -> Bool) ->
 
     @replay.resume(seq, time, orders)
     @replay.screen_time(timing)
-    @snapshot = reached
+    @snapshot = key
   }
 }
 

@@ -579,6 +579,114 @@ test "a mistimed snapshot that's posted twice makes one gap on each side" {
   })
 }
 
+// A time in whole seconds and microseconds.
+fn at_micros(seconds: Int, micros: Int) -> Timestamp {
+  at_nanos(seconds * desk.second + micros * 1000)
+}
+
+// A short day's events, none of which falls on a whole millisecond but the last.
+fn short_day() -> List<(Int, Timestamp, Action)> {
+  [
+    (1, at_micros(1, 400), :add(buy("ours", 100, 10))),
+    (2, at_micros(2, 400), trade("b1", 30)),
+    (3, at_micros(3, 400), trade("ours", 4)),
+    (4, at(9), cancel("ours")),
+  ]
+}
+
+// Posts that day, with snapshot 2 at this time, and without the event that's numbered `lost`.
+fn post_short_day(time: Timestamp, lost: Int? = none, events_come_first: Bool = true) {
+  events = short_day().filter(event => event.0 != lost)
+  mark_own(["ours"])
+  if events_come_first { _ = post_timed_events("a", events) }
+  _ = post_snapshot(0, 0, [buy("b1", 100, 30), sell("s1", 103, 50)])
+  expect post_timed_snapshot(2, time, [buy("ours", 100, 10), sell("s1", 103, 50)]).status() == 204
+  if not events_come_first { _ = post_timed_events("a", events) }
+}
+
+// The status, the last event, and what's left of our order and ahead of it.
+fn standing_at(time: Timestamp) -> Text {
+  reply = ask("queue?at={time}")
+  [ours] = rows(reply, "book.own_orders", ["quantity", "ahead.quantity"]) else panic("it's waiting")
+  "{reply.text_at("status")} {reply.int_at("seq")} {ours}"
+}
+
+fn expect_whole_short_day() {
+  expect rows(ask("gaps"), "gaps", ["reason"]) == ["no_snapshot"]
+  expect standing_at(at_micros(2, 200)) == "known 1 10 30"
+  expect standing_at(at_micros(2, 400)) == "known 2 10 0"
+  expect standing_at(at_micros(3, 20_000)) == "known 3 6 0"
+
+  statistics = ask("statistics?after_ms=1000")
+  expect statistics.int_at("overall.fill_rates.placements") == 1
+  expect statistics.json_at("overall.fill_rates.by_quantity") == "0.4"
+  expect statistics.json_at("overall.moves.0.mean_gain") == "1.5"
+  expect own_order_counts("") == (1, 0)
+}
+
+test "a snapshot that's off by a second or less takes its event's time, whichever came first" {
+  time = each(at(2), at_micros(3, 50_000), at_micros(1, 400), at_micros(4, 400))
+  events_come_first = each(true, false)
+  with_server(() => {
+    post_short_day(time, events_come_first: events_come_first)
+    expect_whole_short_day()
+  })
+}
+
+test "a snapshot that's off by a nanosecond more is doubted" {
+  nanos = each(1_000_399_999, 4_000_400_001)
+  with_server(() => {
+    post_short_day(at_nanos(nanos))
+    expect verdict_at(5) == "time_out_of_order"
+  })
+}
+
+test "a gap lasts until a snapshot's moved time, and an order that joined in it is counted" {
+  with_server(() => {
+    post_short_day(at(2), lost: 1)
+    expect rows(ask("gaps?from={at(1)}"), "gaps", ["reason", "from", "until"])
+      == ["missing_event {at(0)} {at_micros(2, 400)}"]
+    expect ask("queue?at={at_micros(2, 200)}").text_at("status") == "unknown"
+    expect standing_at(at_micros(2, 400)) == "known 2 10 0"
+    expect rows(ask("fills"), "fills", ["quantity"]) == ["4"]
+    expect ask("statistics").int_at("overall.fill_rates.placements") == 0
+    expect own_order_counts("") == (1, 1)
+
+    _ = post_timed_events("b", short_day()[..1])
+    expect_whole_short_day()
+  })
+}
+
+test "a snapshot isn't moved to an event that's lost or disputed" {
+  is_lost = each(true, false)
+  with_server(() => {
+    if is_lost {
+      post_short_day(at(1), lost: 2)
+    } else {
+      post_short_day(at(2))
+      _ = post_timed_events("b", [(2, at_micros(2, 400), trade("b1", 29))])
+    }
+
+    expect verdict_at(5) == "time_out_of_order"
+  })
+}
+
+test "a moved snapshot is withdrawn by the time that it was posted with" {
+  with_server(() => {
+    post_short_day(at(2))
+    expect recorder().delete("/markets/ACME/snapshots/2/{at_micros(2, 400)}").status() == 404
+    expect recorder().delete("/markets/ACME/snapshots/2/{at(2)}").status() == 204
+  })
+}
+
+test "an order from the first snapshot, a mistyped id and an earlier order have no placement" {
+  with_server(() => {
+    post_short_day(at(2))
+    mark_own(["b1", "typo"])
+    expect own_order_counts("") == (3, 2) and own_order_counts("from={at(2)}") == (3, 3)
+  })
+}
+
 test "the queue shows what's ahead of each own order, even one that's marked afterward" {
   with_server(() => {
     _ = post_snapshot(0, 0, [buy("x", 100, 5), buy("better", 101, 9), buy("mine", 100, 2)])
@@ -789,7 +897,7 @@ test "every answer agrees with a plain exchange, however its record arrives" (se
   with_server(() => {
     deliver(edit rng, day)
     mark_own(model.own)
-    answers.check_all(edit rng, day)
+    answers.check_all(edit rng, model.as_counted(day))
   })
 }
 
@@ -800,12 +908,16 @@ test "whichever time is wrong, a book that's shown has just the events up to its
   var rng = random.new(seed)
   day = model.sound_day(edit rng)
   posted = model.with_wrong_time(edit rng, day)
+
+  // If only snapshots contradict an event, by a second or less, it can't be told from a right one.
+  truth = if model.could_be_sound(posted) { posted } else { day }
   with_server(() => {
     deliver(edit rng, posted)
     for time in Set.of((day + posted).flat_map(tick => [tick.time - 1, tick.time])) {
-      truth = day.last_where(tick => tick.time <= time) else continue
       reply = ask("book?at={at_nanos(time)}")
-      if reply.text_at("status") != "unknown" { expect reply.int_at("seq") == truth.seq }
+      if reply.text_at("status") != "unknown" {
+        expect reply.int_at("seq") == model.seq_at(truth, time)
+      }
     }
   })
 }

@@ -27,8 +27,9 @@ pub data Tick {
   orders: List<Order>,
   action: Action? = none,
   delivery: Delivery = :both,
-  joined: Text? = none,   // the order that went to the back of a line
-  differs: Bool = false,  // whether it's a snapshot that the events don't lead to
+  joined: Text? = none,        // the order that went to the back of a line
+  differs: Bool = false,       // whether it's a snapshot that the events don't lead to
+  is_overtaken: Bool = false,  // whether it's a snapshot that an earlier one has moved past
 }
 
 // A day may begin and end with a snapshot, an event or a gap. One with few prices has long lines.
@@ -46,8 +47,7 @@ pub fn random_day(edit rng: random.Rng) -> List<Tick> {
         Tick { seq: last.seq, time: clock, orders, differs: true }
       }
       9 | 10 => {
-        error =
-          (if rng.below(2) == 0 { 1 } else { -1 }) * [1, millisecond, 9 * second][rng.below(3)]
+        error = signed(edit rng, [1, millisecond, 9 * second])
         random_event(edit rng, last, clock + error, traded)
       }
       else => random_event(edit rng, last, clock, traded)
@@ -83,7 +83,7 @@ pub fn sound_day(edit rng: random.Rng) -> List<Tick> {
 pub fn with_wrong_time(edit rng: random.Rng, day: [Tick]) -> List<Tick> {
   loop {
     at = rng.below(day.size)
-    time = day[rng.below(day.size)].time + [-9 * second, -1, 0, 1, 9 * second][rng.below(5)]
+    time = day[rng.below(day.size)].time + signed(edit rng, [0, 1, second, second + 1, 9 * second])
     (earlier, wrong, later) = (day[..at], Tick { ..day[at], time }, day[at + 1..])
 
     // A wrong snapshot keeps out the ones that it contradicts.
@@ -98,6 +98,27 @@ pub fn with_wrong_time(edit rng: random.Rng, day: [Tick]) -> List<Tick> {
       return earlier + [wrong] + later
     }
   }
+}
+
+fn signed(edit rng: random.Rng, sizes: [Int]) -> Int {
+  (if rng.below(2) == 0 { 1 } else { -1 }) * sizes[rng.below(sizes.size)]
+}
+
+// Whether this could be the record of a sound day whose snapshots are off by a second or less.
+pub fn could_be_sound(posted: [Tick]) -> Bool {
+  posted.all(earlier => posted.all(later => {
+    match (earlier.action, later.action) {
+      (some(_), some(_)) => earlier.seq >= later.seq or earlier.time <= later.time
+      (some(_), none) => earlier.seq > later.seq or earlier.time <= later.time + second
+      (none, some(_)) => earlier.seq >= later.seq or earlier.time <= later.time + second
+      (none, none) => true
+    }
+  }))
+}
+
+// The number of the last event up to an instant.
+pub fn seq_at(day: [Tick], time: Int) -> Int {
+  day.last_where(tick => tick.action is not none and tick.time <= time)?.seq else 0
 }
 
 // A book that differs from this one in a single way.
@@ -187,9 +208,38 @@ fn less(order: Order, part: Int) -> Order? {
   if part == order.quantity { none } else { Order { ..order, quantity: order.quantity - part } }
 }
 
+// The day with each snapshot at the time that it counts as taken. The functions below take this.
+pub fn as_counted(posted: [Tick]) -> List<Tick> {
+  var day = List<Tick>(), latest = Int.min_value()
+  for at, tick in posted {
+    if tick.action is not none {
+      day.push(tick)
+    } else if not is_repeated_snapshot(posted, at) {
+      time = moved_time(posted, at) else tick.time
+      latest = max(latest, time)
+      day.push(Tick { ..tick, time: latest, is_overtaken: time < latest })
+    }
+  }
+
+  day
+}
+
+fn moved_time(day: [Tick], at: Int) -> Int? {
+  snapshot = day[at]
+  for i, event in day {
+    if not is_recorded_event(event) or event.delivery is :garbled_on_b { continue }
+    is_passed = (event.seq == snapshot.seq and snapshot.time < event.time)
+      or (event.seq == snapshot.seq + 1 and snapshot.time > event.time)
+    if is_passed and (event.time - snapshot.time).abs() <= second and not is_out_of_order(day, i) {
+      return event.time
+    }
+  }
+
+  none
+}
+
 // Why the book can't be followed from the tick before into this one, if it can't.
 pub fn flaw(day: [Tick], at: Int) -> Text? {
-  if is_repeated_snapshot(day, at) { return none }
   if at > 0 and is_mistimed_snapshot(day, at - 1) { return "time_out_of_order" }
   tick = try day.get(at)
   if tick.action is none {
@@ -222,13 +272,16 @@ fn is_mistimed(day: [Tick], at: Int) -> Bool {
     or later.any(tick => tick.action is none and tick.time < time)
 }
 
-// A snapshot's time has to lie between those of the nearest events in the record. Both copies of a
-// garbled one have the same time.
 fn is_mistimed_snapshot(day: [Tick], at: Int) -> Bool {
+  day[at].action is none and (day[at].is_overtaken or is_out_of_order(day, at))
+}
+
+// Whether a tick's time lies outside those of the nearest events in the record. Both copies of a
+// garbled one have the same time.
+fn is_out_of_order(day: [Tick], at: Int) -> Bool {
   time = day[at].time
-  day[at].action is none
-    and ((day[..at].last_where(is_recorded_event) is some(tick) and tick.time > time)
-      or (day[at..].first_where(is_recorded_event) is some(tick) and tick.time < time))
+  (day[..at].last_where(is_recorded_event) is some(tick) and tick.time > time)
+    or (day[at + 1..].first_where(is_recorded_event) is some(tick) and tick.time < time)
 }
 
 fn is_recorded_event(tick: Tick) -> Bool {
