@@ -671,6 +671,74 @@ test "a snapshot isn't moved to an event that's lost or disputed" {
   })
 }
 
+test "a snapshot isn't moved to an event that's out of order with a neighbor" {
+  // The events' times and snapshot 2's, in tenths of a second. No snapshot is far from its event.
+  (times, snapshot) = each(
+    ([10, 25, 24, 40], 23),
+    ([10, 25, 24, 40], 26),
+    ([25, 24, 30, 40], 23),
+    ([10, 20, 35, 34], 36),
+  )
+  with_server(() => {
+    _ = post_snapshot(0, 0, [])
+    _ = post_timed_events("a", List.filled_by(4, i => (i + 1, at_tenths(times[i]), Action.other)))
+    _ = post_timed_snapshot(2, at_tenths(snapshot), [])
+    expect ask("gaps").text_at("gaps.2.from") == "{at_tenths(snapshot)}"
+    expect ask("book?at={at_tenths(34)}").text_at("reason") == "time_out_of_order"
+  })
+}
+
+fn at_tenths(tenths: Int) -> Timestamp { at_nanos(tenths * 100 * desk.millisecond) }
+
+test "a snapshot that another is moved past is doubted, whatever period is asked for" {
+  with_server(() => {
+    _ = post_snapshot(0, 0, [])
+    _ = post_timed_events("a", [(1, at_tenths(15), :other), (4, at(4), :other), (5, at(6), :other)])
+    for (seq, tenths) in [(1, 10), (2, 11), (3, 12), (4, 50)] {
+      expect post_timed_snapshot(seq, at_tenths(tenths), []).status() == 204
+    }
+
+    moved = "{at_tenths(15)}"
+    last = "time_out_of_order 3 {moved} {at(5)}"
+    all: List<Text> = [
+      "missing_event 1 {moved} {moved}",
+      "time_out_of_order 2 {moved} {moved}",
+      last,
+    ]
+    fields = ["reason", "after_seq", "from", "until"]
+    for tenths in 1..=15 {
+      expect rows(ask("gaps?from={at_tenths(tenths)}"), "gaps", fields) == all
+    }
+
+    expect rows(ask("gaps?from={at(3)}"), "gaps", fields) == [last]
+    expect ask("book?at={at_tenths(14)}").text_at("status") == "known"
+    expect verdict_at(2) == "time_out_of_order" and verdict_at(5) == "known"
+  })
+}
+
+test "a moved snapshot is still compared with the rebuilt book" {
+  with_server(() => {
+    post_short_day(at(2))
+    _ = post_timed_snapshot(2, at_micros(3, 50_000), [buy("ours", 100, 9)])
+    expect rows(ask("gaps?from={at(1)}"), "gaps", ["reason", "from", "until"])
+      == ["snapshot_mismatch {at_micros(2, 400)} {at_micros(3, 400)}"]
+  })
+}
+
+test "a snapshot is moved at the first and the last times that can be written" {
+  (posted, event) = each(
+    ("0000-01-01T00:00:00Z", "0000-01-01T00:00:00.5Z"),
+    ("9999-12-31T23:59:59.5Z", "9999-12-31T23:59:59.999999999Z"),
+  )
+
+  with_server(() => {
+    _ = post_timed_events("a", [(1, Timestamp.parse(event), :other)])
+    _ = post_timed_snapshot(1, Timestamp.parse(posted), [])
+    expect ask("book?at={posted}").text_at("reason") == "no_snapshot"
+    expect ask("book?at={event}").text_at("status") == "provisional"
+  })
+}
+
 test "a moved snapshot is withdrawn by the time that it was posted with" {
   with_server(() => {
     post_short_day(at(2))
@@ -901,6 +969,53 @@ test "every answer agrees with a plain exchange, however its record arrives" (se
   })
 }
 
+test "every answer agrees with a plain exchange when snapshots' times are off too" (seed: u64) {
+  var rng = random.new(seed)
+  day = model.random_day(edit rng)
+  errors = model.small_errors + [desk.second + 1, 2 * desk.second]
+  posted = model.with_snapshots_off(edit rng, day, errors)
+  with_server(() => {
+    deliver(edit rng, posted)
+    mark_own(model.own)
+    answers.check_all(edit rng, model.as_counted(posted))
+  })
+}
+
+// This and the next know none of the rules about moving a snapshot.
+test "small errors in a sound day's snapshots open no gap, and lose no book or placement" (
+  seed: u64,
+) {
+  var rng = random.new(seed)
+  day = model.sound_day(edit rng)
+  posted = model.with_snapshots_off(edit rng, day, model.small_errors)
+  with_server(() => {
+    deliver(edit rng, posted)
+    mark_own(model.own)
+    expect rows(ask("gaps"), "gaps", ["reason"]) == ["no_snapshot"]
+    expect rows(ask("placements"), "placements", ["seq", "outcome"])
+      == model.stays(day).map(stay => "{stay.seq} {stay.outcome}")
+    for time in instants_of(day + posted) {
+      reply = ask("book?at={at_nanos(time)}")
+      if reply.text_at("status") == "unknown" {
+        expect time < posted[0].time and model.seq_at(day, time) == 0
+      } else {
+        expect reply.int_at("seq") == model.seq_at(day, time)
+      }
+    }
+  })
+}
+
+test "however wrong its snapshots' times are, a whole record shows no wrong book" (seed: u64) {
+  var rng = random.new(seed)
+  day = model.sound_day(edit rng)
+  errors = model.small_errors + [desk.second + 1, 2 * desk.second, 9 * desk.second]
+  posted = model.with_snapshots_off(edit rng, day, errors)
+  with_server(() => {
+    deliver(edit rng, posted)
+    expect_no_wrong_book(day, instants_of(day + posted))
+  })
+}
+
 // This compares with what really happened, and knows none of the rules about what to believe.
 test "whichever time is wrong, a book that's shown has just the events up to its instant" (
   seed: u64,
@@ -913,13 +1028,22 @@ test "whichever time is wrong, a book that's shown has just the events up to its
   truth = if model.could_be_sound(posted) { posted } else { day }
   with_server(() => {
     deliver(edit rng, posted)
-    for time in Set.of((day + posted).flat_map(tick => [tick.time - 1, tick.time])) {
-      reply = ask("book?at={at_nanos(time)}")
-      if reply.text_at("status") != "unknown" {
-        expect reply.int_at("seq") == model.seq_at(truth, time)
-      }
-    }
+    expect_no_wrong_book(truth, instants_of(day + posted))
   })
+}
+
+// The instants on both sides of each tick.
+fn instants_of(ticks: [Tick]) -> Set<Int> {
+  Set.of(ticks.flat_map(tick => [tick.time - 1, tick.time]))
+}
+
+fn expect_no_wrong_book(truth: [Tick], instants: Set<Int>) {
+  for time in instants {
+    reply = ask("book?at={at_nanos(time)}")
+    if reply.text_at("status") != "unknown" {
+      expect reply.int_at("seq") == model.seq_at(truth, time)
+    }
+  }
 }
 
 // Posts a day in random order, with some events twice.

@@ -61,6 +61,23 @@ pub fn random_day(edit rng: random.Rng) -> List<Tick> {
   day
 }
 
+// How far a recorder's time may be off, and still open no gap.
+pub const small_errors: List<Int> = [0, 1, millisecond, 50 * millisecond, second]
+
+// The day with each snapshot's time off by one of these errors, either way. Snapshots are only
+// accepted in order, and with the same book if they share a number and a time.
+pub fn with_snapshots_off(edit rng: random.Rng, day: [Tick], errors: [Int]) -> List<Tick> {
+  var posted = copy day, latest = Int.min_value()
+  for edit tick in posted {
+    if tick.action is not none { continue }
+    latest =
+      max(tick.time + signed(edit rng, errors), if tick.differs { latest + 1 } else { latest })
+    tick.time = latest
+  }
+
+  posted
+}
+
 // A day on which nothing goes wrong.
 pub fn sound_day(edit rng: random.Rng) -> List<Tick> {
   var last = Tick { seq: 0, time: 0, orders: [] }
