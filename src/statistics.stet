@@ -57,12 +57,16 @@ pub fn report(
 }
 
 fn count_own(own: Set<Text>, placements: [Placement]) -> OwnOrderCounts {
+  claim result.marked == own.size
+  claim result.without_placement == own.count(id => placements.all(it => it.order != id))
+
   placed = Set.of(placements.map(it => it.order[..]))
   OwnOrderCounts { marked: own.size, without_placement: own.count(id => not placed.has(id)) }
 }
 
 fn by_bands(sample: Sample, by: Measure, edges: Edges, horizons: [Horizon]) -> Statistics {
   proved require sample.is_sound(horizons)
+  claim result.own_orders == sample.own_orders
   claim is_summary_of(result.overall, sample.placements, sample.fills, horizons)
 
   // Each band sums up the placements and the fills whose place lies between its edges.
@@ -229,6 +233,12 @@ fn sample(
   horizons: [Horizon],
 ) -> Sample {
   claim result.is_sound(horizons)
+
+  // Each marked id has a placement, or else counts once as having none.
+  claim result.own_orders.marked == old own.size
+  claim result.own_orders.without_placement
+      + (old own).count(id => result.placements.any(it => it.order == id))
+    == old own.size
 
   var player = history.player_for(state, market, window)
     else return Sample { own_orders: count_own(own, []) }

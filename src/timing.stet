@@ -1,6 +1,6 @@
 // When a snapshot counts as taken, and whether that time can be believed.
 import time { Timestamp }
-import ./events { Copies, Feed }
+import ./events { Copies, Feed, Seq }
 
 // Recorders round a snapshot's time, or stamp it when it's sent. Up to this much, the events win.
 const max_move = 1s
@@ -15,6 +15,15 @@ pub data Neighbors { before: List<Neighbor>, after: List<Neighbor> }
 
 // What the events say of a snapshot that was taken after event `seq`.
 pub fn Timing.of(seq: Int, posted: Timestamp, neighbors: Neighbors) -> Timing {
+  // It's moved just when there's an event to move it to, and is doubted if it still doesn't fit.
+  claim result.time == posted or neighbors.move(seq, posted, result.time)
+  claim every time: Timestamp {
+    if neighbors.move(seq, posted, time) { result.time == time }
+  }
+
+  claim result.is_doubted
+    == contradict(neighbors.before.get(0)?.copies, result.time, neighbors.after.get(0)?.copies)
+
   Neighbors { before, after } = neighbors
   if is_between(before.get(0), posted, after.get(0)) {
     return Timing { time: posted, is_doubted: false }
@@ -35,13 +44,74 @@ pub fn Timing.of(seq: Int, posted: Timestamp, neighbors: Neighbors) -> Timing {
   Timing { time: posted, is_doubted: true }
 }
 
+// Whether a snapshot that was posted with the time `from` is to be moved to `to`.
+spec fn Neighbors.move(self, seq: Int, from: Timestamp, to: Timestamp) -> Bool {
+  (0 < nanos_between(from, to) <= 1_000_000_000
+      and is_event_at(@before.get(0), seq, to)
+      and not contradict(@before.get(1)?.copies, to, @after.get(0)?.copies))
+    or (0 < nanos_between(to, from) <= 1_000_000_000
+      and is_event_at(@after.get(0), seq + 1, to)
+      and not contradict(@before.get(0)?.copies, to, @after.get(1)?.copies))
+}
+
+spec fn is_event_at(neighbor: Neighbor?, seq: Int, time: Timestamp) -> Bool {
+  neighbor is some(it)
+    and it.seq == seq
+    and it.copies is (:only_a(event) | :only_b(event) | :both(event))
+    and event.time == time
+}
+
+spec fn nanos_between(from: Timestamp, to: Timestamp) -> Int {
+  (to.to_parts().0 - from.to_parts().0) * 1_000_000_000 + to.to_parts().1 - from.to_parts().1
+}
+
+// If the events around a snapshot are recorded and in order, a clock that's off by a second or less
+// casts no doubt on it, and puts it no further from when it was really `taken`.
+pub proof fn small_error_is_harmless(
+  seq: Seq,
+  taken: Timestamp,
+  posted: Timestamp,
+  neighbors: Neighbors,
+) {
+  require -1_000_000_000 <= nanos_between(taken, posted) <= 1_000_000_000
+  require neighbors.are_sound_around(seq, taken)
+  claim not Timing.of(seq, posted, neighbors).is_doubted
+  claim min(taken, posted) <= Timing.of(seq, posted, neighbors).time <= max(taken, posted)
+}
+
+// No number is missing or disputed, and the times rise through `taken`.
+spec fn Neighbors.are_sound_around(self, seq: Int, taken: Timestamp) -> Bool {
+  (every i, it in @before {
+    it.seq == seq - i
+      and it.copies.agreed() is some(event)
+      and event.time <= (@before.get(i - 1)?.copies.agreed()?.time else taken)
+  })
+    and every i, it in @after {
+      it.seq == seq + 1 + i
+        and it.copies.agreed() is some(event)
+        and event.time >= (@after.get(i - 1)?.copies.agreed()?.time else taken)
+    }
+}
+
 // Keeps a snapshot from being earlier than `previous`, the time of something that comes before it.
 pub fn Timing.behind(self, previous: Timestamp) -> Timing {
+  claim result.time == max(@time, previous)
+  claim result.is_doubted == (@is_doubted or result.time != @time)
+
   if @time < previous { Timing { time: previous, is_doubted: true } } else { self }
 }
 
 // No snapshot that was posted with an earlier time than the result is moved as far as `time`.
 pub fn earliest_reaching(time: Timestamp) -> Timestamp { Timestamp.of(time.moment() - max_move) }
+
+pub proof fn earlier_ones_fall_short(
+  seq: Seq,
+  posted: Timestamp,
+  neighbors: Neighbors,
+  time: Timestamp,
+) {
+  claim if posted < earliest_reaching(time) { Timing.of(seq, posted, neighbors).time < time }
+}
 
 fn agreed_time(neighbor: Neighbor?, seq: Int) -> Timestamp? {
   if neighbor is some(it) and it.seq == seq { it.copies.agreed()?.time } else { none }
