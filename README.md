@@ -48,6 +48,15 @@ Every path begins with `/markets/NAME`. A market is one instrument with one run 
 
 Times are RFC 3339, to the nanosecond, and all from the exchange's clock. Prices are whole numbers of the market's smallest unit, within ±10¹². Quantities are 1 to 10¹². An order's id and a market's name have 1 to 64 bytes.
 
+A snapshot that's timed just before event `seq`, or just after event `seq` + 1, counts in every report as taken at that event's time. Posting and withdrawing go by the time as posted. NOTES.md has the exact rule.
+
+### Limits of the record
+- A snapshot's time may be off by a second at most. The time of event `seq` is the best one to give it. Beside a lost number, a small error can go unnoticed.
+- So an event whose time only a snapshot contradicts, by a second or less, is believed.
+- If the exchange's clock runs ahead and steps back, the gap begins only at the step.
+- A snapshot that differs from the rebuilt book doesn't take back earlier answers. `/gaps` shows that it happened.
+- An event can't be withdrawn. The way out is to record the market again under a new name.
+
 ## Analysis
 | Analyst's route | What it does |
 |-|-|
@@ -81,7 +90,8 @@ The proofs are about calls that return. They take the store's word for reading a
 
 **Proved of a replay:**
 - The book after a snapshot is that snapshot: the same number, the same orders, and each line in the same order. If the events led to any other book, it's first marked unknown. That storing a posted snapshot keeps each line's order is only tested.
-- But a snapshot whose time is out of order with the event on either side of it makes the book unknown. Finding those events, and checking both before and after the snapshot, is only tested.
+- Given the events around it, a snapshot is moved just when the rule allows: to the time of an undisputed event `seq` or `seq` + 1, by a second or less, and in order with that event's neighbors. If those events are sound, and it's off by a second or less, they cast no doubt on it, and it ends up no further from its true time.
+- A snapshot that's still out of order with the event on either side of it is doubted, and a doubted one makes the book unknown. Finding those events, checking both before and after the snapshot, and giving it the same time in every report are only tested. So is finding the earlier snapshots that a move has put out of order with it.
 - An event is applied only if it's the next number, the feeds don't disagree about it, it can have happened to the book, and it isn't earlier than the last. Such an event passes, unless it's later than what follows it, and then it does reach the book. Any other makes the book unknown, which it stays until a snapshot.
 - Picking the snapshot to start from and the rows that follow it, and where to stop, is only tested. So are the `reason` that's given, `provisional`, and `/gaps`.
 
@@ -90,6 +100,7 @@ The proofs are about calls that return. They take the store's word for reading a
 - A gap marks every waiting placement `unknown`, and changes no other. A trade inside a gap is no fill.
 - A fill's move is taken from the book that stood at its own horizon, and is `pending` until the replay has passed that. An unknown book gives no gain, and a known one gives the distance from the midpoint of its best prices.
 - In `/statistics`, a placement that's unknown or waiting, or a move that wasn't measured, adds to no count or quantity but `left_out`. Each band has just the places between its edges, and the bands' counts and quantities add up to `overall`'s.
+- `marked` is the number of ids that the report was given, and each of them either has one of the report's placements or counts once in `without_placement`. Reading the marked ids is only tested.
 - Only tested: which fills a report takes and which placement each belongs to, that a report replays far enough and sees a gap at the record's end, paging, and working out `by_count`, `by_quantity` and `mean_gain`.
 
 **Proved of the stored data:**
@@ -99,11 +110,12 @@ The proofs are about calls that return. They take the store's word for reading a
 
 **Checked by the compiler:** every route under `/markets` takes a recorder or an analyst, and only one that takes an analyst can read or change which orders are the firm's. Each of the two is proved to admit just its own role. Finding a token's role is only tested.
 
-**Checked on every write:** snapshots stay in order, only a recorder changes the record, and only an analyst changes the firm's orders. A replay that met snapshots out of order would fail, and give no answer.
+**Checked on every write:** snapshots stay in order by their posted times, only a recorder changes the record, and only an analyst changes the firm's orders.
 
 **The tests:**
-- Random days are compared with a plain exchange, in every field of every report and on both sides of every instant. They have lost, garbled, impossible, mistimed, repeated and shuffled events, and snapshots that differ. They're small, with up to 100 steps, eight ids and five prices.
-- Days with one wrong time, on an event or a snapshot, are compared with what really happened. If the record shows the mistake, no book is given with the wrong events in it.
+- Random days are compared with a plain exchange, in every field of every report and on both sides of every instant. They have lost, garbled, impossible, mistimed, repeated and shuffled events, and snapshots that differ or are mistimed. They're small, with up to 100 steps, eight ids and five prices.
+- Days with one wrong time, on an event or a snapshot, are compared with what really happened. If the record shows the mistake, no book is given with the wrong events in it. An event that only snapshots contradict, by a second or less, is taken to be right.
+- So are days with every event recorded, on which any snapshot's time may be wrong. They never give a wrong book, and errors of a second or less open no gap.
 - Simulations add races, power cuts and disk faults to posting events, posting and withdrawing snapshots, and marking and unmarking orders.
 - Two worlds that differ only in which orders are marked send a recorder the same replies. That's tested and not proved, and doesn't cover how long a reply takes or when the disk fills.
 - Each route is tried by each kind of caller, and a script puts the largest requests through the built server.

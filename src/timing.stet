@@ -104,6 +104,7 @@ pub fn Timing.behind(self, previous: Timestamp) -> Timing {
 // No snapshot that was posted with an earlier time than the result is moved as far as `time`.
 pub fn earliest_reaching(time: Timestamp) -> Timestamp { Timestamp.of(time.moment() - max_move) }
 
+// This is why the timeline need only look a second back.
 pub proof fn earlier_ones_fall_short(
   seq: Seq,
   posted: Timestamp,
