@@ -10,6 +10,9 @@
 7. Where every event is recorded and sound, a snapshot whose time is off by a second or less opens no gap.
 8. If the record shows that a snapshot's time is wrong, no book is shown with the wrong events in it.
 9. Each marked id either has a placement in the period, or counts once in `without_placement`.
+10. A head start of 0 gives what really happened. No head start gives a placement more ahead or less filled than it really had, or more filled than its quantity.
+11. With a head start, no trade gives the firm more than was really traded.
+12. For one head start, a placement and its fills are the same in all three reports, whatever period, page or `order` is asked for.
 
 ## Other rules
 - An order grows or changes price by an `amend` event. An `other` event keeps a numbered message that doesn't touch the book from being taken for a gap.
@@ -34,3 +37,9 @@
 - The exchange's word is taken on matching: a book may be crossed, and a trade may hit an order that isn't at the front.
 - An id may be used again once its order has gone. If it's marked as the firm's, all of its uses in that market are.
 - All analysts share one firm's orders, and nothing expires.
+- An empty `head_start_us` gets 400, though other empty parameters count as left out.
+- A head start is cut short by the real book, so the firm's own order on the other side is in the way as any other is. The time before the first snapshot counts as a gap.
+- With a head start, `ahead` takes off only the passed orders that are still in line when the placement really joins, at the quantity that they have then. The firm's own orders count as they really stood, even if the head start would have filled them.
+- A head start can fill a placement before it really joined, so `ended` may be earlier than `time`. One that's emptied before a gap or the record's end isn't `unknown` or `waiting`, and counts in fill rates.
+- An amend that changes the price requeues a placement even if it also shrinks it. The next placement has its real quantity, whatever a head start gave the one before.
+- An order's trades after a gap belong to no placement, so they're listed as they were, even if a head start had filled its placement before the gap.
