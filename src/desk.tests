@@ -18,6 +18,7 @@ pub fn analyst() -> TestClient {
   as_user("ann").with_header("authorization", "Bearer [REDACTED]")
 }
 
+pub const microsecond = 1000
 pub const millisecond = 1_000_000
 pub const second = 1000 * millisecond
 
@@ -79,4 +80,11 @@ pub fn mark_own(orders: [Text]) {
       .post("/markets/ACME/own-orders", json.object().put("orders", orders).finish())
       .status()
     == 204
+}
+
+// Each of a list's items, as the given fields with spaces between them.
+pub fn rows(reply: Reply, list: Str, fields: [Str]) -> List<Text> {
+  List.filled_by(reply.int_at("{list}.size"), i => {
+    fields.map(field => reply.json_at("{list}.{i}.{field}").replace(`"`, "")).join(" ")
+  })
 }

@@ -14,6 +14,11 @@ pub type Quantity = Int where 1 <= it <= 1_000_000_000_000
 pub type OrderId = Text where 1 <= it.size <= 64
 pub type Side = buy | sell
 
+// A number that's lower for a better price: a higher bid, or a lower offer.
+pub fn Side.rank(self, price: Int) -> Int {
+  if self is :buy { -price } else { price }
+}
+
 pub data Order { order: OrderId, side: Side, price: Price, quantity: Quantity }
 
 // `quantity` is how much is taken off the order.

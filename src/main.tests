@@ -10,7 +10,7 @@ import server/two_worlds
 import ./answers
 import ./desk {
   amend, analyst, ask, at, at_nanos, post_timed_events, post_timed_snapshot, buy, cancel, mark_own,
-  post_events, post_snapshot, record, recorder, reduce, sell, trade, token_settings,
+  post_events, post_snapshot, record, recorder, reduce, rows, sell, trade, token_settings,
 }
 import ./events { Action }
 import ./model { Tick }
@@ -792,13 +792,6 @@ test "the gaps are listed with their reasons" {
     expect ask("gaps?from={at(41)}&to={at(50)}").json_at("gaps") == "[]"
     expect ask("gaps?from={at(900)}").json_at("gaps") == "[{open}]"
     expect ask("gaps?from={at(2)}&to={at(1)}").status() == 400
-  })
-}
-
-// Each of a list's items, as the given fields with spaces between them.
-fn rows(reply: Reply, list: Str, fields: [Str]) -> List<Text> {
-  List.filled_by(reply.int_at("{list}.size"), i => {
-    fields.map(field => reply.json_at("{list}.{i}.{field}").replace(`"`, "")).join(" ")
   })
 }
 

@@ -18,6 +18,7 @@ pub data Placement {
   order: Text,
   seq: Int,
   time: Timestamp,
+  arrived: Timestamp? = none,  // only with a head start
   side: Side,
   price: Int,
   quantity: Int,

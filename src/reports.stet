@@ -5,9 +5,11 @@ import time { Timestamp }
 import server/http { Request }
 import server/verbs { Verbs }
 import ./access { Analyst }
+import ./arrivals { HeadStart }
 import ./events { OrderId, Seq }
 import ./fills { Fill, Horizon }
 import ./gaps { Gap }
+import ./head_start
 import ./history { Window }
 import ./markets { Market }
 import ./placements { Placement }
@@ -53,22 +55,49 @@ data PageQuery is http.Query {
 
 fn PageQuery.window(self) -> Window { window_of(@from, @to, @after) }
 
+fn PageQuery.is_for(self, order: Str) -> Bool { @order is none or @order == order }
+
 fn PageQuery.own_orders(self, state: State, analyst: Analyst, market: Str) -> Set<Text> {
   var own = state.own_orders_in(analyst, market)
   if @order is some(wanted) { own.retain(order => order == wanted) }
   own
 }
 
+// An empty value is refused, so that it can't pass for a head start that gained nothing.
+data HeadStartQuery { head_start_us: HeadStart? }
+HeadStartQuery is http.Query { null_is_none = false }
+
 data Placements is Json { placements: List<Placement>, next: Int? }
+
+fn PageQuery.page_of(self, all: [Placement]) -> Placements {
+  window = @window()
+  var page = List<Placement>()
+  for it in all {
+    if not (@is_for(it.order) and window.includes(it.seq, it.time)) { continue }
+    if page.size == @limit {
+      return Placements { next: page.last()?.seq, placements: page }
+    }
+
+    page.push(it)
+  }
+
+  Placements { placements: page, next: none }
+}
 
 fn list_placements(
   analyst: Analyst,
   request: Request,
   market: Market,
   query: PageQuery,
+  sooner: HeadStartQuery,
 ) -> Placements {
   database.read(request, state => {
     history.check_market(state, market.text)
+    if sooner.head_start_us is some(us) {
+      own = state.own_orders_in(analyst, market.text)
+      return query.page_of(head_start.play(state, market.text, own, us))
+    }
+
     found = placements.track(
       state,
       market.text,

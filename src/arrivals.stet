@@ -1,0 +1,109 @@
+// When each placement would have arrived with a head start.
+import time { Timestamp }
+import ./book { Book }
+import ./events { Side }
+import ./history { Window }
+import ./placements { Placement, Tracker }
+import ./replay { Knowledge }
+import ./state { State }
+
+// How much sooner every placement arrives, in microseconds.
+pub type HeadStart = Int where 0 <= it <= 1_000_000
+
+// A point in the record. The number orders those within one instant.
+pub data Position { time: Timestamp, seq: Int }
+pub Position is Ordered
+
+// A placement as it really went. With the head start, it's there for the events after `position`.
+pub data Arrival { real: Placement, position: Position }
+
+// Every placement in the market, in the order that they really joined.
+pub fn find(
+  state: State,
+  market: Str,
+  take own: Set<Text>,
+  head_start: HeadStart,
+) -> List<Arrival> {
+  var player = history.player_for(state, market, Window {}) else return []
+  var tracker = Tracker(own, Window {}, limit: Int.max_value())
+  var obstacles = Obstacles(Position { time: player.replay.time, seq: player.replay.seq })
+  var positions = List<Position>()  // for each of `tracker.placements`
+  is_at_end = player.play(state, (replay, next) => {
+    invariant tracker.keeps_up_with(player.replay)
+
+    obstacles.watch(replay.book, replay.seq, next.time)
+    tracker.watch(replay, next)
+    if tracker.placements.get(positions.size) is some(begun) {
+      positions.push(arrival(begun, head_start, obstacles.clear_since(begun.side, begun.price)))
+    }
+
+    true
+  })
+
+  if is_at_end { tracker.finish(player.replay) }
+  List.filled_by(positions.size, i => Arrival {
+    real: tracker.placements[i],
+    position: positions[i],
+  })
+}
+
+fn arrival(real: Placement, head_start: HeadStart, clear_since: Position) -> Position {
+  time = asked_time(real.time, head_start) else return clear_since
+
+  // Its own number puts it after an earlier instant's events, or with 0, just where it was.
+  max(Position { time, seq: real.seq }, clear_since)
+}
+
+// Returns none if that's before the first time that can be written.
+fn asked_time(time: Timestamp, head_start: HeadStart) -> Timestamp? {
+  (seconds, nanos) = time.to_parts()
+  sooner = nanos - 1000 * head_start
+  Timestamp.from_stand_in(
+    if sooner < 0 { (seconds - 1, sooner + 1_000_000_000) } else { (seconds, sooner) }
+  )
+}
+
+// What has stood in the way of an earlier arrival: a gap, or the other side's best price.
+type Obstacles { known_since: Position, bids: BestPrices, offers: BestPrices }
+
+fn Obstacles.new(start: Position) -> Obstacles {
+  Obstacles { known_since: start, bids: BestPrices {}, offers: BestPrices {} }
+}
+
+// Takes the book after event `seq`, which stood until the next step of the replay, at `time`.
+fn Obstacles.watch(edit self, knowledge: Knowledge, seq: Int, time: Timestamp) {
+  :known(book) = knowledge else {
+    self = Obstacles(Position { time, seq })
+    return
+  }
+
+  // If that step is a snapshot, the book stands on, and the next call replaces this.
+  until = Position { time, seq: seq + 1 }
+  if book.best_price(:buy) is some(bid) { @bids.add(Side.buy.rank(bid), until) }
+  if book.best_price(:sell) is some(offer) { @offers.add(Side.sell.rank(offer), until) }
+}
+
+// Since when the book has been known, with no order on the other side at or through this price.
+fn Obstacles.clear_since(self, side: Side, price: Int) -> Position {
+  crossed_until = match side {
+    :buy => @offers.last_as_good_as(Side.sell.rank(price))
+    :sell => @bids.last_as_good_as(Side.buy.rank(price))
+  }
+
+  crossed_until else @known_since
+}
+
+// One side's past best prices, oldest first. Each is dropped once a later one is as good.
+type BestPrices { past: List<BestPrice> = [] }
+
+data BestPrice { rank: Int, until: Position }
+
+fn BestPrices.add(edit self, rank: Int, until: Position) {
+  while @past.last() is some(last) and last.rank >= rank { _ = @past.pop() }
+  @past.push(BestPrice { rank, until })
+}
+
+// When the side last had a price of this rank or better.
+fn BestPrices.last_as_good_as(self, rank: Int) -> Position? {
+  @past.get(@past.partition_point(it => it.rank <= rank) - 1)?.until
+}

@@ -1,0 +1,90 @@
+// These tests ask the real server about head starts. Their times are in milliseconds after 14:30.
+import time { Timestamp }
+import server/scenarios
+import ./desk {
+  amend, ask, at_nanos, buy, cancel, mark_own, post_timed_events, post_timed_snapshot, rows, sell,
+  token_settings, trade,
+}
+import ./events { Action, Order }
+import ./main
+
+with scenarios
+
+fn with_server(scene: fn()) {
+  scenarios.run(main.main, settings: token_settings.map(setting => setting[..]), scene)
+}
+
+fn at_micros(micros: Int) -> Timestamp { at_nanos(micros * desk.microsecond) }
+fn at_ms(ms: Int) -> Timestamp { at_micros(1000 * ms) }
+
+const opening: List<Order> = [buy("b1", 100, 30), sell("s1", 103, 50)]
+
+// Posts the opening snapshot, and these events from number 1, followed by an `other` at 2000.
+fn post_day(events: [(Int, Action)], lost: Int? = none) {
+  mark_own(["p", "q"])
+  expect post_timed_snapshot(0, at_ms(0), opening).status() == 204
+  all = events + [(2000, Action.other)]
+  numbered = List.filled_by(all.size, i => (i + 1, at_ms(all[i].0), all[i].1))
+  expect post_timed_events("a", numbered.filter(it => it.0 != lost)).status() == 200
+}
+
+fn placed(query: Str, fields: [Str]) -> List<Text> {
+  rows(ask("placements?head_start_us={query}"), "placements", fields)
+}
+
+const just_behind: List<(Int, Action)> = [
+  (100, :add(buy("x", 100, 20))),
+  (101, :add(buy("p", 100, 10))),
+  (200, trade("b1", 30)),
+  (300, trade("x", 6)),
+  (400, cancel("p")),
+]
+
+test "a placement arrives its head start sooner, and keeps its number and time" {
+  with_server(() => {
+    post_day(just_behind)
+    expect placed("0", ["seq", "time", "arrived"]) == ["2 {at_ms(101)} {at_ms(101)}"]
+    expect placed("1000", ["seq", "time", "arrived"]) == ["2 {at_ms(101)} {at_ms(100)}"]
+    expect placed("1001", ["arrived"]) == ["{at_micros(99_999)}"]
+    expect placed("1000000", ["arrived"]) == ["{at_ms(0)}"]
+    expect not ask("placements").contains("arrived")
+  })
+}
+
+test "a head start is a whole number of microseconds, up to a second" {
+  with_server(() => {
+    post_day(just_behind)
+    for value in ["-1", "1.5", "1000001", "1e3", "soon", "", "1&head_start_us=2"] {
+      expect ask("placements?head_start_us={value}").status() == 400
+    }
+  })
+}
+
+test "a head start is cut short by the last order on the other side that was in its way" {
+  with_server(() => {
+    post_day([
+      (90, :add(sell("s2", 101, 1))),
+      (91, amend("s2", 102, 1)),
+      (92, cancel("s2")),
+      (101, :add(buy("p", 100, 1))),
+      (102, amend("p", 101, 1)),
+      (103, amend("p", 102, 1)),
+      (104, amend("p", 103, 1)),
+      (105, cancel("p")),
+      (106, :add(sell("q", 103, 1))),
+      (107, amend("q", 100, 1)),
+    ])
+
+    expect placed("50000", ["arrived"]) == [51, 91, 92, 104, 105, 107].map(ms => "{at_ms(ms)}")
+  })
+}
+
+test "a head start stops at the first time that can be written" {
+  with_server(() => {
+    first = Timestamp.parse("0000-01-01T00:00:00Z")
+    mark_own(["p"])
+    _ = post_timed_snapshot(0, first, [])
+    _ = post_timed_events("a", [(1, first, :add(buy("p", 100, 1)))])
+    expect placed("1", ["arrived"]) == ["{first}"]
+  })
+}
