@@ -328,6 +328,15 @@ pub fn Book.joining(self, action: Action) -> Order? {
   Order { order, side: was.side, price, quantity }
 }
 
+// What an action leaves of its order in the place that it had, which is 0 if it loses that place.
+pub fn Book.left_in_place(self, action: Action) -> Int {
+  match action {
+    :reduce(less) | :trade(less) => @orders[less.order].quantity - less.quantity
+    :amend(change) if @joining(action) is none => change.quantity
+    :add(_) | :amend(_) | :cancel(_) | :other => 0
+  }
+}
+
 // What an order that's about to join a line will have ahead of it: all the others that are there.
 pub fn Book.ahead_of_joining(self, joining: Order) -> Depth {
   claim @is_ahead_of_joining(result, joining)

@@ -79,6 +79,33 @@ test "a head start is cut short by the last order on the other side that was in 
   })
 }
 
+test "a placement passes the orders that join after the instant when it arrives" {
+  with_server(() => {
+    post_day(just_behind)
+    for (us, ahead) in [("0", "2 50"), ("1000", "2 50"), ("1001", "1 30")] {
+      expect placed(us, ["ahead.orders", "ahead.quantity"]) == [ahead]
+    }
+  })
+}
+
+test "what's ahead leaves out the passed orders as they stand, and never the firm's own" {
+  with_server(() => {
+    post_day([
+      (95, :add(buy("w", 100, 1))),
+      (96, :add(buy("x", 100, 20))),
+      (97, :add(buy("y", 100, 200))),
+      (97, :add(buy("z", 99, 2000))),
+      (98, :add(buy("q", 100, 4))),
+      (98, amend("x", 100, 15)),
+      (99, cancel("y")),
+      (99, amend("z", 100, 2000)),
+      (100, :add(buy("p", 100, 10))),
+    ])
+
+    expect placed("5000", ["order", "ahead.orders", "ahead.quantity"]) == ["q 1 30", "p 3 35"]
+  })
+}
+
 test "a head start stops at the first time that can be written" {
   with_server(() => {
     first = Timestamp.parse("0000-01-01T00:00:00Z")
