@@ -2,8 +2,8 @@
 import time { Timestamp }
 import server/scenarios
 import ./desk {
-  amend, ask, at_nanos, buy, cancel, mark_own, post_timed_events, post_timed_snapshot, rows, sell,
-  token_settings, trade,
+  amend, ask, at_nanos, buy, cancel, mark_own, post_timed_events, post_timed_snapshot, reduce, rows,
+  sell, token_settings, trade,
 }
 import ./events { Action, Order }
 import ./main
@@ -75,7 +75,7 @@ test "a head start is cut short by the last order on the other side that was in 
       (107, amend("q", 100, 1)),
     ])
 
-    expect placed("50000", ["arrived"]) == [51, 91, 92, 104, 105, 107].map(ms => "{at_ms(ms)}")
+    expect placed("50000", ["arrived"]) == times([51, 91, 92, 104, 105, 107])
   })
 }
 
@@ -113,5 +113,107 @@ test "a head start stops at the first time that can be written" {
     _ = post_timed_snapshot(0, first, [])
     _ = post_timed_events("a", [(1, first, :add(buy("p", 100, 1)))])
     expect placed("1", ["arrived"]) == ["{first}"]
+  })
+}
+
+// Each placement's order, the orders and the quantity ahead of it, what it filled and its outcome.
+fn fared(query: Str) -> List<Text> {
+  placed(query, ["order", "ahead.orders", "ahead.quantity", "filled", "outcome"])
+}
+
+fn times(ms: [Int]) -> List<Text> { ms.map(it => "{at_ms(it)}") }
+
+test "a placement gets the trades of an order that it passed" {
+  with_server(() => {
+    post_day(just_behind)
+    expect fared("0") == ["p 2 50 0 canceled"] and fared("1000") == ["p 2 50 0 canceled"]
+    expect fared("1001") == ["p 1 30 6 canceled"] and placed("1001", ["ended"]) == times([400])
+  })
+}
+
+test "a head start reaches back through a snapshot, but not through a gap" {
+  is_lost = each(false, true)
+  with_server(() => {
+    post_day(just_behind, lost: if is_lost { 1 } else { none })
+    _ = post_timed_snapshot(1, at_micros(100_500), opening + [buy("x", 100, 20)])
+    if is_lost {
+      expect placed("1001", ["arrived"]) == ["{at_micros(100_500)}"]
+      expect fared("1001") == ["p 2 50 0 canceled"]
+      _ = post_timed_events("b", [(1, at_ms(100), just_behind[0].1)])
+    }
+
+    for query in ["1001", "1001&from={at_ms(101)}"] {
+      expect placed(query, ["arrived", "ended"]) == ["{at_micros(99_999)} {at_ms(400)}"]
+      expect fared(query) == ["p 1 30 6 canceled"]
+    }
+  })
+}
+
+const two_behind: List<(Int, Action)> = [
+  (100, :add(buy("x", 100, 20))),
+  (101, :add(buy("p", 100, 10))),
+  (102, :add(buy("q", 100, 10))),
+  (200, trade("b1", 30)),
+  (300, trade("x", 14)),
+  (400, cancel("p")),
+  (400, cancel("q")),
+]
+
+test "two placements share a trade, even if only one is asked about" {
+  with_server(() => {
+    post_day(two_behind)
+    expect fared("5000") == ["p 1 30 10 filled", "q 2 40 4 canceled"]
+    expect placed("5000", ["ended"]) == times([300, 400])
+    for query in ["order=q", "from={at_ms(102)}", "after=2"] {
+      expect fared("5000&{query}") == ["q 2 40 4 canceled"]
+    }
+  })
+}
+
+const above_a_trade: List<(Int, Action)> = [
+  (100, trade("b1", 4)),
+  (101, :add(buy("p", 101, 10))),
+  (200, trade("p", 10)),
+]
+
+test "a placement gets trades at a worse price until it really joins, and then its own" {
+  with_server(() => {
+    post_day(above_a_trade)
+    expect fared("5000") == ["p 0 0 10 filled"] and placed("5000", ["ended"]) == times([200])
+  })
+}
+
+const behind_a_seller: List<(Int, Action)> = [
+  (98, trade("b1", 5)),
+  (99, trade("s1", 50)),
+  (99, :add(buy("x", 103, 20))),
+  (101, :add(buy("p", 103, 10))),
+  (200, trade("x", 8)),
+  (300, reduce("p", 5)),
+]
+
+test "a placement that's cut short passes the rest of that instant, and a reduction can end it" {
+  with_server(() => {
+    post_day(behind_a_seller)
+    expect fared("0") == ["p 1 20 0 waiting"] and fared("5000") == ["p 0 0 8 canceled"]
+    expect placed("5000", ["arrived", "ended"]) == ["{at_ms(99)} {at_ms(300)}"]
+  })
+}
+
+test "an amend's placement moves too, and an order that loses its place is no longer passed" {
+  with_server(() => {
+    post_day([
+      (50, :add(buy("p", 99, 10))),
+      (100, amend("b1", 100, 40)),
+      (101, amend("p", 100, 10)),
+      (200, trade("b1", 3)),
+      (300, amend("b1", 100, 45)),
+      (400, trade("b1", 2)),
+      (500, cancel("p")),
+    ])
+
+    expect fared("5000") == ["p 0 0 0 requeued", "p 0 0 3 canceled"]
+    expect placed("5000", ["arrived"]) == times([45, 96])
+    expect placed("5000", ["ended"]) == times([101, 500])
   })
 }

@@ -27,6 +27,8 @@ pub fn Newcomers.watch(edit self, book: Book, id: Str, action: Action, now: Posi
   }
 }
 
+pub fn Newcomers.joined_at(self, id: Str) -> Position? { @joined.get(id) }
+
 // Those in a line that joined it after `arrival`. The rest are dropped from the line's count, so a
 // later call for it can't have an earlier arrival. Placements arrive in a line in their real order.
 pub fn Newcomers.passed_from(edit self, arrival: Position, side: Side, price: Int) -> Depth {

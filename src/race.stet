@@ -1,21 +1,48 @@
 // Follows every placement in a market, as if it had arrived with a head start.
+import sorted { SortedMap }
 import ./arrivals { Arrival, Position }
-import ./book { Depth }
-import ./events { Event }
+import ./book { Book }
+import ./events { Event, Side }
+import ./fills { Fill }
 import ./newcomers { Newcomers }
 import ./placements { Placement }
 import ./replay { Replay }
 import ./stakes { Stake }
 
+// Sorts one side's placements in the order that they share a trade: the best price first, and then
+// the one that really joined first.
+type Priority = (Int, Int, Int)
+
+fn priority(side: Side, price: Int, seq: Int) -> Priority { (Int(side), side.rank(price), seq) }
+
+fn priority_of(stake: Stake) -> Priority {
+  priority(stake.real.side, stake.real.price, stake.real.seq)
+}
+
+// The other fields name a placement by its position in `stakes`.
 pub type Race {
   own: Set<Text>,
   stakes: List<Stake>,  // in the order that they really joined
-  joined: Size = 0,     // how many of them have done so
+  joined: Size = 0,  // how many of them have done so
+  to_arrive: List<Size>,  // those that arrive early and haven't yet, with the next one last
+  open: SortedMap<Priority, Size> = SortedMap.new(),  // those in line, with something left
+  early: SortedMap<Priority, Size> = SortedMap.new(),  // the open ones that haven't really joined
+  really_waiting: Map<Text, Size> = Map(),
   newcomers: Newcomers = Newcomers(),
 }
 
 pub fn Race.new(take own: Set<Text>, take arrivals: List<Arrival>) -> Race {
-  Race { own, stakes: arrivals.map(arrival => Stake(arrival)) }
+  stakes = arrivals.map(arrival => Stake(arrival))
+  var to_arrive = List<Size>()
+  for at, stake in stakes {
+    if stake.arrival < Position { time: stake.real.time, seq: stake.real.seq } {
+      to_arrive.push(at)
+    }
+  }
+
+  to_arrive.sort_by(at => stakes[at].arrival)
+  to_arrive.reverse()
+  Race { own, stakes, to_arrive }
 }
 
 // Takes a step of a replay from the market's first snapshot.
@@ -23,20 +50,86 @@ pub fn Race.watch(edit self, replay: Replay, next: Event) {
   :known(book) = replay.book else return @lose_track()
   id = next.action.order() else return
   now = Position { time: next.time, seq: replay.seq + 1 }
-  if not @own.has(id) {
+  @admit_before(now)
+  if @own.has(id) {
+    @follow(book, id, next)
+    if book.joining(next.action) is not none { @join() }
+  } else {
+    if Fill.of(replay, next) is some(trade) { @share(trade) }
     @newcomers.watch(book, id, next.action, now)
-  } else if book.joining(next.action) is not none {
-    @join()
   }
 }
 
 // The placements, once the replay has ended.
 pub fn Race.placements(self) -> List<Placement> { @stakes.map(stake => stake.placement()) }
 
+fn Race.admit_before(edit self, now: Position) {
+  while @to_arrive.last() is some(at) and @stakes[at].arrival < now {
+    _ = @open.put(priority_of(@stakes[at]), at)
+    _ = @early.put(priority_of(@stakes[at]), at)
+    _ = @to_arrive.pop()
+  }
+}
+
+// The next placement really joins its line.
 fn Race.join(edit self) {
   edit stake = @stakes[@joined]
   stake.pass(@newcomers.passed_from(stake.arrival, stake.real.side, stake.real.price))
+  _ = @early.remove(priority_of(stake))
+  if stake.left > 0 { _ = @open.put(priority_of(stake), @joined) }
+  @really_waiting[stake.real.order] = @joined
   @joined += 1
 }
 
-fn Race.lose_track(edit self) { @newcomers = Newcomers() }
+// Enters an event on one of the firm's orders in its placement, if it has one.
+fn Race.follow(edit self, book: Book, id: Str, event: Event) {
+  at = @really_waiting.get(id) else return
+  edit stake = @stakes[at]
+  really_left = book.left_in_place(event.action)
+  if event.action is :trade(trade) {
+    _ = stake.fill(trade.quantity, event.time)
+  } else if book.joining(event.action) is none {
+    stake.reduce(book.orders[id].quantity - really_left, event.time)
+  }
+
+  if stake.left == 0 or really_left == 0 { @close(at) }
+  if really_left == 0 { @really_waiting.swap_remove(id) }
+}
+
+// Shares out a trade of another firm's order.
+fn Race.share(edit self, trade: Fill) {
+  var unshared = trade.quantity
+  while unshared > 0 and (@first_at_better_price(trade) else @first_to_pass(trade)) is some(at) {
+    unshared -= @stakes[at].fill(unshared, trade.time)
+    if @stakes[at].left == 0 { @close(at) }
+  }
+}
+
+fn Race.first_at_better_price(self, trade: Fill) -> Size? {
+  var better = @early.iter()
+    .at_least((Int(trade.side), Int.min_value(), 0))
+    .less_than(priority(trade.side, trade.price, 0))
+  better.next()?.value
+}
+
+// If the first that's really behind the order arrived too late to pass it, so did the others.
+fn Race.first_to_pass(self, trade: Fill) -> Size? {
+  joined = try @newcomers.joined_at(trade.order)
+  var behind = @open.iter()
+    .at_least(priority(trade.side, trade.price, joined.seq))
+    .at_most(priority(trade.side, trade.price, Int.max_value()))
+  at = try behind.next()?.value
+  if @stakes[at].arrival < joined { at } else { none }
+}
+
+fn Race.close(edit self, at: Size) {
+  _ = @open.remove(priority_of(@stakes[at]))
+  _ = @early.remove(priority_of(@stakes[at]))
+}
+
+// Nothing is followed through a gap, and nothing arrives early across one.
+fn Race.lose_track(edit self) {
+  @open.clear()
+  @really_waiting.clear()
+  @newcomers = Newcomers()
+}
