@@ -26,7 +26,8 @@ pub data Move {
   gain: Ticks? = none,
 }
 
-// There's a move for each horizon.
+// There's a move for each horizon. With a head start, a fill may be `taken_from` another firm's
+// order.
 pub data Fill {
   order: Text,
   seq: Int,
@@ -34,6 +35,7 @@ pub data Fill {
   side: Side,
   price: Price,
   quantity: Int,
+  taken_from: Text? = none,
   moves: List<Move> = [],
 }
 

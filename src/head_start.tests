@@ -1,6 +1,6 @@
 // These tests ask the real server about head starts. Their times are in milliseconds after 14:30.
 import time { Timestamp }
-import server/scenarios
+import server/scenarios { Reply }
 import ./desk {
   amend, ask, at_nanos, buy, cancel, mark_own, post_timed_events, post_timed_snapshot, reduce, rows,
   sell, token_settings, trade,
@@ -55,7 +55,9 @@ test "a head start is a whole number of microseconds, up to a second" {
   with_server(() => {
     post_day(just_behind)
     for value in ["-1", "1.5", "1000001", "1e3", "soon", "", "1&head_start_us=2"] {
-      expect ask("placements?head_start_us={value}").status() == 400
+      for report in ["placements", "fills"] {
+        expect ask("{report}?head_start_us={value}").status() == 400
+      }
     }
   })
 }
@@ -215,5 +217,81 @@ test "an amend's placement moves too, and an order that loses its place is no lo
     expect fared("5000") == ["p 0 0 0 requeued", "p 0 0 3 canceled"]
     expect placed("5000", ["arrived"]) == times([45, 96])
     expect placed("5000", ["ended"]) == times([101, 500])
+  })
+}
+
+fn fills_for(query: Str) -> Reply { ask("fills?after_ms=1000&head_start_us={query}") }
+
+// Each fill's number, order, price and quantity.
+fn filled(query: Str) -> List<Text> {
+  rows(fills_for(query), "fills", ["seq", "order", "price", "quantity"])
+}
+
+test "a fill from another firm's trade says whose it was" {
+  with_server(() => {
+    post_day(just_behind)
+    expect filled("0").is_empty() and filled("1000").is_empty()
+    expect fills_for("1001").body
+      == `{"fills":[{"order":"p","seq":4,"time":"2027-01-08T14:30:00.3Z","side":"buy","price":100,"quantity":6,"taken_from":"x","moves":[{"after_ms":1000,"status":"measured","midpoint":101.5,"gain":1.5}]}]}`
+  })
+}
+
+test "a page never splits a shared trade's fills" {
+  with_server(() => {
+    post_day(two_behind[..5] + [(350, trade("x", 1))])
+    expect filled("5000&limit=1") == ["5 p 100 10", "5 q 100 4"]
+    expect fills_for("5000&limit=1").int_at("next") == 5
+    expect filled("5000&limit=1&after=5") == ["6 q 100 1"]
+  })
+}
+
+test "a shared trade's fills are the same for one order as for all" {
+  with_server(() => {
+    post_day(two_behind)
+    expect filled("5000&limit=1") == ["5 p 100 10", "5 q 100 4"]
+    expect not fills_for("5000&limit=1").contains("next")
+    expect filled("5000&order=q") == ["5 q 100 4"] and filled("5000&order=x").is_empty()
+  })
+}
+
+test "a fill is at its placement's price and its trade's time, and an own trade may shrink" {
+  with_server(() => {
+    post_day(above_a_trade)
+    expect filled("5000") == ["1 p 101 4", "3 p 101 6"]
+    reply = fills_for("5000")
+    expect rows(reply, "fills", ["time", "moves.0.gain"]) == times([100, 200]).map(it => "{it} 0.5")
+    expect reply.text_at("fills.0.taken_from") == "b1"
+    expect not reply.json_at("fills.1").contains("taken_from")
+    expect filled("5000&to={at_micros(100_500)}") == ["1 p 101 4"]
+  })
+}
+
+test "a fill's move is measured on the real book" {
+  with_server(() => {
+    post_day(behind_a_seller)
+    expect rows(fills_for("5000"), "fills", ["quantity", "taken_from", "moves.0.status"])
+      == ["8 x one_sided"]
+  })
+}
+
+test "the best price shares first, and a placement may be filled before it really joined" {
+  with_server(() => {
+    post_day([
+      (100, trade("b1", 12)),
+      (101, :add(buy("p", 101, 10))),
+      (102, :add(buy("q", 102, 10))),
+      (200, trade("q", 10)),
+    ])
+
+    expect filled("5000") == ["1 q 102 10", "1 p 101 2"]
+    expect placed("5000&order=q", ["outcome", "ended"]) == ["filled {at_ms(100)}"]
+  })
+}
+
+test "a fill that belongs to no placement stays as it is" {
+  with_server(() => {
+    post_day([(100, trade("b1", 4)), (101, :add(buy("p", 101, 10))), (200, trade("b1", 26))])
+    mark_own(["b1"])
+    expect filled("5000") == ["1 b1 100 4", "3 b1 100 26"]
   })
 }

@@ -45,19 +45,31 @@ pub fn Race.new(take own: Set<Text>, take arrivals: List<Arrival>) -> Race {
   Race { own, stakes, to_arrive }
 }
 
-// Takes a step of a replay from the market's first snapshot.
-pub fn Race.watch(edit self, replay: Replay, next: Event) {
-  :known(book) = replay.book else return @lose_track()
-  id = next.action.order() else return
+// Takes a step of a replay from the market's first snapshot, and returns the firm's fills from it.
+pub fn Race.watch(edit self, replay: Replay, next: Event) -> List<Fill> {
+  :known(book) = replay.book else {
+    @lose_track()
+    return []
+  }
+
+  id = next.action.order() else return []
   now = Position { time: next.time, seq: replay.seq + 1 }
   @admit_before(now)
-  if @own.has(id) {
+
+  is_own = @own.has(id)
+  got = match Fill.of(replay, next) {
+    some(trade) => if is_own { @keep(trade) } else { @share(trade) }
+    none => []
+  }
+
+  if is_own {
     @follow(book, id, next)
     if book.joining(next.action) is not none { @join() }
   } else {
-    if Fill.of(replay, next) is some(trade) { @share(trade) }
     @newcomers.watch(book, id, next.action, now)
   }
+
+  got
 }
 
 // The placements, once the replay has ended.
@@ -81,14 +93,12 @@ fn Race.join(edit self) {
   @joined += 1
 }
 
-// Enters an event on one of the firm's orders in its placement, if it has one.
+// Enters the rest of what an event does to one of the firm's orders, once any trade has been kept.
 fn Race.follow(edit self, book: Book, id: Str, event: Event) {
   at = @really_waiting.get(id) else return
   edit stake = @stakes[at]
   really_left = book.left_in_place(event.action)
-  if event.action is :trade(trade) {
-    _ = stake.fill(trade.quantity, event.time)
-  } else if book.joining(event.action) is none {
+  if event.action is not :trade(_) and book.joining(event.action) is none {
     stake.reduce(book.orders[id].quantity - really_left, event.time)
   }
 
@@ -96,13 +106,26 @@ fn Race.follow(edit self, book: Book, id: Str, event: Event) {
   if really_left == 0 { @really_waiting.swap_remove(id) }
 }
 
+// What's kept of a trade of one of the firm's orders. If it has no placement, that's all of it.
+fn Race.keep(edit self, take trade: Fill) -> List<Fill> {
+  at = @really_waiting.get(trade.order) else return [trade]
+  quantity = @stakes[at].fill(trade.quantity, trade.time)
+  if quantity == 0 { [] } else { [Fill { ..trade, quantity }] }
+}
+
 // Shares out a trade of another firm's order.
-fn Race.share(edit self, trade: Fill) {
-  var unshared = trade.quantity
+fn Race.share(edit self, trade: Fill) -> List<Fill> {
+  var shares = List<Fill>(), unshared = trade.quantity
   while unshared > 0 and (@first_at_better_price(trade) else @first_to_pass(trade)) is some(at) {
-    unshared -= @stakes[at].fill(unshared, trade.time)
-    if @stakes[at].left == 0 { @close(at) }
+    edit stake = @stakes[at]
+    quantity = stake.fill(unshared, trade.time)
+    (order, price) = (stake.real.order, stake.real.price)
+    shares.push(Fill { ..trade, order, price, quantity, taken_from: trade.order })
+    unshared -= quantity
+    if stake.left == 0 { @close(at) }
   }
+
+  shares
 }
 
 fn Race.first_at_better_price(self, trade: Fill) -> Size? {

@@ -95,7 +95,7 @@ fn list_placements(
     history.check_market(state, market.text)
     if sooner.head_start_us is some(us) {
       own = state.own_orders_in(analyst, market.text)
-      return query.page_of(head_start.play(state, market.text, own, us))
+      return query.page_of(head_start.play(state, market.text, own, us, [], _ => false).placements)
     }
 
     found = placements.track(
@@ -121,11 +121,21 @@ fn list_fills(
   market: Market,
   query: PageQuery,
   horizons: HorizonQuery,
+  sooner: HeadStartQuery,
 ) -> Fills {
   database.read(request, state => {
     history.check_market(state, market.text)
-    own = query.own_orders(state, analyst, market.text)
-    found = fills.find(state, market.text, own, query.window(), horizons.after_ms, query.limit)
+    window = query.window()
+    found = if sooner.head_start_us is some(us) {
+      own = state.own_orders_in(analyst, market.text)
+      head_start.find_fills(state, market.text, own, us, horizons.after_ms, query.limit, fill => {
+        query.is_for(fill.order) and window.includes(fill.seq, fill.time)
+      })
+    } else {
+      own = query.own_orders(state, analyst, market.text)
+      fills.find(state, market.text, own, window, horizons.after_ms, query.limit)
+    }
+
     next = if found.has_more { found.fills.last()?.seq } else { none }
     Fills { fills: found.fills, next }
   })
