@@ -54,6 +54,11 @@ fn arrival(real: Placement, head_start: HeadStart, clear_since: Position) -> Pos
   max(Position { time, seq: real.seq }, clear_since)
 }
 
+// Whether a placement `arrived` later than was asked.
+pub fn is_cut_short(placement: Placement, head_start: HeadStart) -> Bool {
+  placement.arrived != asked_time(placement.time, head_start)
+}
+
 // Returns none if that's before the first time that can be written.
 fn asked_time(time: Timestamp, head_start: HeadStart) -> Timestamp? {
   (seconds, nanos) = time.to_parts()

@@ -3,7 +3,7 @@ import ./arrivals { HeadStart }
 import ./fills { Aging, Fill, Found, Horizon }
 import ./history { Window }
 import ./placements { Placement }
-import ./race { Race }
+import ./race { Race, Share }
 import ./state { State }
 
 // Every placement in the market, in the order that they really joined, and the wanted fills.
@@ -18,7 +18,7 @@ pub fn play(
   take own: Set<Text>,
   us: HeadStart,
   horizons: [Horizon],
-  wants: fn(Fill) -> Bool,
+  wants: fn(Share) -> Bool,
 ) -> Played {
   var player = history.player_for(state, market, Window {}) else return Played {}
   found = arrivals.find(state, market, copy own, us)
@@ -27,8 +27,8 @@ pub fn play(
     invariant aging.is_up_to(player.replay.time)
 
     aging.watch(replay, until: next.time)
-    for fill in race.watch(replay, next) {
-      if wants(fill) { aging.add(fill) }
+    for share in race.watch(replay, next) {
+      if wants(share) { aging.add(share.fill) }
     }
 
     true
@@ -49,7 +49,8 @@ pub fn find_fills(
   is_asked_for: fn(Fill) -> Bool,
 ) -> Found {
   var count = 0, last_seq = 0, has_more = false
-  played = play(state, market, own, us, horizons, fill => {
+  played = play(state, market, own, us, horizons, share => {
+    fill = share.fill
     if not is_asked_for(fill) { return false }
     if count >= limit and fill.seq != last_seq {
       has_more = true

@@ -55,7 +55,7 @@ test "a head start is a whole number of microseconds, up to a second" {
   with_server(() => {
     post_day(just_behind)
     for value in ["-1", "1.5", "1000001", "1e3", "soon", "", "1&head_start_us=2"] {
-      for report in ["placements", "fills"] {
+      for report in ["placements", "fills", "statistics"] {
         expect ask("{report}?head_start_us={value}").status() == 400
       }
     }
@@ -114,7 +114,7 @@ test "a head start stops at the first time that can be written" {
     mark_own(["p"])
     _ = post_timed_snapshot(0, first, [])
     _ = post_timed_events("a", [(1, first, :add(buy("p", 100, 1)))])
-    expect placed("1", ["arrived"]) == ["{first}"]
+    expect placed("1", ["arrived"]) == ["{first}"] and cut_short("1") == 1
   })
 }
 
@@ -140,13 +140,15 @@ test "a head start reaches back through a snapshot, but not through a gap" {
     _ = post_timed_snapshot(1, at_micros(100_500), opening + [buy("x", 100, 20)])
     if is_lost {
       expect placed("1001", ["arrived"]) == ["{at_micros(100_500)}"]
-      expect fared("1001") == ["p 2 50 0 canceled"]
+      expect fared("1001") == ["p 2 50 0 canceled"] and filled("1001").is_empty()
+      expect cut_short("1001") == 1
       _ = post_timed_events("b", [(1, at_ms(100), just_behind[0].1)])
     }
 
     for query in ["1001", "1001&from={at_ms(101)}"] {
       expect placed(query, ["arrived", "ended"]) == ["{at_micros(99_999)} {at_ms(400)}"]
-      expect fared(query) == ["p 1 30 6 canceled"]
+      expect fared(query) == ["p 1 30 6 canceled"] and filled(query) == ["4 p 100 6"]
+      expect by_quantity(query) == "0.6" and cut_short(query) == 0
     }
   })
 }
@@ -293,5 +295,42 @@ test "a fill that belongs to no placement stays as it is" {
     post_day([(100, trade("b1", 4)), (101, :add(buy("p", 101, 10))), (200, trade("b1", 26))])
     mark_own(["b1"])
     expect filled("5000") == ["1 b1 100 4", "3 b1 100 26"]
+  })
+}
+
+fn statistics_for(query: Str) -> Reply { ask("statistics?after_ms=1000&head_start_us={query}") }
+fn cut_short(query: Str) -> Int { statistics_for(query).int_at("head_start.cut_short") }
+
+fn by_quantity(query: Str) -> Text {
+  statistics_for(query).json_at("overall.fill_rates.by_quantity")
+}
+
+test "statistics band a placement and its fills by the place that its head start gave it" {
+  with_server(() => {
+    post_day(just_behind)
+    reply = statistics_for("1001")
+    expect reply.json_at("head_start") == `{"us":1001,"cut_short":0}`
+    expect by_quantity("1001") == "0.6"
+    expect reply.int_at("bands.1.from") == 1
+    expect reply.json_at("bands.1.fill_rates.by_quantity") == "0.6"
+    expect reply.json_at("bands.1.moves.0.mean_gain") == "1.5"
+    expect statistics_for("0").int_at("bands.2.fill_rates.placements") == 1
+    expect not ask("statistics").contains("head_start")
+  })
+}
+
+test "statistics give a placement only its share, when the other is outside the period" {
+  with_server(() => {
+    post_day(two_behind)
+    expect by_quantity("5000") == "0.7" and by_quantity("5000&from={at_ms(102)}") == "0.4"
+    expect statistics_for("5000&from={at_ms(102)}").int_at("overall.moves.0.quantity") == 4
+  })
+}
+
+test "statistics count the period's placements that were cut short" {
+  with_server(() => {
+    post_day(behind_a_seller)
+    expect ["0", "2000", "2001", "5000"].map(us => cut_short(us)) == [0, 0, 1, 1]
+    expect cut_short("5000&to={at_ms(101)}") == 0
   })
 }

@@ -19,6 +19,9 @@ fn priority_of(stake: Stake) -> Priority {
   priority(stake.real.side, stake.real.price, stake.real.seq)
 }
 
+// One of the firm's fills, and where its placement really joined, if it has one.
+pub data Share { fill: Fill, placed: Position? }
+
 // The other fields name a placement by its position in `stakes`.
 pub type Race {
   own: Set<Text>,
@@ -35,9 +38,7 @@ pub fn Race.new(take own: Set<Text>, take arrivals: List<Arrival>) -> Race {
   stakes = arrivals.map(arrival => Stake(arrival))
   var to_arrive = List<Size>()
   for at, stake in stakes {
-    if stake.arrival < Position { time: stake.real.time, seq: stake.real.seq } {
-      to_arrive.push(at)
-    }
+    if stake.arrival < stake.really_joined() { to_arrive.push(at) }
   }
 
   to_arrive.sort_by(at => stakes[at].arrival)
@@ -46,7 +47,7 @@ pub fn Race.new(take own: Set<Text>, take arrivals: List<Arrival>) -> Race {
 }
 
 // Takes a step of a replay from the market's first snapshot, and returns the firm's fills from it.
-pub fn Race.watch(edit self, replay: Replay, next: Event) -> List<Fill> {
+pub fn Race.watch(edit self, replay: Replay, next: Event) -> List<Share> {
   :known(book) = replay.book else {
     @lose_track()
     return []
@@ -107,20 +108,23 @@ fn Race.follow(edit self, book: Book, id: Str, event: Event) {
 }
 
 // What's kept of a trade of one of the firm's orders. If it has no placement, that's all of it.
-fn Race.keep(edit self, take trade: Fill) -> List<Fill> {
-  at = @really_waiting.get(trade.order) else return [trade]
-  quantity = @stakes[at].fill(trade.quantity, trade.time)
-  if quantity == 0 { [] } else { [Fill { ..trade, quantity }] }
+fn Race.keep(edit self, take trade: Fill) -> List<Share> {
+  at = @really_waiting.get(trade.order) else return [Share { fill: trade, placed: none }]
+  edit stake = @stakes[at]
+  quantity = stake.fill(trade.quantity, trade.time)
+  if quantity == 0 { return [] }
+  [Share { fill: Fill { ..trade, quantity }, placed: stake.really_joined() }]
 }
 
 // Shares out a trade of another firm's order.
-fn Race.share(edit self, trade: Fill) -> List<Fill> {
-  var shares = List<Fill>(), unshared = trade.quantity
+fn Race.share(edit self, trade: Fill) -> List<Share> {
+  var shares = List<Share>(), unshared = trade.quantity
   while unshared > 0 and (@first_at_better_price(trade) else @first_to_pass(trade)) is some(at) {
     edit stake = @stakes[at]
     quantity = stake.fill(unshared, trade.time)
     (order, price) = (stake.real.order, stake.real.price)
-    shares.push(Fill { ..trade, order, price, quantity, taken_from: trade.order })
+    fill = Fill { ..trade, order, price, quantity, taken_from: trade.order }
+    shares.push(Share { fill, placed: stake.really_joined() })
     unshared -= quantity
     if stake.left == 0 { @close(at) }
   }

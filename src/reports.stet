@@ -150,12 +150,15 @@ fn show_statistics(
   period: Period,
   bands: BandQuery,
   horizons: HorizonQuery,
+  sooner: HeadStartQuery,
 ) -> Statistics {
   edges: Edges = if bands.edge.is_empty() { bands.by.default_edges } else { bands.edge }
   database.read(request, state => {
     history.check_market(state, market.text)
     own = state.own_orders_in(analyst, market.text)
     window = window_of(period.from, period.to)
-    statistics.report(state, market.text, own, window, bands.by, edges, horizons.after_ms)
+    statistics.report(
+      state, market.text, own, window, bands.by, edges, horizons.after_ms, sooner.head_start_us,
+    )
   })
 }

@@ -20,6 +20,8 @@ pub fn Stake.new(take arrival: Arrival) -> Stake {
   Stake { ahead: real.ahead, left: real.quantity, real, arrival: position }
 }
 
+pub fn Stake.really_joined(self) -> Position { Position { time: @real.time, seq: @real.seq } }
+
 // Takes the orders that it passed, as they stand when it really joins.
 pub fn Stake.pass(edit self, passed: Depth) {
   require 0 <= passed.orders <= @ahead.orders, 0 <= passed.quantity <= @ahead.quantity

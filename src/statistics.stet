@@ -1,8 +1,10 @@
 // Fill rates and price movements, by the place in line that each order joined at.
 import format
 import json { Json }
+import ./arrivals { HeadStart }
 import ./book { Depth }
 import ./fills { Aging, Fill, Horizon, has_moves_for }
+import ./head_start
 import ./history { Window }
 import ./placements { Placement, Tracker, is_sound }
 import ./state { State }
@@ -33,12 +35,16 @@ fn Measure.of(self, ahead: Depth) -> Int {
 pub data Statistics is Json {
   by: Measure,
   own_orders: OwnOrderCounts,
+  head_start: HeadStartCounts? = none,
   overall: Summary,
   bands: List<Band>,
 }
 
 // How many ids are marked, and how many of those are in no other count.
 pub data OwnOrderCounts { marked: Int, without_placement: Int }
+
+// The head start that was asked for, and how many placements didn't get all of it.
+pub data HeadStartCounts { us: HeadStart, cut_short: Int }
 
 // The places from `from` up to, but not including, `below`. The last band has no end.
 pub data Band { from: Int, below: Int?, summary: format.Flat<Summary> }
@@ -52,8 +58,16 @@ pub fn report(
   by: Measure,
   edges: Edges,
   horizons: [Horizon],
+  head_start_us: HeadStart?,
 ) -> Statistics {
-  by_bands(sample(state, market, own, window, horizons), by, edges, horizons)
+  us = head_start_us
+    else return by_bands(sample(state, market, own, window, horizons), by, edges, horizons)
+  sooner = sample_with_head_start(state, market, own, window, horizons, us)
+  cut_short = sooner.placements.count(it => arrivals.is_cut_short(it, us))
+  Statistics {
+    ..by_bands(sooner, by, edges, horizons),
+    head_start: HeadStartCounts { us, cut_short },
+  }
 }
 
 fn count_own(own: Set<Text>, placements: [Placement]) -> OwnOrderCounts {
@@ -266,6 +280,35 @@ fn sample(
   fills = List.filled_by(aheads.size, i => PlacedFill { fill: aging.fills[i], ahead: aheads[i] })
   own_orders = count_own(tracker.own, tracker.placements)
   Sample { own_orders, placements: tracker.placements, fills }
+}
+
+fn sample_with_head_start(
+  state: State,
+  market: Str,
+  own: Set<Text>,
+  window: Window,
+  horizons: [Horizon],
+  us: HeadStart,
+) -> Sample {
+  var placed_seqs = List<Int>()  // for each of `played.fills`
+  var played = head_start.play(state, market, copy own, us, horizons, share => {
+    placed = share.placed else return false
+    if not window.includes(placed.seq, placed.time) { return false }
+    placed_seqs.push(placed.seq)
+    true
+  })
+
+  played.placements.retain(it => window.includes(it.seq, it.time))
+  aheads = Map.of(played.placements, it => (it.seq, it.ahead))
+  fills = List.filled_by(placed_seqs.size, i => {
+    PlacedFill { fill: played.fills[i], ahead: aheads[placed_seqs[i]] }
+  })
+
+  Sample {
+    own_orders: count_own(own, played.placements),
+    placements: take played.placements,
+    fills,
+  }
 }
 
 fn is_in_band(place: Int, from: Int, below: Int?) -> Bool {
