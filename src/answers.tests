@@ -5,6 +5,7 @@ import random
 import time { Timestamp }
 import ./desk { ask, at_nanos, millisecond }
 import ./events { Order, Side }
+import ./head_start_model { Account }
 import ./model { Sight, Stay, Tick, Trade }
 
 pub fn check_all(edit rng: random.Rng, day: [Tick]) {
@@ -16,14 +17,45 @@ pub fn check_all(edit rng: random.Rng, day: [Tick]) {
 
   check_instant("", model.sight_at(day, Int.max_value()), levels: 9)
 
-  (a, b) = (times[rng.below(times.size)], times[rng.below(times.size)])
-  for period in [Period {}, Period { from: min(a, b), to: max(a, b) }] {
+  real = Account { stays: model.stays(day), fills: model.own_trades(day) }
+  for period in [Period {}, random_period(edit rng, day)] {
     check_gaps(day, period)
-    check_placements(day, period)
-    check_fills(day, period)
-    check_statistics(day, period, "orders_ahead", [1, 2])
-    check_statistics(day, period, "quantity_ahead", [2, 3, 5])
+    check_reports(day, real, period)
   }
+
+  check_head_start(edit rng, day)
+}
+
+// Many of these reach just to an earlier tick's instant, or just past it.
+pub const head_starts: List<Int> = [0, 1, 2, 999, 1000, 1001, 2000, 3001, 10_000, 1_000_000]
+
+pub fn check_head_start(edit rng: random.Rng, day: [Tick]) {
+  account = head_start_model.account(day, head_starts[rng.below(head_starts.size)])
+  for period in [Period {}, random_period(edit rng, day)] { check_reports(day, account, period) }
+
+  order = model.own[rng.below(model.own.size)]
+  stays = account.stays.filter(stay => stay.place.order.order == order)
+  check_placements(stays, "{head_start_query(account)}&order={order}")
+  fills = account.fills.filter(fill => fill.order.order == order)
+  check_fills(day, fills, "{head_start_query(account)}&order={order}")
+}
+
+fn head_start_query(account: Account) -> Text {
+  if account.us is some(us) { "head_start_us={us}" } else { "" }
+}
+
+fn random_period(edit rng: random.Rng, day: [Tick]) -> Period {
+  ends = List.filled_by(2, _ => day[rng.below(day.size)].time - rng.below(2)).sorted()
+  Period { from: ends[0], to: ends[1] }
+}
+
+fn check_reports(day: [Tick], account: Account, period: Period) {
+  query = "{period.query()}&{head_start_query(account)}"
+  stays = account.stays.filter(stay => period.has(stay.time))
+  check_placements(stays, query)
+  check_fills(day, account.fills.filter(fill => period.has(fill.time)), query)
+  check_statistics(day, stays, account.us, query, "orders_ahead", [1, 2])
+  check_statistics(day, stays, account.us, query, "quantity_ahead", [2, 3, 5])
 }
 
 fn answer<T: Json + Owned>(path: Str) -> T { json.decode_strict<T>(ask(path).body) }
@@ -108,7 +140,7 @@ fn check_gaps(day: [Tick], period: Period) {
 
 const page_size = 2
 
-// Expects these items from a list that's read a page at a time.
+// Expects these items from a list that's read a page at a time. No page splits one number's items.
 fn check_pages<T: Equal + Copy>(
   path: Str,
   expected: [T],
@@ -118,7 +150,8 @@ fn check_pages<T: Equal + Copy>(
   var left = copy expected, after = ""
   loop {
     (items, next) = page_at("{path}&limit={page_size}&after={after}")
-    expect items == left.first_items(page_size)
+    last_seq = left.first_items(page_size).map(it => seq_of(it)).last() else 0
+    expect items == left.filter(it => seq_of(it) <= last_seq)
     left = left.split_off(items.size)
     expect next == if left.is_empty() { none } else { some(seq_of(items[page_size - 1])) }
     after = "{next else return}"
@@ -131,6 +164,7 @@ data Placement {
   order: Text,
   seq: Int,
   time: Timestamp,
+  arrived: Timestamp?,
   side: Side,
   price: Int,
   quantity: Int,
@@ -142,13 +176,14 @@ data Placement {
 
 fn filled_in(stay: Stay) -> Int { stay.fills.sum(fill => fill.quantity) }
 
-fn check_placements(day: [Tick], period: Period) {
-  expected = model.stays(day).filter(stay => period.has(stay.time)).map(stay => {
+fn check_placements(stays: [Stay], query: Str) {
+  expected = stays.map(stay => {
     Order { order, side, price, quantity } = stay.place.order
     Placement {
       order,
       seq: stay.seq,
       time: at_nanos(stay.time),
+      arrived: stay.arrived.map(time => at_nanos(time)),
       side,
       price,
       quantity,
@@ -160,7 +195,7 @@ fn check_placements(day: [Tick], period: Period) {
   })
 
   check_pages(
-    "placements?{period.query()}",
+    "placements?{query}",
     expected,
     it => it.seq,
     path => {
@@ -182,6 +217,7 @@ data Fill {
   side: Side,
   price: Int,
   quantity: Int,
+  taken_from: Text?,
   moves: List<Move>,
 }
 
@@ -201,19 +237,20 @@ fn move_after(day: [Tick], fill: Trade, after_ms: Int) -> Move {
   Move { after_ms, status: "measured", midpoint, gain }
 }
 
-fn check_fills(day: [Tick], period: Period) {
-  expected = model.own_trades(day).filter(fill => period.has(fill.time)).map(fill => Fill {
+fn check_fills(day: [Tick], fills: [Trade], query: Str) {
+  expected = fills.map(fill => Fill {
     order: fill.order.order,
     seq: fill.seq,
     time: at_nanos(fill.time),
     side: fill.order.side,
     price: fill.order.price,
     quantity: fill.quantity,
+    taken_from: fill.taken_from,
     moves: horizons.map(ms => move_after(day, fill, ms)),
   })
 
   check_pages(
-    "fills?{horizon_query}&{period.query()}",
+    "fills?{horizon_query}&{query}",
     expected,
     it => it.seq,
     path => {
@@ -226,11 +263,13 @@ fn check_fills(day: [Tick], period: Period) {
 data Statistics is Json {
   by: Text,
   own_orders: OwnOrderCounts,
+  head_start: HeadStart?,
   overall: Summary,
   bands: List<Band>,
 }
 
 data OwnOrderCounts { marked: Int, without_placement: Int }
+data HeadStart { us: Int, cut_short: Int }
 data Summary { fill_rates: FillRates, moves: List<MeanMove> }
 data Band { from: Int, below: Int?, fill_rates: FillRates, moves: List<MeanMove> }
 
@@ -252,8 +291,7 @@ data MeanMove {
   left_out: Map<Text, Int>,
 }
 
-fn check_statistics(day: [Tick], period: Period, by: Str, edges: [Int]) {
-  stays = model.stays(day).filter(stay => period.has(stay.time))
+fn check_statistics(day: [Tick], stays: [Stay], asked: Int?, query: Str, by: Str, edges: [Int]) {
   bands = List.filled_by(edges.size + 1, band => {
     Summary { fill_rates, moves } = summary_of(day, stays.filter(stay => {
       place = if by == "orders_ahead" {
@@ -273,9 +311,14 @@ fn check_statistics(day: [Tick], period: Period, by: Str, edges: [Int]) {
     without_placement: model.own.count(id => stays.all(stay => stay.place.order.order != id)),
   }
 
+  head_start = asked.map(us => HeadStart {
+    us,
+    cut_short: stays.count(stay => stay.arrived is some(time) and time > stay.time - 1000 * us),
+  })
+
   edge_query = edges.map(edge => "edge={edge}").join("&")
-  expect answer<Statistics>("statistics?by={by}&{edge_query}&{horizon_query}&{period.query()}")
-    == Statistics { by, own_orders, overall: summary_of(day, stays), bands }
+  expect answer<Statistics>("statistics?by={by}&{edge_query}&{horizon_query}&{query}")
+    == Statistics { by, own_orders, head_start, overall: summary_of(day, stays), bands }
 }
 
 fn summary_of(day: [Tick], stays: [Stay]) -> Summary {

@@ -974,6 +974,16 @@ test "every answer agrees with a plain exchange when snapshots' times are off to
   })
 }
 
+test "every head start's answers agree with a plain exchange on a crowded day" (seed: u64) {
+  var rng = random.new(seed)
+  day = model.crowded_day(edit rng)
+  with_server(() => {
+    deliver(edit rng, day)
+    mark_own(model.own)
+    for _ in 0..3 { answers.check_head_start(edit rng, model.as_counted(day)) }
+  })
+}
+
 // This and the next know none of the rules about moving a snapshot.
 test "small errors in a sound day's snapshots open no gap, and lose no book or placement" (
   seed: u64,

@@ -2,7 +2,7 @@
 // of it. It keeps the whole book as one list after each moment, and shares only the types of
 // events with the service. Its times are in nanoseconds.
 import random
-import ./desk { amend, buy, cancel, millisecond, reduce, second, trade }
+import ./desk { amend, buy, cancel, microsecond, millisecond, reduce, second, trade }
 import ./events { Action, Order, Side }
 
 pub const own: List<Text> = ["p", "q", "r"]
@@ -93,6 +93,31 @@ pub fn sound_day(edit rng: random.Rng) -> List<Tick> {
     day.push(last)
   }
 
+  day
+}
+
+// A day on which head starts matter: orders crowd one side at a few prices, many trade within a
+// few milliseconds, and the book is seldom crossed or unknown.
+pub fn crowded_day(edit rng: random.Rng) -> List<Tick> {
+  (traded, crowded) = (prices[1 + rng.below(4)..], Side.all[rng.below(2)])
+  var last = Tick { seq: 0, time: 0, orders: [] }
+  var day: List<Tick> = [last]
+  while day.size < 100 {
+    time = last.time + [0, 0, 1, microsecond, millisecond][rng.below(5)]
+    tick = if rng.below(12) == 0 {
+      Tick { seq: last.seq, time, orders: last.orders }
+    } else {
+      random_event(edit rng, last, time, traded)
+    }
+
+    is_rare = tick.delivery is not (:only_a | :only_b | :both)
+      or (tick.action is some(:add(order)) and order.side != crowded)
+    if is_rare and rng.below(10) != 0 { continue }
+    day.push(tick)
+    last = tick
+  }
+
+  if last.delivery is :neither { day[day.size - 1].delivery = :only_b }
   day
 }
 
@@ -333,6 +358,11 @@ pub fn line(orders: [Order], side: Side, price: Int) -> List<Order> {
   orders.filter(order => order.side == side and order.price == price)
 }
 
+// Whether one is a bid, and the other an offer at or below it.
+pub fn are_crossed(a: Order, b: Order) -> Bool {
+  a.side != b.side and if a.side is :buy { b.price <= a.price } else { a.price <= b.price }
+}
+
 pub fn total(orders: [Order]) -> Int { orders.sum(order => order.quantity) }
 
 // A waiting order, and the two parts of its line.
@@ -351,6 +381,7 @@ pub fn place_of(orders: [Order], name: Str) -> Place {
 pub data Stay {
   seq: Int,
   time: Int,
+  arrived: Int? = none,  // only with a head start
   place: Place,
   fills: List<Trade> = [],
   outcome: Text = "waiting",
@@ -386,9 +417,9 @@ fn stay_from(day: [Tick], start: Int, name: Str) -> Stay {
   stay
 }
 
-pub data Trade { seq: Int, time: Int, order: Order, quantity: Int }
+pub data Trade { seq: Int, time: Int, order: Order, quantity: Int, taken_from: Text? = none }
 
-fn trade_at(day: [Tick], at: Int) -> Trade? {
+pub fn trade_at(day: [Tick], at: Int) -> Trade? {
   some(:trade(fill)) = day[at].action else return none
   order = place_of(day[at - 1].orders, fill.order).order
   Trade { seq: day[at].seq, time: day[at].time, order, quantity: fill.quantity }
