@@ -27,7 +27,7 @@ pub fn check_all(edit rng: random.Rng, day: [Tick]) {
 }
 
 // Many of these reach just to an earlier tick's instant, or just past it.
-pub const head_starts: List<Int> = [0, 1, 2, 999, 1000, 1001, 2000, 3001, 10_000, 1_000_000]
+const head_starts: List<Int> = [0, 1, 2, 999, 1000, 1001, 2000, 3001, 10_000, 1_000_000]
 
 pub fn check_head_start(edit rng: random.Rng, day: [Tick]) {
   account = head_start_model.account(day, head_starts[rng.below(head_starts.size)])
@@ -358,4 +358,30 @@ fn tally(wanted: [Text], words: [Text]) -> Map<Text, Int> {
 
 fn share(part: F64, whole: Int) -> F64? {
   if whole == 0 { none } else { part / F64(whole) }
+}
+
+// Compares the replies for each head start with what really happened. It knows none of the rules.
+pub fn check_no_harm(day: [Tick]) {
+  (real, real_fills) = (answer<Placements>("placements"), answer<Fills>("fills"))
+  for us in head_starts {
+    placements = answer<Placements>("placements?head_start_us={us}").placements
+    expect placements.map(it => it.seq) == real.placements.map(it => it.seq)
+    for i, was in real.placements {
+      now = placements[i]
+      expect now.ahead.orders <= was.ahead.orders and now.ahead.quantity <= was.ahead.quantity
+      expect was.filled <= now.filled <= was.quantity
+      expect if us == 0 { now == Placement { ..was, arrived: was.time } } else { true }
+    }
+
+    fills = answer<Fills>("fills?head_start_us={us}").fills
+    expect if us == 0 { fills == real_fills.fills } else { true }
+    for seq, shares in fills.group_by(it => it.seq) {
+      action = day.first_where(tick => tick.seq == seq)?.action
+      expect action is some(:trade(trade)) and shares.sum(it => it.quantity) <= trade.quantity
+    }
+
+    // Whatever the placements gained is in the fills.
+    expect fills.sum(it => it.quantity) - real_fills.fills.sum(it => it.quantity)
+      == placements.sum(it => it.filled) - real.placements.sum(it => it.filled)
+  }
 }

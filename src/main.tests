@@ -984,6 +984,16 @@ test "every head start's answers agree with a plain exchange on a crowded day" (
   })
 }
 
+test "no head start leaves a placement worse off, or gets more than was traded" (seed: u64) {
+  var rng = random.new(seed)
+  day = if rng.below(4) == 0 { model.random_day(edit rng) } else { model.crowded_day(edit rng) }
+  with_server(() => {
+    deliver(edit rng, day)
+    mark_own(model.own)
+    answers.check_no_harm(day)
+  })
+}
+
 // This and the next know none of the rules about moving a snapshot.
 test "small errors in a sound day's snapshots open no gap, and lose no book or placement" (
   seed: u64,
