@@ -3,7 +3,7 @@ import time { Timestamp }
 import ./book { Book }
 import ./events { Side }
 import ./history { Window }
-import ./placements { Placement, Tracker }
+import ./placements { Placement, Tracker, is_sound }
 import ./replay { Knowledge }
 import ./state { State }
 
@@ -24,6 +24,8 @@ pub fn find(
   take own: Set<Text>,
   head_start: HeadStart,
 ) -> List<Arrival> {
+  claim every it in result { is_sound(it.real) }
+
   var player = history.player_for(state, market, Window {}) else return []
   var tracker = Tracker(own, Window {}, limit: Int.max_value())
   var obstacles = Obstacles(Position { time: player.replay.time, seq: player.replay.seq })

@@ -1,8 +1,8 @@
 // What the firm would have got if every placement had arrived sooner.
 import ./arrivals { HeadStart }
-import ./fills { Aging, Fill, Found, Horizon }
+import ./fills { Aging, Fill, Found, Horizon, has_moves_for }
 import ./history { Window }
-import ./placements { Placement }
+import ./placements { Placement, is_sound }
 import ./race { Race, Share }
 import ./state { State }
 
@@ -20,6 +20,9 @@ pub fn play(
   horizons: [Horizon],
   wants: fn(Share) -> Bool,
 ) -> Played {
+  claim every placement in result.placements { is_sound(placement) }
+  claim every fill in result.fills { has_moves_for(fill, horizons) }
+
   var player = history.player_for(state, market, Window {}) else return Played {}
   found = arrivals.find(state, market, copy own, us)
   var race = Race(own, found), aging = Aging(horizons)
@@ -28,6 +31,8 @@ pub fn play(
 
     aging.watch(replay, until: next.time)
     for share in race.watch(replay, next) {
+      invariant aging.is_up_to(next.time)
+
       if wants(share) { aging.add(share.fill) }
     }
 

@@ -1,11 +1,12 @@
 // Follows every placement in a market, as if it had arrived with a head start.
 import sorted { SortedMap }
+import time { Timestamp }
 import ./arrivals { Arrival, Position }
 import ./book { Book }
 import ./events { Event, Side }
 import ./fills { Fill }
 import ./newcomers { Newcomers }
-import ./placements { Placement }
+import ./placements { Placement, is_sound }
 import ./replay { Replay }
 import ./stakes { Stake }
 
@@ -35,6 +36,8 @@ pub type Race {
 }
 
 pub fn Race.new(take own: Set<Text>, take arrivals: List<Arrival>) -> Race {
+  proved require every it in arrivals { is_sound(it.real) }
+
   stakes = arrivals.map(arrival => Stake(arrival))
   var to_arrive = List<Size>()
   for at, stake in stakes {
@@ -48,6 +51,15 @@ pub fn Race.new(take own: Set<Text>, take arrivals: List<Arrival>) -> Race {
 
 // Takes a step of a replay from the market's first snapshot, and returns the firm's fills from it.
 pub fn Race.watch(edit self, replay: Replay, next: Event) -> List<Share> {
+  // No trade gives the firm more than was really traded, and nothing else gives it anything.
+  claim if replay.book is :known(_) and next.action is :trade(trade) {
+    result.sum(it => it.fill.quantity) <= trade.quantity
+  } else {
+    result.is_empty()
+  }
+
+  claim every it in result { is_from(it.fill, replay.seq + 1, next.time) }
+
   :known(book) = replay.book else {
     @lose_track()
     return []
@@ -73,8 +85,16 @@ pub fn Race.watch(edit self, replay: Replay, next: Event) -> List<Share> {
   got
 }
 
+spec fn is_from(fill: Fill, seq: Int, time: Timestamp) -> Bool {
+  fill.seq == seq and fill.time == time and fill.quantity >= 0
+}
+
 // The placements, once the replay has ended.
-pub fn Race.placements(self) -> List<Placement> { @stakes.map(stake => stake.placement()) }
+pub fn Race.placements(self) -> List<Placement> {
+  claim every placement in result { is_sound(placement) }
+
+  @stakes.map(stake => stake.placement())
+}
 
 fn Race.admit_before(edit self, now: Position) {
   while @to_arrive.last() is some(at) and @stakes[at].arrival < now {
@@ -109,17 +129,28 @@ fn Race.follow(edit self, book: Book, id: Str, event: Event) {
 
 // What's kept of a trade of one of the firm's orders. If it has no placement, that's all of it.
 fn Race.keep(edit self, take trade: Fill) -> List<Share> {
+  proved require trade.quantity > 0
+  claim result.sum(it => it.fill.quantity) <= old trade.quantity
+  claim every it in result { is_from(it.fill, old trade.seq, old trade.time) }
+
   at = @really_waiting.get(trade.order) else return [Share { fill: trade, placed: none }]
   edit stake = @stakes[at]
-  quantity = stake.fill(trade.quantity, trade.time)
+  quantity = stake.fill_own(trade.quantity, trade.time)
   if quantity == 0 { return [] }
   [Share { fill: Fill { ..trade, quantity }, placed: stake.really_joined() }]
 }
 
 // Shares out a trade of another firm's order.
 fn Race.share(edit self, trade: Fill) -> List<Share> {
+  proved require trade.quantity > 0
+  claim result.sum(it => it.fill.quantity) <= trade.quantity
+  claim every it in result { is_from(it.fill, trade.seq, trade.time) }
+
   var shares = List<Share>(), unshared = trade.quantity
   while unshared > 0 and (@first_at_better_price(trade) else @first_to_pass(trade)) is some(at) {
+    invariant unshared >= 0 and shares.sum(it => it.fill.quantity) + unshared == trade.quantity
+    invariant every it in shares { is_from(it.fill, trade.seq, trade.time) }
+
     edit stake = @stakes[at]
     quantity = stake.fill(unshared, trade.time)
     (order, price) = (stake.real.order, stake.real.price)

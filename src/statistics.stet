@@ -290,6 +290,12 @@ fn sample_with_head_start(
   horizons: [Horizon],
   us: HeadStart,
 ) -> Sample {
+  claim result.is_sound(horizons)
+  claim result.own_orders.marked == own.size
+  claim result.own_orders.without_placement
+      + own.count(id => result.placements.any(it => it.order == id))
+    == own.size
+
   var placed_seqs = List<Int>()  // for each of `played.fills`
   var played = head_start.play(state, market, copy own, us, horizons, share => {
     placed = share.placed else return false
