@@ -1,7 +1,7 @@
 // When each placement would have arrived with a head start.
 import time { Timestamp }
 import ./book { Book }
-import ./events { Side }
+import ./events { Price, Side }
 import ./history { Window }
 import ./placements { Placement, Tracker, is_sound }
 import ./replay { Knowledge }
@@ -50,11 +50,27 @@ pub fn find(
 }
 
 fn arrival(real: Placement, head_start: HeadStart, clear_since: Position) -> Position {
+  // It arrives when it was asked to, unless its way wasn't clear by then.
+  claim if nanos_of(clear_since.time) > nanos_of(real.time) - 1000 * head_start {
+    result == clear_since
+  } else {
+    nanos_of(result.time) == nanos_of(real.time) - 1000 * head_start and result.seq >= real.seq
+  }
+
+  // It's never before its way was clear, or after it really joined, which is where 0 leaves it.
+  claim result >= clear_since
+  claim if clear_since <= Position { time: real.time, seq: real.seq } {
+    result <= Position { time: real.time, seq: real.seq }
+      and (head_start > 0 or result == Position { time: real.time, seq: real.seq })
+  }
+
   time = asked_time(real.time, head_start) else return clear_since
 
   // Its own number puts it after an earlier instant's events, or with 0, just where it was.
   max(Position { time, seq: real.seq }, clear_since)
 }
+
+spec fn nanos_of(time: Timestamp) -> Int { time.to_parts().0 * 1_000_000_000 + time.to_parts().1 }
 
 // Whether a placement `arrived` later than was asked.
 pub fn is_cut_short(placement: Placement, head_start: HeadStart) -> Bool {
@@ -79,6 +95,21 @@ fn Obstacles.new(start: Position) -> Obstacles {
 
 // Takes the book after event `seq`, which stood until the next step of the replay, at `time`.
 fn Obstacles.watch(edit self, knowledge: Knowledge, seq: Int, time: Timestamp) {
+  // A gap is in every order's way. A known book is in the way of just those that it would cross.
+  claim every side: Side {
+    every price: Price {
+      since = @clear_since(side, price)
+      match knowledge {
+        :unknown(_) => since.time == time and since.seq == seq
+        :known(book) => if is_crossed(book, side, price) {
+          since.time == time and since.seq == seq + 1
+        } else {
+          since == (old self).clear_since(side, price)
+        }
+      }
+    }
+  }
+
   :known(book) = knowledge else {
     self = Obstacles(Position { time, seq })
     return
@@ -88,6 +119,12 @@ fn Obstacles.watch(edit self, knowledge: Knowledge, seq: Int, time: Timestamp) {
   until = Position { time, seq: seq + 1 }
   if book.best_price(:buy) is some(bid) { @bids.add(Side.buy.rank(bid), until) }
   if book.best_price(:sell) is some(offer) { @offers.add(Side.sell.rank(offer), until) }
+}
+
+spec fn is_crossed(book: Book, side: Side, price: Int) -> Bool {
+  any _, other in book.orders {
+    other.side != side and if side is :buy { other.price <= price } else { other.price >= price }
+  }
 }
 
 // Since when the book has been known, with no order on the other side at or through this price.
@@ -102,11 +139,25 @@ fn Obstacles.clear_since(self, side: Side, price: Int) -> Position {
 
 // One side's past best prices, oldest first. Each is dropped once a later one is as good.
 type BestPrices { past: List<BestPrice> = [] }
+  claim every j in 0..@past.size {
+    every i in 0..j { @past[i].rank < @past[j].rank }
+  }
 
 data BestPrice { rank: Int, until: Position }
 
 fn BestPrices.add(edit self, rank: Int, until: Position) {
-  while @past.last() is some(last) and last.rank >= rank { _ = @past.pop() }
+  claim every asked: Int {
+    @last_as_good_as(asked)
+      == if rank <= asked { some(until) } else { (old self).last_as_good_as(asked) }
+  }
+
+  while @past.last() is some(last) and last.rank >= rank {
+    invariant @past.size <= old @past.size and @past == (old @past)[..@past.size]
+    invariant every i in @past.size..old @past.size { (old @past)[i].rank >= rank }
+
+    _ = @past.pop()
+  }
+
   @past.push(BestPrice { rank, until })
 }
 
