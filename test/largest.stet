@@ -2,6 +2,9 @@
 //
 // The market opens with the largest snapshot, all in one line. Each order in turn is then traded
 // in full, and comes back at the end of that line.
+//
+// A second market has a million events within one head start, so every own order passes every other
+// firm's, and could take any trade.
 import exec
 import json
 import settings
@@ -94,6 +97,7 @@ fn main() {
   _ = exec.stop(server, :kill, 0s)
   server = start()
   check_reports()
+  check_head_start(recorder)
   _ = recorder.request("/markets/M/snapshots/0/{time_of(0)}", web.Request { method: "DELETE" })
   if exec.stop(server, :term, 10s) is not :exited(0) { panic("the server didn't stop cleanly") }
 }
@@ -132,4 +136,42 @@ fn check_reports() {
 
   gaps = ask("/markets/M/gaps")
   check("the count of gaps", gaps.at("gaps").items().count(), 1)
+}
+
+const rivals = 495_000
+
+// Other firms join one line, the firm joins behind them, and they all trade.
+fn burst_event(seq: Int) -> Text {
+  action = if seq <= rivals + batch_size {
+    quantity = if seq <= rivals { 2 } else { 2 * rivals / batch_size }
+    "\"type\":\"add\",\"order\":\"{id(seq)}\",\"side\":\"buy\",\"price\":1,\"quantity\":{quantity}"
+  } else {
+    "\"type\":\"trade\",\"order\":\"{id(seq - rivals - batch_size)}\",\"quantity\":2"
+  }
+
+  "\{\"seq\":{seq},\"time\":\"{time_of(1 + seq / 2000)}\",{action}}"
+}
+
+fn check_head_start(recorder: web.Client) {
+  post(recorder, "/markets/H/snapshots", "\{\"seq\":0,\"time\":\"{time_of(0)}\",\"orders\":[]}")
+  for batch in 0..100 {
+    events = List.filled_by(batch_size, i => burst_event(batch * batch_size + i + 1))
+    post(recorder, "/markets/H/feeds/a/events", "\{\"events\":[{events.join(",")}]}")
+  }
+
+  own = List.filled_by(batch_size, i => id(rivals + i + 1))
+  post(client(analyst_token), "/markets/H/own-orders", json.object().put("orders", own).finish())
+
+  placements = ask("/markets/H/placements?head_start_us=1000000&limit=10000")
+  last = placements.at("placements").item(batch_size - 1)
+  check("the place with a head start", last.at("ahead").at("orders").int(), batch_size - 1)
+
+  // Each two placements have 100 fills from 99 trades.
+  fills = ask("/markets/H/fills?head_start_us=1000000&limit=10000")
+  check("the first page's last trade", fills.at("next").int(), rivals + batch_size + 9900)
+
+  statistics = ask("/markets/H/statistics?head_start_us=1000000")
+  filled = statistics.at("overall").at("fill_rates").at("filled")
+  check("the quantity filled with a head start", filled.int(), 2 * rivals)
+  check("the count cut short", statistics.at("head_start").at("cut_short").int(), batch_size)
 }
