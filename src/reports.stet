@@ -69,8 +69,7 @@ HeadStartQuery is http.Query { null_is_none = false }
 
 data Placements is Json { placements: List<Placement>, next: Int? }
 
-fn PageQuery.page_of(self, all: [Placement]) -> Placements {
-  window = @window()
+fn PageQuery.page_of(self, all: [Placement], window: Window) -> Placements {
   var page = List<Placement>()
   for it in all {
     if not (@is_for(it.order) and window.includes(it.seq, it.time)) { continue }
@@ -93,16 +92,18 @@ fn list_placements(
 ) -> Placements {
   database.read(request, state => {
     history.check_market(state, market.text)
+    window = query.window()
     if sooner.head_start_us is some(us) {
       own = state.own_orders_in(analyst, market.text)
-      return query.page_of(head_start.play(state, market.text, own, us, [], _ => false).placements)
+      played = head_start.play(state, market.text, own, us, horizons: [], _ => false)
+      return query.page_of(played.placements, window)
     }
 
     found = placements.track(
       state,
       market.text,
       query.own_orders(state, analyst, market.text),
-      query.window(),
+      window,
       query.limit,
     )
     next = if found.has_more { found.placements.last()?.seq } else { none }
