@@ -298,6 +298,31 @@ test "a fill that belongs to no placement stays as it is" {
   })
 }
 
+test "a placement that's filled before a gap has ended, and its trades after the gap stay" {
+  with_server(() => {
+    events: List<(Int, Action)> = [
+      (100, trade("b1", 12)),
+      (101, :add(buy("p", 101, 10))),
+      (102, :add(buy("q", 101, 10))),
+      (200, :other),
+      (400, trade("p", 3)),
+    ]
+
+    post_day(events, lost: 4)
+    _ = post_timed_snapshot(4, at_ms(300), [buy("p", 101, 10), buy("q", 101, 10)])
+    expect fared("5000") == ["p 0 0 10 filled", "q 1 10 2 unknown"]
+    expect filled("5000") == ["1 p 101 10", "1 q 101 2", "5 p 101 3"]
+  })
+}
+
+test "an amend that shrinks a placement can end it, unless it changes the price too" {
+  (price, outcome) = each((101, "canceled"), (102, "requeued"))
+  with_server(() => {
+    post_day([(100, trade("b1", 8)), (101, :add(buy("p", 101, 10))), (200, amend("p", price, 5))])
+    expect fared("5000")[0] == "p 0 0 8 {outcome}"
+  })
+}
+
 fn statistics_for(query: Str) -> Reply { ask("statistics?after_ms=1000&head_start_us={query}") }
 fn cut_short(query: Str) -> Int { statistics_for(query).int_at("head_start.cut_short") }
 
