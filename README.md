@@ -1,6 +1,6 @@
 # Order book at any instant
 
-An HTTP service for a trading desk. Recorders post two copies of an exchange's numbered events, and periodic snapshots. Analysts get the order book at any instant, what was ahead of each of the firm's orders, fill rates by place in line, and the price's movement after each fill.
+An HTTP service for a trading desk. Recorders post two copies of an exchange's numbered events, and periodic snapshots. Analysts get the order book at any instant, what was ahead of each of the firm's orders, fill rates by place in line, and the price's movement after each fill. They can also ask what arriving sooner would have got.
 
 Answers are worked out from the record when they're asked for. So events and snapshots may arrive in any order, and a late copy closes its gap.
 
@@ -65,9 +65,9 @@ A snapshot that's timed just before event `seq`, or just after event `seq` + 1, 
 | `GET /book?at&levels` | The best `levels` prices on each side (10), each with its quantity and its line |
 | `GET /queue?at` | Each of the firm's waiting orders, with what's `ahead` of it and `behind` it at its price |
 | `GET /gaps?from&to` | When the book is unknown, and why |
-| `GET /placements?from&to&order` | Each stay of an own order in a line: what was `ahead` when it joined, how much was `filled`, and its `outcome`, which is `filled`, `canceled`, `requeued`, `waiting` or `unknown` |
-| `GET /fills?from&to&order&after_ms` | Each own fill, with the midpoint and the `gain` at each horizon. A move that isn't `measured` is `unknown`, `pending` (not yet recorded) or `one_sided` (no midpoint) |
-| `GET /statistics?from&to&by&edge&after_ms` | For the placements that began in the period, fill rates and mean gains, overall and in bands of place in line, with counts of the placements and moves that were `left_out` |
+| `GET /placements?from&to&order&head_start_us` | Each stay of an own order in a line: what was `ahead` when it joined, how much was `filled`, and its `outcome`, which is `filled`, `canceled`, `requeued`, `waiting` or `unknown` |
+| `GET /fills?from&to&order&after_ms&head_start_us` | Each own fill, with the midpoint and the `gain` at each horizon. A move that isn't `measured` is `unknown`, `pending` (not yet recorded) or `one_sided` (no midpoint) |
+| `GET /statistics?from&to&by&edge&after_ms&head_start_us` | For the placements that began in the period, fill rates and mean gains, overall and in bands of place in line, with counts of the placements and moves that were `left_out` |
 
 - Every parameter of a `GET` is optional. `at` includes that instant's events, and defaults to the end of the record. A period includes `from` and not `to`.
 - A book's `status` is `known`, `unknown` with a `reason`, or `provisional` if nothing later has been recorded.
@@ -78,6 +78,34 @@ A snapshot that's timed just before event `seq`, or just after event `seq` + 1, 
 - An error is `{"error": CODE, "message": TEXT}`. `GET /healthz`, with no prefix, needs no token.
 
 A request replays from the last snapshot before the time that it asks about, and may take two minutes and 1 GiB. On four cores, the server took in 150,000 events a second, and statistics for a day of ten million took 8 seconds. Statistics for half a million placements fit in that memory, but nearly three million get 507, and need a shorter period. A long request may get 503 while the store merges its files, and can be sent again.
+
+### What a head start would have got
+With `head_start_us`, from 0 to 1,000,000, `/placements`, `/fills` and `/statistics` answer as if every placement in the market had arrived that many microseconds sooner. All other events keep their times, and 0 gives what really happened. To compare two head starts, ask for the same period with each. Here the order `ours` joined a microsecond after `x`:
+
+    M=127.0.0.1:8080/markets/RACE-2027-01-08
+    curl -H "$R" $M/snapshots --json '{"seq": 0, "time": "2027-01-08T14:30:00Z", "orders": []}'
+    curl -H "$R" $M/feeds/a/events --json '{"events": [
+      {"seq": 1, "time": "2027-01-08T14:30:01Z", "type": "add", "order": "x", "side": "buy", "price": 100, "quantity": 20},
+      {"seq": 2, "time": "2027-01-08T14:30:01.000001Z", "type": "add", "order": "ours", "side": "buy", "price": 100, "quantity": 10},
+      {"seq": 3, "time": "2027-01-08T14:30:02Z", "type": "trade", "order": "x", "quantity": 6},
+      {"seq": 4, "time": "2027-01-08T14:30:03Z", "type": "cancel", "order": "ours"}]}'
+    curl -H "$A" $M/own-orders --json '{"orders": ["ours"]}'
+
+    curl -H "$A" "$M/statistics?head_start_us=0"    # overall.fill_rates.by_quantity is 0
+    curl -H "$A" "$M/statistics?head_start_us=50"   # it's 0.6
+
+Compare `overall`, since a head start moves placements between bands. Look at `mean_gain` too, since more fills may be worse ones, and at `cut_short` and `left_out`.
+
+**It's an estimate.** Nobody reacts to our orders, and a trade that a full placement no longer needs isn't passed on. Price moves are measured on the real book.
+
+- A placement arrives at its `time` less the head start, after that instant's events. It's cut short by a gap, or by an order on the other side at or through its price: it arrives just after the last of those ended, or else when it really did. One that began by an amend moves too, and may overlap its previous one.
+- It passes other firms' orders that joined its line between its arrival and its real joining, until they lose their places. `ahead` leaves them out.
+- Up to what it has left, and at its own price, it gets its own trades and those of the orders that it passed. Until it really joined, it also gets other firms' trades at a worse price on its side. Placements share a trade by the best price, and then by which really joined first.
+- A reduction takes off the same quantity, or all that's left. A placement with nothing left is `filled` if a trade emptied it, and otherwise `canceled`. Any other ends as it really did.
+- A placement keeps its real `seq` and `time`, which periods and pages go by, and gains `arrived`. A fill has its trade's `seq` and `time`, and `taken_from` if the trade was another firm's. A page never splits a trade's fills, so it may run over `limit`.
+- `/statistics` gains `head_start`, with `us` and `cut_short`, the count of the period's placements that arrived later than was asked.
+
+Any placement may affect another's share, so each such request replays the market's whole record twice, and a shorter period saves no time and little memory. On days of a million events and 10,000 own orders, it took 1 to 3 seconds, even with a million placements, or with all the events in one second.
 
 ## What's proved, and what's tested
 The proofs are about calls that return. They take the store's word for reading and writing rows, and stop before a reply is turned into JSON.
@@ -103,6 +131,14 @@ The proofs are about calls that return. They take the store's word for reading a
 - `marked` is the number of ids that the report was given, and each of them either has one of the report's placements or counts once in `without_placement`. Reading the marked ids is only tested.
 - Only tested: which fills a report takes and which placement each belongs to, that a report replays far enough and sees a gap at the record's end, paging, and working out `by_count`, `by_quantity` and `mean_gain`.
 
+**Proved of a head start:**
+- No placement has more ahead or less filled than it really had, or more filled than its quantity. That rests on three things that are checked on every call: it passes no more than was ahead, its real trades and reductions fit the real order, and those trades add up to its real `filled`.
+- The fills from one trade add up to no more than was traded, and nothing but a trade in a known book gives a fill.
+- Of a trade that it's offered, a placement takes all that it has room for. A reduction takes off the same quantity or all that's left, and whichever takes the last of it ends it.
+- Each step of a replay is noted as in an order's way just if the book is unknown, or has an order on the other side at or through its price. Given the last such step, a placement arrives at the time that was asked, or else just after that step.
+- The proofs above of `/statistics`, and of how a move is measured, hold for these placements and fills too. Those of when a placement begins and what an event does to it are about the real one.
+- Only tested: which orders a placement passes, which trades it's offered and in what order, `cut_short`, that 0 gives what really happened, and that all three reports agree for any period, page or `order`.
+
 **Proved of the stored data:**
 - No route removes or rewrites a feed's copy of an event, or changes both the record and the firm's orders.
 - A batch that's accepted has all of its events stored as that feed's copies, and changes no other copy. An event is `new` only if it adds a number to the record, and it makes no difference which feed is first. A well-formed batch is refused with `event_differs` only if it contradicts itself or its feed.
@@ -114,6 +150,7 @@ The proofs are about calls that return. They take the store's word for reading a
 
 **The tests:**
 - Random days are compared with a plain exchange, in every field of every report and on both sides of every instant. They have lost, garbled, impossible, mistimed, repeated and shuffled events, and snapshots that differ or are mistimed. They're small, with up to 100 steps, eight ids and five prices.
+- Head starts are compared with the plain exchange in the same way, on those days and on crowded ones, and separately with the service's own replies without a head start.
 - Days with one wrong time, on an event or a snapshot, are compared with what really happened. If the record shows the mistake, no book is given with the wrong events in it. An event that only snapshots contradict, by a second or less, is taken to be right.
 - So are days with every event recorded, on which any snapshot's time may be wrong. They never give a wrong book, and errors of a second or less open no gap.
 - Simulations add races, power cuts and disk faults to posting events, posting and withdrawing snapshots, and marking and unmarking orders.
