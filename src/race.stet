@@ -8,7 +8,7 @@ import ./fills { Fill }
 import ./newcomers { Newcomers }
 import ./placements { Placement, is_sound }
 import ./replay { Replay }
-import ./stakes { Stake }
+import ./stakes { Stake, is_no_worse }
 
 // Sorts one side's placements in the order that they share a trade: the best price first, and then
 // the one that really joined first.
@@ -91,7 +91,8 @@ spec fn is_from(fill: Fill, seq: Int, time: Timestamp) -> Bool {
 
 // The placements, once the replay has ended.
 pub fn Race.placements(self) -> List<Placement> {
-  claim every placement in result { is_sound(placement) }
+  claim result.size == @stakes.size
+  claim every at, it in result { is_sound(it) and is_no_worse(it, @stakes[at].real) }
 
   @stakes.map(stake => stake.placement())
 }

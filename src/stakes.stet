@@ -32,6 +32,8 @@ data Ending { outcome: Outcome, time: Timestamp }
 
 pub fn Stake.new(take arrival: Arrival) -> Stake {
   proved require is_sound(arrival.real)
+  claim result.real == old arrival.real and result.arrival == old arrival.position
+  claim result.left == result.real.quantity
 
   Arrival { real, position } = take arrival
   Stake {
@@ -111,7 +113,7 @@ pub fn Stake.placement(self) -> Placement {
 }
 
 // It's the same placement, with no more ahead, no less filled, and no more filled than was placed.
-spec fn is_no_worse(now: Placement, real: Placement) -> Bool {
+pub spec fn is_no_worse(now: Placement, real: Placement) -> Bool {
   (now.order, now.seq, now.time, now.side, now.price, now.quantity)
       == (real.order, real.seq, real.time, real.side, real.price, real.quantity)
     and now.ahead.orders <= real.ahead.orders
