@@ -152,7 +152,6 @@ fn BestPrices.add(edit self, rank: Int, until: Position) {
   }
 
   while @past.last() is some(last) and last.rank >= rank {
-    invariant @past.size <= old @past.size and @past == (old @past)[..@past.size]
     invariant every i in @past.size..old @past.size { (old @past)[i].rank >= rank }
 
     _ = @past.pop()

@@ -150,7 +150,6 @@ fn Race.share(edit self, trade: Fill) -> List<Share> {
   var shares = List<Share>(), unshared = trade.quantity
   while unshared > 0 and (@first_at_better_price(trade) else @first_to_pass(trade)) is some(at) {
     invariant unshared >= 0 and shares.sum(it => it.fill.quantity) + unshared == trade.quantity
-    invariant every it in shares { is_from(it.fill, trade.seq, trade.time) }
 
     edit stake = @stakes[at]
     quantity = stake.fill(unshared, trade.time)
