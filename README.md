@@ -105,7 +105,7 @@ Compare `overall`, since a head start moves placements between bands. Look at `m
 - A placement keeps its real `seq` and `time`, which periods and pages go by, and gains `arrived`. A fill has its trade's `seq` and `time`, and `taken_from` if the trade was another firm's. A page never splits a trade's fills, so it may run over `limit`.
 - `/statistics` gains `head_start`, with `us` and `cut_short`, the count of the period's placements that arrived later than was asked.
 
-Any placement may affect another's share, so each such request replays the market's whole record twice, and a shorter period saves no time and little memory. On days of a million events and 10,000 own orders, it took 1 to 3 seconds, even with a million placements, or with all the events in one second.
+Any placement may affect another's share, so each such request replays the market's whole record twice, and a shorter period saves no time and little memory. On days of a million events and 10,000 own orders, it took 1 to 3 seconds, even with a million placements, or with all the events in one second. A day of ten million took 14 seconds, and two million placements just fit in memory.
 
 ## What's proved, and what's tested
 The proofs are about calls that return. They take the store's word for reading and writing rows, and stop before a reply is turned into JSON.
