@@ -1,5 +1,8 @@
 # Notes
 
+## Open question
+- May a recorder see the marks in `/markets`? The ticket "List the markets" lets recorders call it, and doesn't say that their list differs. But `marked`, or a name that has only marks, would break rule 6. So the rule is kept, and a recorder gets neither.
+
 ## Rules that must always hold
 1. The quantity at each price is exactly the sum of its surviving orders.
 2. An order that grows or changes price goes to the back of the line. Nothing else moves an order back.
@@ -13,6 +16,8 @@
 10. A head start of 0 gives what really happened. No head start gives a placement more ahead or less filled than it really had, or more filled than its quantity.
 11. With a head start, no trade gives the firm more than was really traded.
 12. For one head start, a placement and its fills are the same in all three reports, whatever period, page or `order` is asked for.
+13. While nothing is being changed, paging through `/markets` gives each listed name once, in order, whatever the `limit`.
+14. No event that was acknowledged has a higher number than its market's `last_seq`, also after a restart.
 
 ## Other rules
 - An order grows or changes price by an `amend` event. An `other` event keeps a numbered message that doesn't touch the book from being taken for a gap.
@@ -37,9 +42,11 @@
 - The exchange's word is taken on matching: a book may be crossed, and a trade may hit an order that isn't at the front.
 - An id may be used again once its order has gone. If it's marked as the firm's, all of its uses in that market are.
 - All analysts share one firm's orders, and nothing expires.
-- An empty `head_start_us` gets 400, though other empty parameters count as left out.
+- An empty `head_start_us` or `limit` gets 400. An empty parameter that has no default, such as `prefix` or `after`, otherwise counts as left out.
 - A head start is cut short by the real book, so the firm's own order on the other side is in the way as any other is. The time before the first snapshot counts as a gap.
 - With a head start, `ahead` takes off only the passed orders that are still in line when the placement really joins, at the quantity that they have then. The firm's own orders count as they really stood, even if the head start would have filled them.
 - A head start can fill a placement before it really joined, so `ended` may be earlier than `time`. One that's emptied before a gap or the record's end isn't `unknown` or `waiting`, and counts in fill rates.
 - An amend that changes the price requeues a placement even if it also shrinks it. The next placement has its real quantity, whatever a head start gave the one before.
 - An order's trades after a gap belong to no placement, so they're listed as they were, even if a head start had filled its placement before the gap.
+- A recorder's `/markets` is the list that there would be if nothing were marked. It has no `marked`, and a name that has only marks isn't listed, takes no place on a page and causes no `next`.
+- `last_snapshot` has the instant that was posted, even if reports move or doubt it. It's written in UTC, as all times are.
