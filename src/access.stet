@@ -53,3 +53,23 @@ pub Analyst is verbs.Caller<Text> {
     Analyst { caller: by }
   }
 }
+
+// A caller in either role. Only `analyst` opens the firm's orders.
+pub check RecorderOrAnalyst { pub analyst: Analyst? }
+
+pub RecorderOrAnalyst is verbs.Caller<Text> {
+  checks = ["recorder or analyst"]
+  fn admit(take by: SignedIn<Text>, _given: (), edit _tx: verbs.NoDatabase) -> RecorderOrAnalyst {
+    claim succeeds == (old by.role == recorder_role or old by.role == analyst_role)
+    claim if succeeds {
+      (result.analyst is not none) == (old by.role == analyst_role)
+    }
+
+    if by.role == analyst_role { return RecorderOrAnalyst { analyst: Analyst { caller: by } } }
+    if by.role != recorder_role {
+      fail error.forbidden("only a recorder or an analyst may do this")
+    }
+
+    RecorderOrAnalyst { analyst: none }
+  }
+}

@@ -9,6 +9,7 @@ import server/saved_state
 import server/saved_state_disk
 import ./access
 import ./instants
+import ./listing
 import ./own_orders
 import ./recording
 import ./reports
@@ -17,6 +18,7 @@ import ./state { database }
 fn add_routes(edit router: http.Router<Text>) {
   recording.add_routes(edit router)
   own_orders.add_routes(edit router)
+  listing.add_routes(edit router)
 
   // These replay the record, which may take a while.
   router.with(http.Options { time_limit: 120s, memory: 1 << 30 }, group => {

@@ -1,0 +1,84 @@
+// These tests ask the real server for its markets.
+import server/scenarios { anonymous }
+import ./desk { analyst, at, at_nanos, cancel, recorder, token_settings }
+import ./main
+
+with scenarios
+
+fn with_server(scene: fn()) {
+  scenarios.run(main.main, settings: token_settings.map(setting => setting[..]), scene)
+}
+
+fn path_of(market: Str) -> Text { "/markets/{market.percent_encode()}" }
+
+fn post_event(market: Str, feed: Str, seq: Int) {
+  body = "\{\"events\":[\{\"seq\":{seq},\"time\":\"{at(1)}\",\"type\":\"other\"}]}"
+  expect recorder().post("{path_of(market)}/feeds/{feed}/events", body).status() == 200
+}
+
+fn post_snapshot(market: Str, seq: Int, time: Timestamp) {
+  body = "\{\"seq\":{seq},\"time\":\"{time}\",\"orders\":[]}"
+  expect recorder().post("{path_of(market)}/snapshots", body).status() == 204
+}
+
+fn withdraw(market: Str, seq: Int, time: Str) {
+  expect recorder().delete("{path_of(market)}/snapshots/{seq}/{time}").status() == 204
+}
+
+fn post_three_markets() {
+  for (feed, seq) in [("a", 1), ("a", 2), ("b", 5)] { post_event("ACME-2", feed, seq) }
+  for second in [0, 5] { post_snapshot("ACME-10", 0, at(second)) }
+  post_event("EUR/USD", "a", 1)
+  post_snapshot("EUR/USD", 1, at_nanos(500 * desk.millisecond))
+}
+
+const acme_10 = `{"name":"ACME-10","last_snapshot":{"seq":0,"time":"2027-01-08T14:30:05Z"}}`
+const acme_2 = `{"name":"ACME-2","last_seq":5}`
+
+const eur_usd =
+  `{"name":"EUR/USD","last_seq":1,"last_snapshot":{"seq":1,"time":"2027-01-08T14:30:00.5Z"}}`
+
+fn body_of(entries: [Str]) -> Text { "\{\"markets\":[{entries.join(",")}]}" }
+
+test "either role may list the markets, and a stranger may not" {
+  with_server(() => {
+    for client in [analyst(), recorder()] { expect client.get("/markets").body == body_of([]) }
+    forger = anonymous().with_header("authorization", "Bearer [REDACTED]")
+    for client in [anonymous(), forger] { expect client.get("/markets").status() == 401 }
+  })
+}
+
+test "each market is listed with how far its record has got" {
+  with_server(() => {
+    post_three_markets()
+    for client in [analyst(), recorder()] {
+      expect client.get("/markets").body == body_of([acme_10, acme_2, eur_usd])
+    }
+  })
+}
+
+test "the last snapshot is withdrawn by its listed time, and a name with nothing left isn't listed" {
+  with_server(() => {
+    post_three_markets()
+    withdraw("ACME-10", 0, "{at(5)}")
+    expect analyst().get("/markets").body
+      == body_of([acme_10.replace("14:30:05", "14:30:00"), acme_2, eur_usd])
+    withdraw("ACME-10", 0, "{at(0)}")
+    expect analyst().get("/markets").body == body_of([acme_2, eur_usd])
+
+    // Reports move this one to its event's time.
+    withdraw("EUR/USD", 1, recorder().get("/markets").text_at("markets.1.last_snapshot.time"))
+    expect analyst().get("/markets").body == body_of([acme_2, `{"name":"EUR/USD","last_seq":1}`])
+  })
+}
+
+test "the last number may be disputed, or the largest that there is, but not a refused batch's" {
+  with_server(() => {
+    post_event("ACME", "a", 9)
+    expect desk.post_events("b", [(9, 1, cancel("x"))]).int_at("disputed") == 1
+    expect desk.post_events("a", [(10, 1, :other), (9, 1, cancel("x"))]).status() == 409
+    expect recorder().get("/markets").int_at("markets.0.last_seq") == 9
+    post_event("ACME", "b", (1 << 53) - 1)
+    expect recorder().get("/markets").int_at("markets.0.last_seq") == (1 << 53) - 1
+  })
+}
