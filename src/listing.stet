@@ -12,26 +12,30 @@ pub fn add_routes(edit router: http.Router<Text>) { router.read("GET /markets", 
 data LastSnapshot { seq: Int, time: Timestamp }
 
 data Entry { name: Text, last_seq: Int?, last_snapshot: LastSnapshot? }
-data Page is Json { markets: List<Entry> }
+data Page is Json { markets: List<Entry>, next: Text? }
 
-fn list_markets(_: RecorderOrAnalyst, request: Request) -> Page {
-  database.read(request, state => page_of(state))
+type PageSize = Int where 1 <= it <= 1000
+data PageQuery is http.Query { prefix: Text = "", after: Text?, limit: PageSize = 100 }
+
+fn list_markets(_: RecorderOrAnalyst, request: Request, query: PageQuery) -> Page {
+  database.read(request, state => page_of(state, query))
 }
 
-fn page_of(state: State) -> Page {
-  var markets = List<Entry>(), after: Text? = none
-  while next_name(state, after) is some(name) {
+fn page_of(state: State, query: PageQuery) -> Page {
+  var markets = List<Entry>(), after = query.after
+  while next_name(state, query.prefix, after) is some(name) {
+    if markets.size == query.limit { return Page { markets, next: after } }
     markets.push(entry_of(state, name))
     after = name
   }
 
-  Page { markets }
+  Page { markets, next: none }
 }
 
 // Every key begins with its market's name, so `after` skips all of that market's rows at once.
-fn next_name(state: State, after: Text?) -> Text? {
-  with_event = state.events.all().after(after).limit(1).keys()
-  with_snapshot = state.snapshots.all().after(after).limit(1).keys()
+fn next_name(state: State, prefix: Str, after: Text?) -> Text? {
+  with_event = state.events.all().with_prefix(prefix).after(after).limit(1).keys()
+  with_snapshot = state.snapshots.all().with_prefix(prefix).after(after).limit(1).keys()
   (with_event.map(key => key.0) + with_snapshot.map(key => key.0)).min()
 }
 

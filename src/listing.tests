@@ -1,4 +1,5 @@
 // These tests ask the real server for its markets.
+import json
 import server/scenarios { anonymous }
 import ./desk { analyst, at, at_nanos, cancel, recorder, token_settings }
 import ./main
@@ -38,7 +39,10 @@ const acme_2 = `{"name":"ACME-2","last_seq":5}`
 const eur_usd =
   `{"name":"EUR/USD","last_seq":1,"last_snapshot":{"seq":1,"time":"2027-01-08T14:30:00.5Z"}}`
 
-fn body_of(entries: [Str]) -> Text { "\{\"markets\":[{entries.join(",")}]}" }
+fn body_of(entries: [Str], next: Str? = none) -> Text {
+  rest = if next is some(name) { ",\"next\":{json.quote(name)}" } else { "" }
+  "\{\"markets\":[{entries.join(",")}]{rest}}"
+}
 
 test "either role may list the markets, and a stranger may not" {
   with_server(() => {
@@ -80,5 +84,50 @@ test "the last number may be disputed, or the largest that there is, but not a r
     expect recorder().get("/markets").int_at("markets.0.last_seq") == 9
     post_event("ACME", "b", (1 << 53) - 1)
     expect recorder().get("/markets").int_at("markets.0.last_seq") == (1 << 53) - 1
+  })
+}
+
+test "the list comes in pages, and can be narrowed by a prefix" {
+  client = each(analyst(), recorder())
+  with_server(() => {
+    post_three_markets()
+    for (query, body) in [
+      ("limit=2", body_of([acme_10, acme_2], next: "ACME-2")),
+      ("after=ACME-2", body_of([eur_usd])),
+      ("after=B", body_of([eur_usd])),
+      ("limit=2&after=ACME-2", body_of([eur_usd])),
+      ("prefix=ACME-&limit=2", body_of([acme_10, acme_2])),
+      ("prefix=EUR%2F", body_of([eur_usd])),
+      ("prefix=acme", body_of([])),
+      ("prefix=ACME-2&after=ACME-", body_of([acme_2])),
+      ("prefix=ACME-2&after=ACME-2", body_of([])),
+      ("prefix=ACME&after=B", body_of([])),
+      ("prefix=&after=&limit=1000", body_of([acme_10, acme_2, eur_usd])),
+    ] {
+      expect client.get("/markets?{query}").body == body
+    }
+
+    for limit in ["0", "1001", "-1", "1.5", "x", ""] {
+      expect client.get("/markets?limit={limit}").status() == 400
+    }
+  })
+}
+
+test "a prefix or an `after` needn't be a possible name" {
+  with_server(() => {
+    post_three_markets()
+    for odd in ["ACME-2%00", "ACME-2%00%01", "ACME-2/../A", "ACME-2{"x".repeat(20_000)}"] {
+      expect analyst().get("/markets?after={odd}").body == body_of([eur_usd])
+      expect analyst().get("/markets?prefix={odd}").body == body_of([])
+    }
+  })
+}
+
+test "a page has 100 names by default" {
+  with_server(() => {
+    for number in 0..=100 { post_event(number.zero_pad(3), "a", 1) }
+    page = analyst().get("/markets")
+    expect page.int_at("markets.size") == 100 and page.text_at("next") == "099"
+    expect analyst().get("/markets?after=099").body == body_of([`{"name":"100","last_seq":1}`])
   })
 }
