@@ -1,9 +1,12 @@
 // The route that lists the markets. It reads a few keys of each, however long its record is.
+//
+// Marks are a secret from recorders, so without an Analyst it lists the markets as if there were
+// none.
 import json { Json }
 import time { Timestamp }
 import server/http { Request }
 import server/verbs { Verbs }
-import ./access { RecorderOrAnalyst }
+import ./access { Analyst, RecorderOrAnalyst }
 import ./state { database, State }
 
 pub fn add_routes(edit router: http.Router<Text>) { router.read("GET /markets", list_markets) }
@@ -11,21 +14,21 @@ pub fn add_routes(edit router: http.Router<Text>) { router.read("GET /markets", 
 // The time is as posted, and not the one that reports go by, since withdrawing needs it.
 data LastSnapshot { seq: Int, time: Timestamp }
 
-data Entry { name: Text, last_seq: Int?, last_snapshot: LastSnapshot? }
+data Entry { name: Text, last_seq: Int?, last_snapshot: LastSnapshot?, marked: Int? }
 data Page is Json { markets: List<Entry>, next: Text? }
 
 type PageSize = Int where 1 <= it <= 1000
 data PageQuery is http.Query { prefix: Text = "", after: Text?, limit: PageSize = 100 }
 
-fn list_markets(_: RecorderOrAnalyst, request: Request, query: PageQuery) -> Page {
-  database.read(request, state => page_of(state, query))
+fn list_markets(caller: RecorderOrAnalyst, request: Request, query: PageQuery) -> Page {
+  database.read(request, state => page_of(state, caller.analyst, query))
 }
 
-fn page_of(state: State, query: PageQuery) -> Page {
+fn page_of(state: State, analyst: Analyst?, query: PageQuery) -> Page {
   var markets = List<Entry>(), after = query.after
-  while next_name(state, query.prefix, after) is some(name) {
+  while next_name(state, analyst, query.prefix, after) is some(name) {
     if markets.size == query.limit { return Page { markets, next: after } }
-    markets.push(entry_of(state, name))
+    markets.push(entry_of(state, analyst, name))
     after = name
   }
 
@@ -33,14 +36,25 @@ fn page_of(state: State, query: PageQuery) -> Page {
 }
 
 // Every key begins with its market's name, so `after` skips all of that market's rows at once.
-fn next_name(state: State, prefix: Str, after: Text?) -> Text? {
-  with_event = state.events.all().with_prefix(prefix).after(after).limit(1).keys()
-  with_snapshot = state.snapshots.all().with_prefix(prefix).after(after).limit(1).keys()
-  (with_event.map(key => key.0) + with_snapshot.map(key => key.0)).min()
+fn next_name(state: State, analyst: Analyst?, prefix: Str, after: Text?) -> Text? {
+  with_event = state.events.all().with_prefix(prefix).after(after).limit(1).keys().first()?.0
+  with_snapshot = state.snapshots.all().with_prefix(prefix).after(after).limit(1).keys().first()?.0
+  recorded = earlier(with_event, with_snapshot)
+  by = analyst else return recorded
+  earlier(recorded, state.next_marked_market(by, prefix, after))
 }
 
-fn entry_of(state: State, name: Str) -> Entry {
-  Entry { name, last_seq: last_seq(state, name), last_snapshot: last_snapshot(state, name) }
+fn earlier(a: Text?, b: Text?) -> Text? {
+  if a is some(first) and b is some(second) { min(first, second) } else { a else b }
+}
+
+fn entry_of(state: State, analyst: Analyst?, name: Str) -> Entry {
+  Entry {
+    name,
+    last_seq: last_seq(state, name),
+    last_snapshot: last_snapshot(state, name),
+    marked: marked(state, analyst, name),
+  }
 }
 
 fn last_seq(state: State, name: Str) -> Int? {
@@ -51,4 +65,9 @@ fn last_seq(state: State, name: Str) -> Int? {
 fn last_snapshot(state: State, name: Str) -> LastSnapshot? {
   (_, seq, time) = try state.snapshots.all().under(name).reversed().limit(1).keys().first()
   LastSnapshot { seq, time }
+}
+
+fn marked(state: State, analyst: Analyst?, name: Str) -> Int? {
+  count = state.count_marked(try analyst, name)
+  if count > 0 { count } else { none }
 }

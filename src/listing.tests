@@ -1,6 +1,6 @@
 // These tests ask the real server for its markets.
 import json
-import server/scenarios { anonymous }
+import server/scenarios { anonymous, power_loss, start }
 import ./desk { analyst, at, at_nanos, cancel, recorder, token_settings }
 import ./main
 
@@ -24,6 +24,15 @@ fn post_snapshot(market: Str, seq: Int, time: Timestamp) {
 
 fn withdraw(market: Str, seq: Int, time: Str) {
   expect recorder().delete("{path_of(market)}/snapshots/{seq}/{time}").status() == 204
+}
+
+fn mark(market: Str, orders: [Text]) {
+  body = json.object().put("orders", orders).finish()
+  expect analyst().post("{path_of(market)}/own-orders", body).status() == 204
+}
+
+fn unmark(market: Str, order: Str) {
+  expect analyst().delete("{path_of(market)}/own-orders?order={order}").status() == 204
 }
 
 fn post_three_markets() {
@@ -129,5 +138,41 @@ test "a page has 100 names by default" {
     page = analyst().get("/markets")
     expect page.int_at("markets.size") == 100 and page.text_at("next") == "099"
     expect analyst().get("/markets?after=099").body == body_of([`{"name":"100","last_seq":1}`])
+  })
+}
+
+const mistyped = `{"name":"ACEM-2","marked":1}`
+const marked_acme_2 = `{"name":"ACME-2","last_seq":5,"marked":2}`
+
+test "an analyst sees how many ids are marked, even under a mistyped name and after a restart" {
+  with_server(() => {
+    post_three_markets()
+    for second in [5, 0] { withdraw("ACME-10", 0, "{at(second)}") }
+    mark("ACME-2", ["p", "q"])
+    mark("ACME-2", ["p"])
+    mark("ACEM-2", ["p"])
+    expect analyst().get("/markets").body == body_of([mistyped, marked_acme_2, eur_usd])
+    expect analyst().get("/markets/ACEM-2/book").status() == 404
+
+    power_loss()
+    start([])
+    expect analyst().get("/markets").body == body_of([mistyped, marked_acme_2, eur_usd])
+    unmark("ACEM-2", "p")
+    expect analyst().get("/markets").body == body_of([marked_acme_2, eur_usd])
+  })
+}
+
+test "marks leave no trace in a recorder's entries, pages or `next`" {
+  with_server(() => {
+    post_three_markets()
+    for market in ["ACEM-2", "ACME-2", "ACME-3", "ZINC"] { mark(market, ["p"]) }
+    for (query, body) in [
+      ("limit=3", body_of([acme_10, acme_2, eur_usd])),
+      ("limit=1", body_of([acme_10], next: "ACME-10")),
+      ("prefix=ACME-&limit=2", body_of([acme_10, acme_2])),
+      ("prefix=ACEM", body_of([])),
+    ] {
+      expect recorder().get("/markets?{query}").body == body
+    }
   })
 }

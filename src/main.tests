@@ -124,7 +124,7 @@ test "a recorder can't tell which orders are the firm's" {
 
     if posts_events { post_every_kind_of_event() } else { post_and_withdraw_snapshots() }
     for order in ["mine", "theirs"] { _ = recorder().delete("/markets/ACME/own-orders/{order}") }
-    worlds.also_get(["/markets/ACME/queue", "/markets/ACME/fills?order=mine"])
+    worlds.also_get(["/markets/ACME/queue", "/markets/ACME/fills?order=mine", "/markets?limit=1"])
   })
 }
 

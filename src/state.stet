@@ -79,6 +79,16 @@ pub fn State.own_orders_in(self, _by: Analyst, market: Str) -> Set<Text> {
   Set.of(@own_orders.all().under(market).map(row => row.key().1))
 }
 
+pub fn State.count_marked(self, _by: Analyst, market: Str) -> Int {
+  @own_orders.count_under(market)
+}
+
+// The first market with a marked id whose name begins with `prefix`, and comes after `after`.
+pub fn State.next_marked_market(self, _by: Analyst, prefix: Str, after: Text?) -> Text? {
+  (market, _) = try @own_orders.all().with_prefix(prefix).after(after).limit(1).keys().first()
+  market
+}
+
 pub fn State.mark(edit self, _by: Analyst, market: Str, order: Str) {
   @own_orders.put((market, order), OwnOrder {})
 }
