@@ -36,9 +36,11 @@ fn page_of(state: State, analyst: Analyst?, query: PageQuery) -> Page {
 }
 
 // Every key begins with its market's name, so `after` skips all of that market's rows at once.
+// Snapshots are found by their index, since a search of the table itself reads their orders too.
 fn next_name(state: State, analyst: Analyst?, prefix: Str, after: Text?) -> Text? {
   with_event = state.events.all().with_prefix(prefix).after(after).limit(1).keys().first()?.0
-  with_snapshot = state.snapshots.all().with_prefix(prefix).after(after).limit(1).keys().first()?.0
+  by_time = state.snapshots.all_by(it => it.time)
+  with_snapshot = by_time.with_prefix(prefix).after(after).limit(1).keys().first()?.0
   recorded = earlier(with_event, with_snapshot)
   by = analyst else return recorded
   earlier(recorded, state.next_marked_market(by, prefix, after))
@@ -62,8 +64,10 @@ fn last_seq(state: State, name: Str) -> Int? {
   seq
 }
 
+// `State.rules` keeps snapshots in order, so the last by time is also the last by number.
 fn last_snapshot(state: State, name: Str) -> LastSnapshot? {
-  (_, seq, time) = try state.snapshots.all().under(name).reversed().limit(1).keys().first()
+  by_time = state.snapshots.all_by(it => it.time)
+  (_, seq, time) = try by_time.under(name).reversed().limit(1).keys().first()
   LastSnapshot { seq, time }
 }
 

@@ -85,6 +85,21 @@ test "the last snapshot is withdrawn by its listed time, and a name with nothing
   })
 }
 
+test "the last snapshot is the latest by number and then time, whatever order they came in" {
+  with_server(() => {
+    for (seq, second) in [(10, 7), (9, 7), (10, 8), (2, 1)] {
+      post_snapshot("ACME", seq, at(second))
+    }
+
+    for (seq, second) in [(10, 8), (10, 7), (9, 7), (2, 1)] {
+      expect desk.rows(recorder().get("/markets"), "markets", [
+        "last_snapshot.seq", "last_snapshot.time",
+      ]) == ["{seq} {at(second)}"]
+      withdraw("ACME", seq, "{at(second)}")
+    }
+  })
+}
+
 test "the last number may be disputed, or the largest that there is, but not a refused batch's" {
   with_server(() => {
     post_event("ACME", "a", 9)

@@ -18,12 +18,12 @@ import ./state { database }
 fn add_routes(edit router: http.Router<Text>) {
   recording.add_routes(edit router)
   own_orders.add_routes(edit router)
-  listing.add_routes(edit router)
 
-  // These replay the record, which may take a while.
+  // These replay the record, or search it thousands of times, which may take a while.
   router.with(http.Options { time_limit: 120s, memory: 1 << 30 }, group => {
     instants.add_routes(edit group)
     reports.add_routes(edit group)
+    listing.add_routes(edit group)
   })
 
   router.health("/healthz", () => true)

@@ -5,6 +5,8 @@
 //
 // A second market has a million events within one head start, so every own order passes every other
 // firm's, and could take any trade.
+//
+// Those two are then listed, among more markets than fit on the largest page.
 import exec
 import json
 import settings
@@ -98,6 +100,7 @@ fn main() {
   server = start()
   check_reports()
   check_head_start(recorder)
+  check_listing(recorder)
   _ = recorder.request("/markets/M/snapshots/0/{time_of(0)}", web.Request { method: "DELETE" })
   if exec.stop(server, :term, 10s) is not :exited(0) { panic("the server didn't stop cleanly") }
 }
@@ -174,4 +177,25 @@ fn check_head_start(recorder: web.Client) {
   filled = statistics.at("overall").at("fill_rates").at("filled")
   check("the quantity filled with a head start", filled.int(), 2 * rivals)
   check("the count cut short", statistics.at("head_start").at("cut_short").int(), batch_size)
+}
+
+// The new markets' names are as long as they can be, and come between H and M.
+fn check_listing(recorder: web.Client) {
+  for number in 0..999 {
+    name = "L{number.zero_pad(63)}"
+    post(recorder, "/markets/{name}/feeds/a/events", "\{\"events\":[{event(number + 1)}]}")
+  }
+
+  page = ask("/markets?limit=1000")
+  markets = page.at("markets")
+  check("the count of listed markets", markets.items().count(), 1000)
+  check("the longest record's last event", markets.item(0).at("last_seq").int(), 100 * batch_size)
+  check("the page's last market's last event", markets.item(999).at("last_seq").int(), 999)
+
+  rest = ask("/markets?limit=1000&after={page.at("next").text()}")
+  check("the count of markets on the second page", rest.at("markets").items().count(), 1)
+  last = rest.at("markets").item(0)
+  check("the last listed event", last.at("last_seq").int(), batches * batch_size)
+  check("the last listed snapshot", last.at("last_snapshot").at("seq").int(), 0)
+  check("the listed count of marked ids", last.at("marked").int(), batch_size)
 }
