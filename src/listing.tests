@@ -1,7 +1,9 @@
 // These tests ask the real server for its markets.
 import json
-import server/scenarios { anonymous, power_loss, start }
+import tasks
+import server/scenarios { Reply, TestClient, anonymous, power_loss, start }
 import ./desk { analyst, at, at_nanos, cancel, recorder, token_settings }
+import ./events { Feed }
 import ./main
 
 with scenarios
@@ -12,9 +14,13 @@ fn with_server(scene: fn()) {
 
 fn path_of(market: Str) -> Text { "/markets/{market.percent_encode()}" }
 
-fn post_event(market: Str, feed: Str, seq: Int) {
+fn try_event(market: Str, feed: Str, seq: Int) -> Reply {
   body = "\{\"events\":[\{\"seq\":{seq},\"time\":\"{at(1)}\",\"type\":\"other\"}]}"
-  expect recorder().post("{path_of(market)}/feeds/{feed}/events", body).status() == 200
+  recorder().post("{path_of(market)}/feeds/{feed}/events", body)
+}
+
+fn post_event(market: Str, feed: Str, seq: Int) {
+  expect try_event(market, feed, seq).status() == 200
 }
 
 fn post_snapshot(market: Str, seq: Int, time: Timestamp) {
@@ -188,6 +194,136 @@ test "marks leave no trace in a recorder's entries, pages or `next`" {
       ("prefix=ACEM", body_of([])),
     ] {
       expect recorder().get("/markets?{query}").body == body
+    }
+  })
+}
+
+test "whatever fails, no acknowledged event has a higher number than `last_seq`" {
+  with_server(() => {
+    post_event("ACME", "a", 1)
+    acknowledged = simulate(() => tasks.map([("a", 7), ("b", 300)], ((feed, seq)) => {
+      if try_event("ACME", feed, seq).end is not :status(200) { return 1 }
+      listed = recorder().get("/markets")
+      if listed.end is :status(200) { expect listed.int_at("markets.0.last_seq") >= seq }
+      seq
+    }))
+
+    power_loss()
+    start([])
+    last = recorder().get("/markets").int_at("markets.0.last_seq")
+    expect last is 1 | 7 | 300 and acknowledged.all(seq => seq <= last)
+  })
+}
+
+// In rising order of their bytes. Some begin with others, and the last two would swap in UTF-16.
+const names: List<Text> = [
+  "A",
+  "A ",
+  "A+",
+  "A-10",
+  "A-2",
+  "A/B",
+  "AA",
+  "B",
+  "a",
+  "é",
+  "éA",
+  "\u{FF21}",
+  "\u{1F4C8}",
+]
+
+type Name = Int where 0 <= it < 13
+type Few = Int where 0 <= it <= 2
+type Number = Int where 1 <= it <= 300
+
+// A step that names a stored snapshot or a marked id takes it away.
+type Step = event(Name, Feed, Number) | snapshot(Name, Few, Few) | mark(Name, Few)
+type Steps = List<Step> where it.size <= 40
+
+// What has been posted under one name, and not taken away.
+data Posted { numbers: List<Int> = [], snapshots: List<(Int, Int)> = [], ids: List<Int> = [] }
+
+fn take_step(edit posted: List<Posted>, step: Step) {
+  match step {
+    :event(name, feed, seq) => {
+      post_event(names[name], feed.name, seq)
+      posted[name].numbers.push(seq)
+    }
+    :snapshot(name, seq, delay) => {
+      second = 2 * seq + delay
+      if toggle(edit posted[name].snapshots, (seq, second)) {
+        post_snapshot(names[name], seq, at(second))
+      } else {
+        withdraw(names[name], seq, "{at(second)}")
+      }
+    }
+    :mark(name, id) => {
+      if toggle(edit posted[name].ids, id) {
+        mark(names[name], ["{id}"])
+      } else {
+        unmark(names[name], "{id}")
+      }
+    }
+  }
+}
+
+// Returns whether the item was added.
+fn toggle<T: Equal + Copy + Owned>(edit items: List<T>, take item: T) -> Bool {
+  is_new = not items.has(item)
+  if is_new { items.push(item) } else { items.retain(other => other != item) }
+  is_new
+}
+
+fn Posted.entry(self, name: Str, sees_marks: Bool) -> Text? {
+  var fields = ""
+  if @numbers.max() is some(seq) { fields += ",\"last_seq\":{seq}" }
+  if @snapshots.max() is some((seq, second)) {
+    fields += ",\"last_snapshot\":\{\"seq\":{seq},\"time\":\"{at(second)}\"}"
+  }
+
+  if sees_marks and not @ids.is_empty() { fields += ",\"marked\":{@ids.size}" }
+  if fields.is_empty() { none } else { "\{\"name\":{json.quote(name)}{fields}}" }
+}
+
+// Follows `next` from `first_after`. Each of `listed` is a name and its entry.
+fn expect_pages(
+  client: TestClient,
+  query: Str,
+  first_after: Str,
+  limit: Int,
+  listed: [(Text, Text)],
+) {
+  var after: Text = first_after, rest = listed
+  loop {
+    page = rest.first_items(limit)
+    rest = rest[page.size..]
+    next: Str? = if rest.is_empty() { none } else { page[limit - 1].0[..] }
+    expect client.get("/markets?{query}&limit={limit}&after={after.percent_encode()}").body
+      == body_of(page.map(it => it.1[..]), next)
+    after = next else return
+  }
+}
+
+test "paging gives each name once and in order, with what was posted, whatever the limit" (
+  steps: Steps,
+  prefix: Name,
+  after: Name,
+) {
+  with_server(() => {
+    var posted = List.filled(names.size, Posted {})
+    for step in steps { take_step(edit posted, step) }
+    for (client, sees_marks) in [(analyst(), true), (recorder(), false)] {
+      for (start_with, skipped) in [("", ""), (names[prefix][..], ""), ("A", names[after][..])] {
+        var listed = List<(Text, Text)>()
+        for i, name in names {
+          if not (name.starts_with(start_with) and name.bytes > skipped.bytes) { continue }
+          listed.push((name, posted[i].entry(name, sees_marks) else continue))
+        }
+
+        for limit in 1..=listed.size + 1 {
+          expect_pages(client, "prefix={start_with.percent_encode()}", skipped, limit, listed)
+        }
+      }
     }
   })
 }
