@@ -25,6 +25,16 @@ fn list_markets(caller: RecorderOrAnalyst, request: Request, query: PageQuery) -
 }
 
 fn page_of(state: State, analyst: Analyst?, query: PageQuery) -> Page {
+  claim every entry in result.markets { is_last_seq(state, entry.name, entry.last_seq) }
+  claim if analyst is none {
+    every entry in result.markets { entry.marked is none }
+  }
+
+  claim result.markets.size <= query.limit
+  claim if result.next is some(name) {
+    result.markets.size == query.limit and result.markets.last()?.name == name
+  }
+
   var markets = List<Entry>(), after = query.after
   while next_name(state, analyst, query.prefix, after) is some(name) {
     if markets.size == query.limit { return Page { markets, next: after } }
@@ -59,7 +69,17 @@ fn entry_of(state: State, analyst: Analyst?, name: Str) -> Entry {
   }
 }
 
+// No stored event has a higher number, and a number that's given is a stored event's.
+spec fn is_last_seq(state: State, name: Str, given: Int?) -> Bool {
+  is_stored = if given is some(last) { state.events.row((name, last)) is not none } else { true }
+  is_stored and every seq: Int {
+    if state.events.row((name, seq)) is not none { given is some(last) and seq <= last }
+  }
+}
+
 fn last_seq(state: State, name: Str) -> Int? {
+  claim is_last_seq(state, name, result)
+
   (_, seq) = try state.events.all().under(name).reversed().limit(1).keys().first()
   seq
 }
