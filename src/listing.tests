@@ -1,9 +1,9 @@
 // These tests ask the real server for its markets.
 import json
+import random
 import tasks
 import server/scenarios { Reply, TestClient, anonymous, power_loss, start }
 import ./desk { analyst, at, at_nanos, cancel, recorder, token_settings }
-import ./events { Feed }
 import ./main
 
 with scenarios
@@ -232,37 +232,32 @@ const names: List<Text> = [
   "\u{1F4C8}",
 ]
 
-type Name = Int where 0 <= it < 13
-type Few = Int where 0 <= it <= 2
-type Number = Int where 1 <= it <= 300
-
-// A step that names a stored snapshot or a marked id takes it away.
-type Step = event(Name, Feed, Number) | snapshot(Name, Few, Few) | mark(Name, Few)
-type Steps = List<Step> where it.size <= 40
-
 // What has been posted under one name, and not taken away.
 data Posted { numbers: List<Int> = [], snapshots: List<(Int, Int)> = [], ids: List<Int> = [] }
 
-fn take_step(edit posted: List<Posted>, step: Step) {
-  match step {
-    :event(name, feed, seq) => {
-      post_event(names[name], feed.name, seq)
-      posted[name].numbers.push(seq)
+// If it draws a stored snapshot or a marked id, it takes that away.
+fn take_step(edit rng: random.Rng, edit all: List<Posted>) {
+  i = rng.below(names.size)
+  name = names[i]
+  edit posted = all[i]
+  match rng.below(3) {
+    0 => {
+      seq = 1 + rng.below(300)
+      post_event(name, if rng.below(2) == 0 { "a" } else { "b" }, seq)
+      posted.numbers.push(seq)
     }
-    :snapshot(name, seq, delay) => {
-      second = 2 * seq + delay
-      if toggle(edit posted[name].snapshots, (seq, second)) {
-        post_snapshot(names[name], seq, at(second))
+    1 => {
+      seq = rng.below(2)
+      second = seq + rng.below(2)
+      if toggle(edit posted.snapshots, (seq, second)) {
+        post_snapshot(name, seq, at(second))
       } else {
-        withdraw(names[name], seq, "{at(second)}")
+        withdraw(name, seq, "{at(second)}")
       }
     }
-    :mark(name, id) => {
-      if toggle(edit posted[name].ids, id) {
-        mark(names[name], ["{id}"])
-      } else {
-        unmark(names[name], "{id}")
-      }
+    else => {
+      id = rng.below(2)
+      if toggle(edit posted.ids, id) { mark(name, ["{id}"]) } else { unmark(name, "{id}") }
     }
   }
 }
@@ -305,13 +300,13 @@ fn expect_pages(
 }
 
 test "paging gives each name once and in order, with what was posted, whatever the limit" (
-  steps: Steps,
-  prefix: Name,
-  after: Name,
+  seed: u64,
 ) {
+  var rng = random.new(seed)
+  (prefix, after) = (rng.below(names.size), rng.below(names.size))
   with_server(() => {
     var posted = List.filled(names.size, Posted {})
-    for step in steps { take_step(edit posted, step) }
+    for _ in 0..rng.below(60) { take_step(edit rng, edit posted) }
     for (client, sees_marks) in [(analyst(), true), (recorder(), false)] {
       for (start_with, skipped) in [("", ""), (names[prefix][..], ""), ("A", names[after][..])] {
         var listed = List<(Text, Text)>()
