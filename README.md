@@ -28,8 +28,28 @@ Each setting is a list of `name:token` pairs with commas between them. Use rando
     curl -H "$A" "$M/queue?at=2027-01-08T14:30:01.5Z"   # 30 are ahead of ours
     curl -H "$A" "$M/statistics?edge=1&after_ms=1000"   # 40% was filled, and gained 1.5 a unit
 
+## Listing the markets
+`GET /markets?prefix&after&limit` lists the names that have anything stored under them, in rising order of their bytes. Recorders may call it, as well as analysts.
+
+    curl -H "$A" "127.0.0.1:8080/markets?prefix=ACME-"
+    # {"markets":[{"name":"ACME-2027-01-08","last_seq":4,"last_snapshot":{"seq":0,"time":"2027-01-08T14:30:00Z"},"marked":1}]}
+
+| An entry's field | What it is |
+|-|-|
+| `name` | The market's name, not percent-encoded |
+| `last_seq` | The highest event number that either feed has posted, even if it's disputed or follows a gap |
+| `last_snapshot` | The `seq` and `time` of the latest snapshot, by number and then time. The time is as posted, so it can be used to withdraw it |
+| `marked` | How many ids are marked. An entry that has nothing else may be a mistyped name, and its `/book` gets 404 |
+
+- A field is left out where there's no event, no snapshot or no marked id.
+- **Only analysts see marks.** A recorder gets no `marked`, and no name that has only marks.
+- `prefix` keeps the names that begin with it, and case matters. `after` keeps those that come after it, and needn't be a listed name.
+- Names come `limit` at a time (100, and from 1 to 1,000). If more follow, the reply has `next`, which is the page's last name. Percent-encode it, and pass it as `after`.
+
+A page's time doesn't depend on how many events its markets have. A page of 1,000 took 20 to 40 ms, in a store of 13 million events. Just after several of the largest snapshots were posted, it took 2 to 3 seconds, until the store merged its files.
+
 ## Recording
-Every path begins with `/markets/NAME`. A market is one instrument with one run of event numbers, from 1, so use a new name when the numbers start again. It exists once it has an event or a snapshot. Percent-encode its name, as in `EUR%2FUSD`. A name gets 400 if it has a control byte, or looks like a relative path, as `a/../b` and `.\b` do.
+Every path in this section and the next begins with `/markets/NAME`. A market is one instrument with one run of event numbers, from 1, so use a new name when the numbers start again. It exists once it has an event or a snapshot. Percent-encode its name, as in `EUR%2FUSD`. A name gets 400 if it has a control byte, or looks like a relative path, as `a/../b` and `.\b` do.
 
 | Recorder's route | What it does |
 |-|-|
@@ -139,12 +159,18 @@ The proofs are about calls that return. They take the store's word for reading a
 - The proofs above of `/statistics`, and of how a move is measured, hold for these placements and fills too. Those of when a placement begins and what an event does to it are about the real one.
 - Only tested: which orders a placement passes, which trades it's offered and in what order, `cut_short`, that 0 gives what really happened, and that all three reports agree for any period, page or `order`.
 
+**Proved of the list of markets:**
+- A listed market's `last_seq` is the highest number that's stored for it, and is left out only if none is.
+- A page has at most `limit` names. If it has `next`, it's full, and that's its last name.
+- A page that's made without an analyst has no `marked`.
+- Only tested: which names are listed and in what order, that paging gives each once, `last_snapshot`, and the count in `marked`.
+
 **Proved of the stored data:**
 - No route removes or rewrites a feed's copy of an event, or changes both the record and the firm's orders.
 - A batch that's accepted has all of its events stored as that feed's copies, and changes no other copy. An event is `new` only if it adds a number to the record, and it makes no difference which feed is first. A well-formed batch is refused with `event_differs` only if it contradicts itself or its feed.
 - That a refused batch saves nothing, and that what's acknowledged survives a crash, is only tested.
 
-**Checked by the compiler:** every route under `/markets` takes a recorder or an analyst, and only one that takes an analyst can read or change which orders are the firm's. Each of the two is proved to admit just its own role. Finding a token's role is only tested.
+**Checked by the compiler:** every route under `/markets` takes a recorder or an analyst, and only one that takes an analyst can read or change which orders are the firm's. Each of the two is proved to admit just its own role. `GET /markets` takes either, and is proved to admit just those two roles, and to take a caller for an analyst just if it is one. Finding a token's role is only tested.
 
 **Checked on every write:** snapshots stay in order by their posted times, only a recorder changes the record, and only an analyst changes the firm's orders.
 
@@ -153,6 +179,7 @@ The proofs are about calls that return. They take the store's word for reading a
 - Head starts are compared with the plain exchange in the same way, on those days and on crowded ones, and separately with the service's own replies without a head start.
 - Days with one wrong time, on an event or a snapshot, are compared with what really happened. If the record shows the mistake, no book is given with the wrong events in it. An event that only snapshots contradict, by a second or less, is taken to be right.
 - So are days with every event recorded, on which any snapshot's time may be wrong. They never give a wrong book, and errors of a second or less open no gap.
-- Simulations add races, power cuts and disk faults to posting events, posting and withdrawing snapshots, and marking and unmarking orders.
+- Random histories of events, snapshots, withdrawals and marks under 13 names are compared with `/markets`, for each role and at every page size.
+- Simulations add races, power cuts and disk faults to posting events, posting and withdrawing snapshots, and marking and unmarking orders. One checks `last_seq` against what was acknowledged.
 - Two worlds that differ only in which orders are marked send a recorder the same replies. That's tested and not proved, and doesn't cover how long a reply takes or when the disk fills.
 - Each route is tried by each kind of caller, and a script puts the largest requests through the built server.
