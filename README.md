@@ -46,7 +46,7 @@ Each setting is a list of `name:token` pairs with commas between them. Use rando
 - `prefix` keeps the names that begin with it, and case matters. `after` keeps those that come after it, and needn't be a listed name.
 - Names come `limit` at a time (100, and from 1 to 1,000). If more follow, the reply has `next`, which is the page's last name. Percent-encode it, and pass it as `after`.
 
-A page's time doesn't depend on how many events its markets have. A page of 1,000 took 20 to 40 ms, in a store of 13 million events. Just after several of the largest snapshots were posted, it took 2 to 3 seconds, until the store merged its files.
+A page's time doesn't depend on how many events its markets have. A page of 1,000 took about 20 ms, and at most 200, in a store of 13 million events. Just after several of the largest snapshots were posted, it took 2 to 3 seconds for a while.
 
 ## Recording
 Every path in this section and the next begins with `/markets/NAME`. A market is one instrument with one run of event numbers, from 1, so use a new name when the numbers start again. It exists once it has an event or a snapshot. Percent-encode its name, as in `EUR%2FUSD`. A name gets 400 if it has a control byte, or looks like a relative path, as `a/../b` and `.\b` do.
