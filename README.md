@@ -138,39 +138,41 @@ The proofs are about calls that return. They take the store's word for reading a
 
 **Proved of a replay:**
 - The book after a snapshot is that snapshot: the same number, the same orders, and each line in the same order. If the events led to any other book, it's first marked unknown. That storing a posted snapshot keeps each line's order is only tested.
-- Given the events around it, a snapshot is moved just when the rule allows: to the time of an undisputed event `seq` or `seq` + 1, by a second or less, and in order with that event's neighbors. If those events are sound, and it's off by a second or less, they cast no doubt on it, and it ends up no further from its true time.
+- Given the events around it, a snapshot's time is moved just when the rule allows: to the time of an undisputed event `seq` or `seq` + 1, by a second or less, and in order with that event's neighbors.
+- If those events are all recorded, undisputed and in order, a snapshot that's off by a second or less isn't doubted because of them, and ends up no further from its true time.
 - A snapshot that's still out of order with the event on either side of it is doubted, and a doubted one makes the book unknown. Finding those events, checking both before and after the snapshot, and giving it the same time in every report are only tested. So is finding the earlier snapshots that a move has put out of order with it.
-- An event is applied only if it's the next number, the feeds don't disagree about it, it can have happened to the book, and it isn't earlier than the last. Such an event passes, unless it's later than what follows it, and then it does reach the book. Any other makes the book unknown, which it stays until a snapshot.
+- An event is applied only if it's the next number, the feeds don't disagree about it, it can have happened to the book, and it isn't earlier than the last. Such an event is accepted and changes the book as its type says, unless it's timed later than what follows it. An event that isn't accepted makes the book unknown until a snapshot.
 - Picking the snapshot to start from and the rows that follow it, and where to stop, is only tested. So are the `reason` that's given, `provisional`, and `/gaps`.
 
 **Proved of the reports:**
 - A placement begins just when an own order joins a line in a known book, within the period and the page, and has all the others at its price ahead of it. Each event adds to its `filled` or ends it as the event's type says, and `filled` never passes `quantity`.
 - A gap marks every waiting placement `unknown`, and changes no other. A trade inside a gap is no fill.
-- A fill's move is taken from the book that stood at its own horizon, and is `pending` until the replay has passed that. An unknown book gives no gain, and a known one gives the distance from the midpoint of its best prices.
-- In `/statistics`, a placement that's unknown or waiting, or a move that wasn't measured, adds to no count or quantity but `left_out`. Each band has just the places between its edges, and the bands' counts and quantities add up to `overall`'s.
-- `marked` is the number of ids that the report was given, and each of them either has one of the report's placements or counts once in `without_placement`. Reading the marked ids is only tested.
-- Only tested: which fills a report takes and which placement each belongs to, that a report replays far enough and sees a gap at the record's end, paging, and working out `by_count`, `by_quantity` and `mean_gain`.
+- A fill's move is taken from the book that stood at its own horizon, and is `pending` until the replay has passed that. An unknown book gives no gain, and a known one with orders on both sides gives the gain from the midpoint of its best prices.
+- In `/statistics`, a placement that's unknown or waiting adds only to `left_out` in the fill rates. Its fills still count in the moves, where one that wasn't measured adds only to `left_out`.
+- Each band of `/statistics` has just the places between its edges, and the bands' counts and quantities add up to `overall`'s.
+- Each marked id counts once in `marked`, and either has one of the report's placements or counts once in `without_placement`.
+- Only tested: reading the marked ids, for `/queue` too; which fills a report takes and which placement each belongs to; that a report replays far enough and sees a gap at the record's end; paging; and working out `by_count`, `by_quantity` and `mean_gain`.
 
 **Proved of a head start:**
 - No placement has more ahead or less filled than it really had, or more filled than its quantity. That rests on three things that are checked on every call: it passes no more than was ahead, its real trades and reductions fit the real order, and those trades add up to its real `filled`.
-- The fills from one trade add up to no more than was traded, and nothing but a trade in a known book gives a fill.
+- The fills from one trade add up to no more than was traded, and nothing but a trade in a known book gives a fill. That `filled` and the fill rates count just those fills is only tested.
 - Of a trade that it's offered, a placement takes all that it has room for. A reduction takes off the same quantity or all that's left, and whichever takes the last of it ends it.
-- Each step of a replay is noted as in an order's way just if the book is unknown, or has an order on the other side at or through its price. Given the last such step, a placement arrives at the time that was asked, or else just after that step.
+- A placement's way is blocked just while the book is unknown, or has an order on the other side at or through its price. Given when its way was last blocked, it arrives at the time that was asked, or just after the block if that's later.
 - The proofs above of `/statistics`, and of how a move is measured, hold for these placements and fills too. Those of when a placement begins and what an event does to it are about the real one.
-- Only tested: which orders a placement passes, which trades it's offered and in what order, `cut_short`, that 0 gives what really happened, and that all three reports agree for any period, page or `order`.
+- Only tested: that every real placement is reported, which orders it passes, which trades it's offered and in what order, a fill's `order`, `price` and `taken_from`, `cut_short`, that 0 gives what really happened, and that all three reports agree for any period, page or `order`.
 
 **Proved of the list of markets:**
 - A listed market's `last_seq` is the highest number that's stored for it, and is left out only if none is.
 - A page has at most `limit` names. If it has `next`, it's full, and that's its last name.
-- A page that's made without an analyst has no `marked`.
-- Only tested: which names are listed and in what order, that paging gives each once, `last_snapshot`, and the count in `marked`.
+- A recorder's page has no `marked`.
+- Only tested: which names are listed and in what order, that a recorder gets no name that has only marks, that paging gives each name once, `last_snapshot`, and the count in `marked`.
 
 **Proved of the stored data:**
 - No route removes or rewrites a feed's copy of an event, or changes both the record and the firm's orders.
 - A batch that's accepted has all of its events stored as that feed's copies, and changes no other copy. An event is `new` only if it adds a number to the record, and it makes no difference which feed is first. A well-formed batch is refused with `event_differs` only if it contradicts itself or its feed.
 - That a refused batch saves nothing, and that what's acknowledged survives a crash, is only tested.
 
-**Checked by the compiler:** every route under `/markets` takes a recorder or an analyst, and only one that takes an analyst can read or change which orders are the firm's. Each of the two is proved to admit just its own role. `GET /markets` takes either, and is proved to admit just those two roles, and to take a caller for an analyst just if it is one. Finding a token's role is only tested.
+**Checked by the compiler:** every route under `/markets` requires a recorder or an analyst, and the firm's orders can be read or changed only for an analyst. It's proved that a recorder's route admits just recorders, and an analyst's just analysts. `GET /markets` is proved to admit just those two, and never to take one for the other. Finding a token's role is only tested.
 
 **Checked on every write:** snapshots stay in order by their posted times, only a recorder changes the record, and only an analyst changes the firm's orders.
 
