@@ -1,5 +1,47 @@
 # Reviews
 
+## 2027-01-09, of 8708ce1
+This review looked where the one below didn't. It found one bug, which is a wrong answer. No lost data or panic was seen. The code hasn't changed since that review, so its bug is still open too.
+
+### Bug: beside a disputed event, a snapshot's wrong time is believed, and a later book is given as `known`
+**Input.** Times are seconds after 14:30:00, and `ours` is marked. Feed a garbles one event's time, and its recorder gives a snapshot that event's time, as README.md advises.
+
+| Posted | Time | What it is |
+|-|-|-|
+| Snapshot 0 | 0 | `b` buys 10 at 98, and `s` sells 10 at 102 |
+| Event 1, on both feeds | 1 | `add` of `ours`, to buy 10 at 100 |
+| Event 2, on both feeds | 2 | `trade` of 10 of `ours` |
+| Event 3, on both feeds | 60 | `amend` of `s`, to 10 at 202 |
+| Event 4 | 5 on feed a, and 61 on feed b | `other` |
+| Event 5, on both feeds | 70 | `other` |
+| Snapshot 4 | 5 | `b` buys 10 at 98, and `s` sells 10 at 202 |
+
+Then ask for `/book` at second 12, and for `/statistics?after_ms=10000`.
+
+**The right answer** is an `unknown` book, with the fill's move left out. Snapshot 4 includes event 3, which both feeds put 55 seconds after it. So the record shows that its time is wrong, and rule 8 in NOTES.md says that no book is then shown with the wrong events in it. The service does answer `unknown` if neither feed has event 4, or only feed b has. Without snapshot 4, it gives the true book, and a gain of 0.
+
+**What the program did.** The book at second 12 is `known`, with `s` at 202, which is 48 seconds too soon. `/fills` has the move as `measured`, and `/statistics` has a `mean_gain` of 50 with nothing left out. `/gaps` has a gap only from second 2 to 5.
+
+**It goes the other way too.** Keep snapshot 0 and events 1 and 2. Let event 3 be an `other`, at second 100 on feed a and 3 on feed b. Both feeds have the `amend` as event 4, at second 4, and an `other` as event 5, at second 200. Snapshot 2 is timed at second 100, and has `s` at 102. The book at second 12 is then `known`, with `s` still at 102, and `/gaps` has no gap from second 0 to 100.
+
+NOTES.md also says that only the nearest event is compared with a snapshot, and that a disputed one counts against it only if both copies do. The program follows that line, so the line and rule 8 can't both stand. But NOTES.md also says that neither copy is believed, and here one copy outweighs events that both feeds agree on.
+
+### For the owner to decide
+README.md or NOTES.md allows each of these, or is silent. Each was seen.
+- **With only feed a's copy of event 4, the first input above gives the same wrong book.** That may be fair, since the record then looks as if the exchange's clock stepped back.
+- **`DELETE /snapshots/5?time=…` withdraws every snapshot with number 5,** and replies 204. The time belongs in the path, and the parameter is ignored. It's an easy slip, since unmarking does take `?order=`, and the service keeps no way back.
+- **One recorder's mistake can spoil the other's good record for good.** Feed a had 100 sound events. Feed b posted 100 others under the same numbers, as it would with the wrong market's name, and got 200 with `disputed` 100. The book went from `known` to `unknown`, and feed b's right copies then got 409. Should a feed be able to withdraw its copies?
+- **A snapshot whose number is one too low can count a trade twice.** Event 1 is lost, and event 2 trades 40 of `x`'s 100 at second 2. Snapshot 1 is timed at second 2.5, and has `x` at 60. It's moved to second 2, and `/queue` is `known` with 20 ahead of the next order, where there were 60. `x` is canceled before the next snapshot, so `/gaps` never shows it. README.md's limits mention a snapshot's time, but not its number.
+
+### What was tried
+- 4,430 random days had mistimed, wrong and withdrawn snapshots, and lost, disputed and mistimed events, often several together. Where only snapshots' times were wrong, `/book` was compared with what really happened. 39 days had wrong events in a book beside a disputed one, as in the bug. The only other differences were the lost or disputed events next to a mistimed snapshot.
+- On all of those days, `/gaps`, `/queue` and each fill's moves agreed with `/book`. Pages, periods, `order` and the bands' rates agreed with the whole lists, with no head start and with three.
+- Each data file was cut in half, removed and had a bit flipped, after a kill and after a clean stop. The service gave the same answers, replied 500 or refused to start. A second server on one folder was refused, a linked folder worked, and writes got 503 once the folder was replaced.
+- Data that 6b21e7b, the first version, had recorded was listed, and gave the same book, queue, placements, fills and gaps.
+- While both feeds posted, 1, 2, 8 and 40 analysts asked for head starts on a day of ten million events. No post was refused, or took much over 0.1 s. With 40, a quarter of the reports got 504, and one got 503.
+- No report took over 3 seconds with 200,000 prices, 20,000 gaps or 20,000 snapshots in one instant. Nor did `/queue` with three million marks. `DELETE /snapshots/SEQ` withdrew 11 million orders in 2 seconds, in a store of over 15 million events, so the 422 didn't recur.
+- Fractions, repeated and stray fields, bad Unicode, repeated parameters, odd paths for withdrawing, and ids that look like routes were refused or read rightly.
+
 ## 2027-01-09, of cc49cf2
 One bug was found, and it's about time. No wrong answer, lost data or panic was seen.
 
