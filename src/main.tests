@@ -12,7 +12,7 @@ import ./desk {
   amend, analyst, ask, at, at_nanos, post_timed_events, post_timed_snapshot, buy, cancel, mark_own,
   post_events, post_snapshot, record, recorder, reduce, rows, sell, trade, token_settings,
 }
-import ./events { Action }
+import ./events { Action, Order, Price }
 import ./model { Tick }
 
 with scenarios
@@ -689,6 +689,77 @@ test "a snapshot isn't moved to an event that's out of order with a neighbor" {
 }
 
 fn at_tenths(tenths: Int) -> Timestamp { at_nanos(tenths * 100 * desk.millisecond) }
+
+// Our order is filled at 100 in second 2, and then these follow on both feeds. The event that's
+// numbered `disputed` has the second `on_a` on feed A.
+fn post_disputed_day(later: [(Int, Int, Action)], disputed: Int, on_a: Int) {
+  mark_own(["ours"])
+  _ = post_snapshot(0, 0, book_with_offer(102))
+  events = [(1, 1, Action.add(buy("ours", 100, 10))), (2, 2, trade("ours", 10))] + later
+  _ = post_events("a", events.map(it => if it.0 == disputed { (it.0, on_a, it.2) } else { it }))
+  expect post_events("b", events).int_at("disputed") == 1
+}
+
+fn book_with_offer(price: Price) -> List<Order> { [buy("b", 98, 10), sell("s", price, 10)] }
+
+// The offer rises in second 60, and snapshot 4 is taken after the disputed event that follows.
+fn post_rising_day(on_a: Int, snapshot: Int) {
+  post_disputed_day([(3, 60, amend("s", 202, 10)), (4, 61, :other), (5, 70, :other)], 4, on_a)
+  expect post_snapshot(4, snapshot, book_with_offer(202)).status() == 204
+}
+
+test "a snapshot that's earlier than one copy of its event gives no book from the future" {
+  with_server(() => {
+    post_rising_day(on_a: 5, snapshot: 5)
+    expect ask("book?at={at_tenths(15)}").text_at("status") == "known"
+    expect verdict_at(12) == "time_out_of_order"
+    expect ask("statistics?after_ms=10000").json_at("overall.moves.0")
+      == `{"after_ms":10000,"fills":0,"quantity":0,"left_out":{"unknown":1,"pending":0,"one_sided":0}}`
+
+    _ = post_snapshot(5, 80, book_with_offer(202))
+    _ = post_events("a", [(6, 90, :other)])
+    expect verdict_at(85) == "known"
+  })
+}
+
+test "a snapshot that's later than one copy of the next event gives no book from the past" {
+  with_server(() => {
+    post_disputed_day([(3, 3, :other), (4, 4, amend("s", 202, 10)), (5, 200, :other)], 3, on_a: 100)
+    _ = post_snapshot(2, 100, book_with_offer(102))
+    expect verdict_at(12) == "time_out_of_order"
+  })
+}
+
+test "a snapshot that fits both copies of a disputed event is believed" {
+  with_server(() => {
+    post_rising_day(on_a: 5, snapshot: 61)
+    expect verdict_at(12) == "known" and book_at(12).int_at("book.asks.0.price") == 102
+    expect verdict_at(65) == "known" and book_at(65).int_at("book.asks.0.price") == 202
+    expect ask("statistics?after_ms=10000").json_at("overall.moves.0.mean_gain") == "0"
+    expect rows(ask("gaps?from={at(1)}"), "gaps", ["reason", "from", "until"])
+      == ["disputed_event {at(60)} {at(61)}"]
+  })
+}
+
+test "a good snapshot is doubted if one copy of its event is later" {
+  with_server(() => {
+    post_rising_day(on_a: 500, snapshot: 61)
+    expect verdict_at(12) == "known" and verdict_at(65) == "time_out_of_order"
+  })
+}
+
+test "a snapshot isn't moved to a time that one copy of a disputed neighbor contradicts" {
+  // Snapshot 2's time, the disputed event and its time on feed B, in tenths of a second.
+  (snapshot, disputed, on_b) = each((18, 1, 21), (18, 3, 19), (32, 2, 31), (32, 4, 29))
+  with_server(() => {
+    _ = post_snapshot(0, 0, [])
+    _ = post_events("a", List.filled_by(5, i => (i + 1, i + 1, Action.other)))
+    _ = post_timed_events("b", [(disputed, at_tenths(on_b), :other)])
+    _ = post_timed_snapshot(2, at_tenths(snapshot), [])
+    expect rows(ask("gaps?from={at(5)}"), "gaps", ["reason", "from"])
+      == ["time_out_of_order {at_tenths(snapshot)}"]
+  })
+}
 
 test "a snapshot that another is moved past is doubted, whatever period is asked for" {
   with_server(() => {
