@@ -1116,6 +1116,19 @@ test "whichever time is wrong, a book that's shown has just the events up to its
   })
 }
 
+test "if each event has a true copy, no other copy's time or snapshot's gives a wrong book" (
+  seed: u64,
+) {
+  var rng = random.new(seed)
+  day = model.sound_day(edit rng)
+  garbled = model.with_mistimed_copies(edit rng, day)
+  posted = model.with_snapshots_off(edit rng, garbled, [0, 0, 0, 1, desk.second, 9 * desk.second])
+  with_server(() => {
+    deliver(edit rng, posted)
+    expect_no_wrong_book(day, instants_of(day + posted))
+  })
+}
+
 // The instants on both sides of each tick.
 fn instants_of(ticks: [Tick]) -> Set<Int> {
   Set.of(ticks.flat_map(tick => [tick.time - 1, tick.time]))
@@ -1138,23 +1151,27 @@ fn deliver(edit rng: random.Rng, day: [Tick]) {
   ticks += day.filter(tick => tick.seq % 5 == 0)
   rng.shuffle(edit ticks)
   for tick in ticks {
-    time = at_nanos(tick.time)
     action = tick.action else {
-      expect post_timed_snapshot(tick.seq, time, tick.orders).status() == 204
+      expect post_timed_snapshot(tick.seq, at_nanos(tick.time), tick.orders).status() == 204
       continue
     }
 
     (on_a, on_b): (Action?, Action?) = match tick.delivery {
       :only_a => (action, none)
       :only_b => (none, action)
-      :both => (action, action)
+      :both | :mistimed(_, _) => (action, action)
       :neither => (none, none)
       :garbled_on_b => (action, cancel("garbled"))
       :replaced(untrue) => (untrue, untrue)
     }
 
-    if on_a is some(posted) { feed_a_events.push((tick.seq, time, posted)) }
-    if on_b is some(posted) { feed_b_events.push((tick.seq, time, posted)) }
+    if on_a is some(posted) {
+      feed_a_events.push((tick.seq, at_nanos(tick.time_on(:a)), posted))
+    }
+
+    if on_b is some(posted) {
+      feed_b_events.push((tick.seq, at_nanos(tick.time_on(:b)), posted))
+    }
   }
 
   half = feed_a_events.size / 2

@@ -3,7 +3,7 @@
 // events with the service. Its times are in nanoseconds.
 import random
 import ./desk { amend, buy, cancel, microsecond, millisecond, reduce, second, trade }
-import ./events { Action, Order, Side }
+import ./events { Action, Feed, Order, Side }
 
 pub const own: List<Text> = ["p", "q", "r"]
 const names: List<Text> = ["p", "q", "r", "v", "w", "x", "y", "z"]
@@ -18,6 +18,7 @@ pub type Delivery =
   | both
   | neither
   | garbled_on_b
+  | mistimed(on: Feed, time: Int)  // That feed's copy has this time, and the other's is true.
   | replaced(Action)  // Both feeds give this in place of what happened, and it can't be true.
 
 // An event, or a snapshot if it has no action. `orders` is the true book afterward, oldest first.
@@ -30,6 +31,10 @@ pub data Tick {
   joined: Text? = none,        // the order that went to the back of a line
   differs: Bool = false,       // whether it's a snapshot that the events don't lead to
   is_overtaken: Bool = false,  // whether it's a snapshot that an earlier one has moved past
+}
+
+pub fn Tick.time_on(self, feed: Feed) -> Int {
+  if @delivery is :mistimed(on, time) and on == feed { time } else { @time }
 }
 
 // A day may begin and end with a snapshot, an event or a gap. One with few prices has long lines.
@@ -140,6 +145,25 @@ pub fn with_wrong_time(edit rng: random.Rng, day: [Tick]) -> List<Tick> {
       return earlier + [wrong] + later
     }
   }
+}
+
+// The day with a wrong time on one copy of some events. Half of the snapshots that are next to one
+// are given that time too, as that feed's recorder would.
+pub fn with_mistimed_copies(edit rng: random.Rng, day: [Tick]) -> List<Tick> {
+  var posted = copy day
+  for at, tick in day {
+    if tick.action is none or tick.delivery is not :both or rng.below(4) != 0 { continue }
+    time = day[rng.below(day.size)].time + signed(edit rng, [0, 1, second, 9 * second])
+    if time == tick.time { continue }
+    posted[at].delivery = :mistimed(Feed.all[rng.below(2)], time)
+    for beside in [at - 1, at + 1] {
+      if day.get(beside) is some(it) and it.action is none and rng.below(2) == 0 {
+        posted[beside].time = time
+      }
+    }
+  }
+
+  posted
 }
 
 fn signed(edit rng: random.Rng, sizes: [Int]) -> Int {
@@ -291,7 +315,7 @@ pub fn flaw(day: [Tick], at: Int) -> Text? {
 
   match tick.delivery {
     :neither => "missing_event"
-    :garbled_on_b => "disputed_event"
+    :garbled_on_b | :mistimed(_, _) => "disputed_event"
     _ if is_mistimed(day, at) => "time_out_of_order"
     :replaced(_) => "impossible_event"
     :only_a | :only_b | :both => none

@@ -65,6 +65,25 @@ spec fn nanos_between(from: Timestamp, to: Timestamp) -> Int {
   (to.to_parts().0 - from.to_parts().0) * 1_000_000_000 + to.to_parts().1 - from.to_parts().1
 }
 
+// Whichever feed has the true copy of each event next to it, a snapshot that's believed counts as
+// taken between those two events.
+pub proof fn believed_time_is_true(
+  seq: Seq,
+  posted: Timestamp,
+  neighbors: Neighbors,
+  true_before: Feed,
+  true_after: Feed,
+) {
+  require not Timing.of(seq, posted, neighbors).is_doubted
+  claim if neighbors.before.get(0)?.copies.from_feed(true_before) is some(event) {
+    event.time <= Timing.of(seq, posted, neighbors).time
+  }
+
+  claim if neighbors.after.get(0)?.copies.from_feed(true_after) is some(event) {
+    Timing.of(seq, posted, neighbors).time <= event.time
+  }
+}
+
 // If the events around a snapshot are recorded and in order, a clock that's off by a second or less
 // casts no doubt on it, and puts it no further from when it was really `taken`.
 pub proof fn small_error_is_harmless(
