@@ -18,6 +18,7 @@
 12. For one head start, a placement and its fills are the same in all three reports, whatever period, page or `order` is asked for.
 13. While nothing is being changed, paging through `/markets` gives each listed name once, in order, whatever the `limit`.
 14. No event that was acknowledged has a higher number than its market's `last_seq`, also after a restart.
+15. If every event has a true copy on one feed or the other, no wrong time on a second copy or on a snapshot gives a book with the wrong events in it.
 
 ## Other rules
 - An order grows or changes price by an `amend` event. An `other` event keeps a numbered message that doesn't touch the book from being taken for a gap.
@@ -29,7 +30,7 @@
 - If two neighboring events' times are out of order, with no snapshot between them, neither is believed. Nor is an event that's timed outside the snapshots on either side of it. Events count as neighbors across a missing number too, and a disputed one gives its neighbor no time to go by.
 - Only neighbors' times are compared. So if the exchange's clock runs ahead for several events and then steps back, the gap begins at the step, and the book before it is `known`.
 - A snapshot that's timed before event `seq` counts as taken at that event's time. One that's timed after event `seq` + 1 counts as taken at that event's time, just ahead of it. That event has to be recorded and undisputed, the move has to be a second or less, and the new time has to fit the nearest recorded event on each side of that event. So an event whose time only a snapshot contradicts, by a second or less, is believed.
-- Any other snapshot whose time is out of order with the nearest recorded event on either side is doubted: the book is unknown on both sides of it, until a later snapshot that fits. A disputed event counts against a time only if both copies do.
+- Any other snapshot whose time is out of order with the nearest recorded event on either side is doubted: the book is unknown on both sides of it, until a later snapshot that fits. A disputed event counts against a snapshot's time, or the time that it would be moved to, if either copy does. So a good snapshot is sometimes doubted.
 - If moves would put a snapshot at an earlier time than one that comes before it, by number and posted time, it's doubted, and counts as taken at that one's time.
 - Every report goes by a snapshot's moved time, and still compares it with the rebuilt book. Posting, its refusals and withdrawing go by the time as posted.
 - `/gaps` lists a gap that ends just as the period begins, since a lost event may have come in that instant.

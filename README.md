@@ -140,7 +140,7 @@ The proofs are about calls that return. They take the store's word for reading a
 - The book after a snapshot is that snapshot: the same number, the same orders, and each line in the same order. If the events led to any other book, it's first marked unknown. That storing a posted snapshot keeps each line's order is only tested.
 - Given the events around it, a snapshot's time is moved just when the rule allows: to the time of an undisputed event `seq` or `seq` + 1, by a second or less, and in order with that event's neighbors.
 - If those events are all recorded, undisputed and in order, a snapshot that's off by a second or less isn't doubted because of them, and ends up no further from its true time.
-- A snapshot that's still out of order with the event on either side of it is doubted, and a doubted one makes the book unknown. Finding those events, checking both before and after the snapshot, and giving it the same time in every report are only tested. So is finding the earlier snapshots that a move has put out of order with it.
+- A snapshot that's still out of order with either copy of the event on either side of it is doubted, and a doubted one makes the book unknown. So one that's believed lies between those events' true times, if each has a true copy. Finding those events, checking both before and after the snapshot, and giving it the same time in every report are only tested. So is finding the earlier snapshots that a move has put out of order with it.
 - An event is applied only if it's the next number, the feeds don't disagree about it, it can have happened to the book, and it isn't earlier than the last. Such an event is accepted and changes the book as its type says, unless it's timed later than what follows it. An event that isn't accepted makes the book unknown until a snapshot.
 - Picking the snapshot to start from and the rows that follow it, and where to stop, is only tested. So are the `reason` that's given, `provisional`, and `/gaps`.
 
@@ -177,10 +177,11 @@ The proofs are about calls that return. They take the store's word for reading a
 **Checked on every write:** snapshots stay in order by their posted times, only a recorder changes the record, and only an analyst changes the firm's orders.
 
 **The tests:**
-- Random days are compared with a plain exchange, in every field of every report and on both sides of every instant. They have lost, garbled, impossible, mistimed, repeated and shuffled events, and snapshots that differ or are mistimed. They're small, with up to 100 steps, eight ids and five prices.
+- Random days are compared with a plain exchange, in every field of every report and on both sides of every instant. They have lost, garbled, impossible, mistimed, repeated and shuffled events, copies whose times differ, and snapshots that differ or are mistimed. They're small, with up to 100 steps, eight ids and five prices.
 - Head starts are compared with the plain exchange in the same way, on those days and on crowded ones, and separately with the service's own replies without a head start.
 - Days with one wrong time, on an event or a snapshot, are compared with what really happened. If the record shows the mistake, no book is given with the wrong events in it. An event that only snapshots contradict, by a second or less, is taken to be right.
 - So are days with every event recorded, on which any snapshot's time may be wrong. They never give a wrong book, and errors of a second or less open no gap.
+- So are days on which each event has a true copy, and a second copy's time or any snapshot's may be wrong. They never give a wrong book.
 - Random histories of events, snapshots, withdrawals and marks under 13 names are compared with `/markets`, for each role and at every page size.
 - Simulations add races, power cuts and disk faults to posting events, posting and withdrawing snapshots, and marking and unmarking orders. One checks `last_seq` against what was acknowledged.
 - Two worlds that differ only in which orders are marked send a recorder the same replies. That's tested and not proved, and doesn't cover how long a reply takes or when the disk fills.

@@ -85,11 +85,11 @@ pub fn Copies.agreed(self) -> read Event? {
   }
 }
 
-// Whether this is true of each copy that has been heard.
-pub fn Copies.all(self, is_true: fn(Event) -> Bool) -> Bool {
+// Whether this is true of any copy that has been heard.
+pub fn Copies.any(self, is_true: fn(Event) -> Bool) -> Bool {
   match self {
     :only_a(event) | :only_b(event) | :both(event) => is_true(event)
-    :disputed(a, b) => is_true(a) and is_true(b)
+    :disputed(a, b) => is_true(a) or is_true(b)
   }
 }
 

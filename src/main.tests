@@ -1045,6 +1045,18 @@ test "every answer agrees with a plain exchange when snapshots' times are off to
   })
 }
 
+test "every answer agrees with a plain exchange when the feeds' times differ too" (seed: u64) {
+  var rng = random.new(seed)
+  day = model.random_day(edit rng)
+  garbled = model.with_mistimed_copies(edit rng, day)
+  posted = model.with_snapshots_off(edit rng, garbled, model.small_errors)
+  with_server(() => {
+    deliver(edit rng, posted)
+    mark_own(model.own)
+    answers.check_all(edit rng, model.as_counted(posted))
+  })
+}
+
 test "every head start's answers agree with a plain exchange on a crowded day" (seed: u64) {
   var rng = random.new(seed)
   day = model.crowded_day(edit rng)

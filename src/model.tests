@@ -293,7 +293,7 @@ pub fn as_counted(posted: [Tick]) -> List<Tick> {
 fn moved_time(day: [Tick], at: Int) -> Int? {
   snapshot = day[at]
   for i, event in day {
-    if not is_recorded_event(event) or event.delivery is :garbled_on_b { continue }
+    if not is_recorded_event(event) or is_disputed(event) { continue }
     is_passed = (event.seq == snapshot.seq and snapshot.time < event.time)
       or (event.seq == snapshot.seq + 1 and snapshot.time > event.time)
     if is_passed and (event.time - snapshot.time).abs() <= second and not is_out_of_order(day, i) {
@@ -334,7 +334,7 @@ fn is_mistimed(day: [Tick], at: Int) -> Bool {
   (time, later) = (day[at].time, day[at + 1..])
   next = later.first_where(tick => tick.delivery is not :neither)
   time < day[at - 1].time
-    or (next is some(tick) and tick.delivery is not :garbled_on_b and tick.time < time)
+    or (next is some(tick) and not is_disputed(tick) and tick.time < time)
     or later.any(tick => tick.action is none and tick.time < time)
 }
 
@@ -342,13 +342,16 @@ fn is_mistimed_snapshot(day: [Tick], at: Int) -> Bool {
   day[at].action is none and (day[at].is_overtaken or is_out_of_order(day, at))
 }
 
-// Whether a tick's time lies outside those of the nearest events in the record. Both copies of a
-// garbled one have the same time.
+// Whether a tick's time lies outside those of the nearest events in the record, on either feed.
 fn is_out_of_order(day: [Tick], at: Int) -> Bool {
   time = day[at].time
-  (day[..at].last_where(is_recorded_event) is some(tick) and tick.time > time)
-    or (day[at + 1..].first_where(is_recorded_event) is some(tick) and tick.time < time)
+  Feed.all.any(feed => {
+    (day[..at].last_where(is_recorded_event) is some(tick) and tick.time_on(feed) > time)
+      or (day[at + 1..].first_where(is_recorded_event) is some(tick) and tick.time_on(feed) < time)
+  })
 }
+
+fn is_disputed(tick: Tick) -> Bool { tick.delivery is :garbled_on_b | :mistimed(_, _) }
 
 fn is_recorded_event(tick: Tick) -> Bool {
   tick.action is not none and tick.delivery is not :neither

@@ -145,17 +145,16 @@ fn is_just_before(earlier: Timestamp, later: Timestamp) -> Bool {
 fn is_between(before: Neighbor?, time: Timestamp, after: Neighbor?) -> Bool {
   claim result == not contradict(before?.copies, time, after?.copies)
 
-  is_early = before is some(it) and it.copies.all(event => event.time > time)
-  is_late = after is some(it) and it.copies.all(event => event.time < time)
+  is_early = before is some(it) and it.copies.any(event => event.time > time)
+  is_late = after is some(it) and it.copies.any(event => event.time < time)
   not is_early and not is_late
 }
 
-// No feed's copy of one of these events lies on its own side of this time.
+// A feed's copy of one of these events lies on the wrong side of this time. One is enough, since
+// nobody can tell which of a disputed event's copies is true.
 spec fn contradict(before: Copies?, time: Timestamp, after: Copies?) -> Bool {
-  (before is some(copies) and every feed: Feed {
-    if copies.from_feed(feed) is some(event) { event.time > time } else { true }
-  })
-    or (after is some(copies) and every feed: Feed {
-      if copies.from_feed(feed) is some(event) { event.time < time } else { true }
-    })
+  (before is some(copies)
+      and any feed: Feed { copies.from_feed(feed) is some(event) and event.time > time })
+    or (after is some(copies)
+      and any feed: Feed { copies.from_feed(feed) is some(event) and event.time < time })
 }
