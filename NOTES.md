@@ -19,6 +19,7 @@
 13. While nothing is being changed, paging through `/markets` gives each listed name once, in order, whatever the `limit`.
 14. No event that was acknowledged has a higher number than its market's `last_seq`, also after a restart.
 15. If every event has a true copy on one feed or the other, no wrong time on a second copy or on a snapshot gives a book with the wrong events in it.
+16. A request with a parameter that its route doesn't take never succeeds, and changes nothing.
 
 ## Other rules
 - An order grows or changes price by an `amend` event. An `other` event keeps a numbered message that doesn't touch the book from being taken for a gap.
@@ -43,7 +44,7 @@
 - The exchange's word is taken on matching: a book may be crossed, and a trade may hit an order that isn't at the front.
 - An id may be used again once its order has gone. If it's marked as the firm's, all of its uses in that market are.
 - All analysts share one firm's orders, and nothing expires.
-- An empty `head_start_us` or `limit` gets 400. An empty parameter that has no default, such as `prefix` or `after`, otherwise counts as left out.
+- A parameter that's stray or empty is refused after the caller's token and role, and before any mistake in another parameter or the body. Only the first is named. One with no `=` is empty.
 - A head start is cut short by the real book, so the firm's own order on the other side is in the way as any other is. The time before the first snapshot counts as a gap.
 - With a head start, `ahead` takes off only the passed orders that are still in line when the placement really joins, at the quantity that they have then. The firm's own orders count as they really stood, even if the head start would have filled them.
 - A head start can fill a placement before it really joined, so `ended` may be earlier than `time`. One that's emptied before a gap or the record's end isn't `unknown` or `waiting`, and counts in fill rates.

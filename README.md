@@ -28,6 +28,8 @@ Each setting is a list of `name:token` pairs with commas between them. Use rando
     curl -H "$A" "$M/queue?at=2027-01-08T14:30:01.5Z"   # 30 are ahead of ours
     curl -H "$A" "$M/statistics?edge=1&after_ms=1000"   # 40% was filled, and gained 1.5 a unit
 
+On `/markets` and every route under it, a query parameter that the route doesn't take gets 400, with a message that names it, and nothing is changed. So does an empty one, except that an empty `prefix` or `after` counts as left out.
+
 ## Listing the markets
 `GET /markets?prefix&after&limit` lists the names that have anything stored under them, in rising order of their bytes. Recorders may call it, as well as analysts.
 
@@ -172,7 +174,7 @@ The proofs are about calls that return. They take the store's word for reading a
 - A batch that's accepted has all of its events stored as that feed's copies, and changes no other copy. An event is `new` only if it adds a number to the record, and it makes no difference which feed is first. A well-formed batch is refused with `event_differs` only if it contradicts itself or its feed.
 - That a refused batch saves nothing, and that what's acknowledged survives a crash, is only tested.
 
-**Checked by the compiler:** every route under `/markets` requires a recorder or an analyst, and the firm's orders can be read or changed only for an analyst. It's proved that a recorder's route admits just recorders, and an analyst's just analysts. `GET /markets` is proved to admit just those two, and never to take one for the other. Finding a token's role is only tested.
+**Checked by the compiler:** every route under `/markets` requires a recorder or an analyst, and the firm's orders can be read or changed only for an analyst. It's proved that a recorder's route admits just recorders, and an analyst's just analysts. `GET /markets` is proved to admit just those two, and never to take one for the other. Each is proved to admit them just when the check of the query's parameters finds nothing. What that check finds, and finding a token's role, are only tested.
 
 **Checked on every write:** snapshots stay in order by their posted times, only a recorder changes the record, and only an analyst changes the firm's orders.
 
@@ -185,4 +187,5 @@ The proofs are about calls that return. They take the store's word for reading a
 - Random histories of events, snapshots, withdrawals and marks under 13 names are compared with `/markets`, for each role and at every page size.
 - Simulations add races, power cuts and disk faults to posting events, posting and withdrawing snapshots, and marking and unmarking orders. One checks `last_seq` against what was acknowledged.
 - Two worlds that differ only in which orders are marked send a recorder the same replies. That's tested and not proved, and doesn't cover how long a reply takes or when the disk fills.
+- Each route is sent the other routes' parameters, random ones and empty ones.
 - Each route is tried by each kind of caller, and a script puts the largest requests through the built server.

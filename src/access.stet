@@ -4,8 +4,9 @@ import error
 import settings
 import server/auth
 import server/config
-import server/http { SignedIn }
+import server/http { Request, SignedIn }
 import server/verbs
+import ./parameters
 
 pub const recorder_role = 1
 pub const analyst_role = 2
@@ -30,14 +31,19 @@ pub fn Tokens.sign_in(self, request: http.SignInRequest) -> auth.SignIn<Text> {
   auth.by_proof(auth.verify_token(request.bearer(), @analysts), analyst_role)
 }
 
+// Every route admits one of the callers below before it reads its inputs. So each checks the
+// query's parameters once it has checked the role, and no route can leave that out.
+pub data Given { request: Request }
+
 pub check Recorder { pub caller: SignedIn<Text> }
 
 pub Recorder is verbs.Caller<Text> {
   checks = ["recorder"]
-  fn admit(take by: SignedIn<Text>, _given: (), edit _tx: verbs.NoDatabase) -> Recorder {
-    claim succeeds == (old by.role == recorder_role)
+  fn admit(take by: SignedIn<Text>, given: Given, edit _tx: verbs.NoDatabase) -> Recorder {
+    claim succeeds == (old by.role == recorder_role and parameters.refusal(given.request) is none)
 
     if by.role != recorder_role { fail error.forbidden("only a recorder may do this") }
+    parameters.check(given.request)
     Recorder { caller: by }
   }
 }
@@ -46,10 +52,11 @@ pub check Analyst { pub caller: SignedIn<Text> }
 
 pub Analyst is verbs.Caller<Text> {
   checks = ["analyst"]
-  fn admit(take by: SignedIn<Text>, _given: (), edit _tx: verbs.NoDatabase) -> Analyst {
-    claim succeeds == (old by.role == analyst_role)
+  fn admit(take by: SignedIn<Text>, given: Given, edit _tx: verbs.NoDatabase) -> Analyst {
+    claim succeeds == (old by.role == analyst_role and parameters.refusal(given.request) is none)
 
     if by.role != analyst_role { fail error.forbidden("only an analyst may do this") }
+    parameters.check(given.request)
     Analyst { caller: by }
   }
 }
@@ -59,17 +66,20 @@ pub check RecorderOrAnalyst { pub analyst: Analyst? }
 
 pub RecorderOrAnalyst is verbs.Caller<Text> {
   checks = ["recorder or analyst"]
-  fn admit(take by: SignedIn<Text>, _given: (), edit _tx: verbs.NoDatabase) -> RecorderOrAnalyst {
-    claim succeeds == (old by.role == recorder_role or old by.role == analyst_role)
+  fn admit(take by: SignedIn<Text>, given: Given, edit _tx: verbs.NoDatabase) -> RecorderOrAnalyst {
+    claim succeeds
+      == ((old by.role == recorder_role or old by.role == analyst_role)
+        and parameters.refusal(given.request) is none)
     claim if succeeds {
       (result.analyst is not none) == (old by.role == analyst_role)
     }
 
-    if by.role == analyst_role { return RecorderOrAnalyst { analyst: Analyst { caller: by } } }
-    if by.role != recorder_role {
+    if by.role != recorder_role and by.role != analyst_role {
       fail error.forbidden("only a recorder or an analyst may do this")
     }
 
+    parameters.check(given.request)
+    if by.role == analyst_role { return RecorderOrAnalyst { analyst: Analyst { caller: by } } }
     RecorderOrAnalyst { analyst: none }
   }
 }

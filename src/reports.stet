@@ -63,9 +63,7 @@ fn PageQuery.own_orders(self, state: State, analyst: Analyst, market: Str) -> Se
   own
 }
 
-// An empty value is refused, so that it can't pass for a head start that gained nothing.
-data HeadStartQuery { head_start_us: HeadStart? }
-HeadStartQuery is http.Query { null_is_none = false }
+data HeadStartQuery is http.Query { head_start_us: HeadStart? }
 
 data Placements is Json { placements: List<Placement>, next: Int? }
 
