@@ -9,39 +9,14 @@
 // Those two are then listed, among more markets than fit on the largest page.
 import exec
 import json
-import settings
 import time { Timestamp }
 import web
+import ./built { analyst_token, ask, check, client, post, recorder_token, start }
 
 const line_size = 199_999  // One seller makes it 200,000 orders.
 const batch_size = 10_000
 const batches = 20
 const largest = 1_000_000_000_000
-
-const recorder_token: Literal = "recorder-token-0123456789"
-const analyst_token: Literal = "analyst-token-0123456789"
-
-fn start() -> exec.Child {
-  program = settings.program("PROGRAM") else panic("PROGRAM isn't set")
-  options = exec.Start {
-    output: :pipe,
-    error: :inherit,
-    overrides: exec.any_environment(),
-    settings: [
-      exec.EnvVar { name: "RECORDER_TOKENS", value: "rack:{recorder_token}" },
-      exec.EnvVar { name: "ANALYST_TOKENS", value: "ann:{analyst_token}" },
-    ],
-  }
-
-  :started(server) = exec.start(program, options) else panic("the server didn't start")
-  if Exec.stream(server, :output)?.next() is none { panic("the server didn't start") }
-  server
-}
-
-fn client(token: Str) -> web.Client {
-  url = settings.url("URL") else panic("URL isn't set")
-  web.Client { site: web.site(url), auth: web.bearer_from_secret(copy token, url), timeout: 120s }
-}
 
 fn id(number: Int) -> Text { number.zero_pad(64) }
 
@@ -68,18 +43,6 @@ fn event(seq: Int) -> Text {
   }
 
   "\{\"seq\":{seq},\"time\":\"{time_of(seq)}\",{action}}"
-}
-
-fn post(by: web.Client, path: Url, body: Str) {
-  _ = by.post(path, :bytes("application/json", body))
-}
-
-fn ask(path: Url) -> json.Doc {
-  json.parse(client(analyst_token).request(path, web.Request { max_body: 64 << 20 }).body)
-}
-
-fn check(what: Str, found: Int, expected: Int) {
-  if found != expected { panic("{what} is {found}, and not {expected}") }
 }
 
 fn main() {
