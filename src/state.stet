@@ -10,6 +10,10 @@ import ./events { Copies, Feed, Order }
 // quiet market has many snapshots with one number.
 pub type SnapshotKey = (Text, Int, Timestamp)
 
+// A search of any table on disk copies the nearest row that was saved lately, even one from another
+// table. A report makes several searches for each snapshot, so one large row would slow them all.
+pub const max_row_orders = 250
+
 // Within each price, the orders are listed from the front of the line to the back.
 pub data Snapshot { orders: List<Order> }
 
@@ -56,6 +60,13 @@ pub State is saved_state.Stored {
     })
 
     tx.guard_rule("a snapshot with a higher number isn't from an earlier time", in_order)
+
+    are_small = snapshots.all_changes(before.snapshots, (_, _, later) => {
+      (later?.orders.size else 0) <= max_row_orders
+    })
+
+    kept_small = tx.keeps_rule("no large row is saved", are_small)
+    proved require kept_small
 
     // Recorders' replies depend on the record, so marking an order must leave no trace there.
     same_record = events.all_changes(before.events, (_, _, _) => false)

@@ -1,6 +1,7 @@
 // The routes never break `State.rules`, so these tests do it on purpose.
 import time { Timestamp }
-import ./events { Event }
+import ./desk { buy }
+import ./events { Event, Order }
 
 const key = ("m", 1)
 
@@ -62,4 +63,13 @@ test "a snapshot with a higher number isn't from an earlier time" {
   expect is_allowed(state => add_snapshot(edit state, seq: 6, nanos: 5))
   expect not is_allowed(state => add_snapshot(edit state, seq: 6, nanos: 4))
   expect not is_allowed(state => add_snapshot(edit state, seq: 4, nanos: 6))
+}
+
+fn line_of(size: Size) -> List<Order> { List.filled_by(size, i => buy("{i}", 1, 1)) }
+
+test "no large row is saved" {
+  size = each(max_row_orders, max_row_orders + 1)
+  row = Snapshot { orders: line_of(size) }
+  expect is_allowed(state => state.snapshots.insert(("m", 6, Timestamp.from_nanos(6)), row))
+    == (size == max_row_orders)
 }
