@@ -20,6 +20,7 @@
 14. No event that was acknowledged has a higher number than its market's `last_seq`, also after a restart.
 15. If every event has a true copy on one feed or the other, no wrong time on a second copy or on a snapshot gives a book with the wrong events in it.
 16. A request with a parameter that its route doesn't take never succeeds, and changes nothing.
+17. Large snapshots in one market don't slow another's reports.
 
 ## Other rules
 - An order grows or changes price by an `amend` event. An `other` event keeps a numbered message that doesn't touch the book from being taken for a gap.

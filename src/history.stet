@@ -2,9 +2,9 @@
 import error
 import time { Timestamp }
 import server/store
-import ./events { Copies, Event }
+import ./events { Copies, Event, Order }
 import ./replay { Replay }
-import ./state { Snapshot, SnapshotKey, State }
+import ./state { SnapshotKey, State }
 import ./timeline { Timed }
 
 // A replay of one market. `snapshot` is the last that it has reached.
@@ -12,7 +12,7 @@ pub type Player { snapshot: SnapshotKey, pub readonly replay: Replay }
 
 fn Player.new(state: State, start: Timed) -> Player {
   Timed { key, timing } = start
-  var replay = Replay.from_snapshot(key.1, timing.time, snapshot(state, key).orders)
+  var replay = Replay.from_snapshot(key.1, timing.time, orders_of(state, key))
   replay.screen_time(timing)
   Player { snapshot: key, replay }
 }
@@ -29,7 +29,7 @@ pub fn Player.play(edit self, state: State, watch: fn(Replay, Event) -> Bool) ->
 
     Timed { key, timing } = next else return true
     (seq, time) = (key.1, timing.time)
-    orders = snapshot(state, key).orders
+    orders = orders_of(state, key)
     @replay.screen_snapshot(seq, orders)
     @replay.screen_time(timing)
     if not watch(@replay, Event { time, action: :other }) { return false }
@@ -82,8 +82,8 @@ fn earlier_of(first: Timestamp?, second: Timestamp?) -> Timestamp? {
   if first is some(a) and second is some(b) and b < a { second } else { first else second }
 }
 
-fn snapshot(state: State, key: SnapshotKey) -> Snapshot {
-  state.snapshots.get(key) else panic("the key came from this table")
+fn orders_of(state: State, key: SnapshotKey) -> List<Order> {
+  state.snapshot_orders(key) else panic("the key came from this table")
 }
 
 // `is_at_end` is true if nothing later has been recorded.

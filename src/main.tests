@@ -405,6 +405,48 @@ test "a snapshot may be posted again, but not with other contents" {
   })
 }
 
+// One price's orders, which take several rows to store.
+fn long_line(size: Size) -> List<Order> { List.filled_by(size, i => buy("{size - i}", 100, 1)) }
+
+fn is_shown(line: [Order], second: Int) -> Bool {
+  shown = json.parse(book_at(second).body).at("book").at("bids").item(0).at("orders")
+  shown.items().map(it => it.at("order").text()) == line.map(it => it.order)
+}
+
+test "a long line is compared, shown and withdrawn whole" {
+  path = each("0", "0/{at(0)}")
+  with_server(() => {
+    line = long_line(600)
+    for _ in 0..2 { expect post_snapshot(0, 0, line).status() == 204 }
+    expect post_snapshot(0, 0, line[..599]).text_at("error") == "snapshot_differs"
+    expect is_shown(line, 0)
+
+    expect recorder().delete("/markets/ACME/snapshots/{path}").status() == 204
+    expect post_snapshot(0, 0, long_line(300)).status() == 204
+    expect is_shown(long_line(300), 0)
+  })
+}
+
+test "whatever fails, a long line is posted or withdrawn whole" {
+  with_server(() => {
+    line = long_line(251)
+    _ = post_snapshot(1, 10, line)
+    (is_posted, is_withdrawn) = through_faults(
+      () => post_snapshot(2, 20, line),
+      () => recorder().delete("/markets/ACME/snapshots/1"),
+    )
+
+    _ = post_snapshot(0, 0, [])
+    has_old = book_at(10).int_at("seq") == 1
+    has_new = book_at(20).int_at("seq") == 2
+    expect (has_new or not is_posted) and not (has_old and is_withdrawn)
+
+    // This is refused unless what was kept is the whole line, or nothing.
+    for seq in [1, 2] { expect post_snapshot(seq, 10 * seq, line).status() == 204 }
+    expect is_shown(line, 20)
+  })
+}
+
 test "snapshots' times and numbers go the same way, and a wrong one can be withdrawn" {
   with_server(() => {
     for (seq, second) in [(5, 10), (5, 20), (6, 20), (0, 10), (7, 999_999_999)] {

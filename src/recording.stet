@@ -9,7 +9,7 @@ import server/verbs { Verbs }
 import ./access { Recorder }
 import ./events { Action, Copies, Event, Feed, Order, Seq }
 import ./markets { Market }
-import ./state { database, Snapshot, SnapshotKey }
+import ./state { database, SnapshotKey }
 
 pub fn add_routes(edit router: http.Router<Text>) {
   router.with(http.Options { max_body: 8 << 20, cpu: 2s }, group => {
@@ -147,17 +147,17 @@ fn post_snapshot(
   market: Market,
   posted: PostedSnapshot,
 ) -> Response {
-  snapshot = request.compute(() => snapshot_of(posted.orders))
+  orders = request.compute(() => by_price(posted.orders))
   key = (market.text, posted.seq, posted.time)
   database.write(request, recorder.caller, (state, _) => {
-    if state.snapshots.get(key) is some(earlier) {
-      if earlier == snapshot { return http.empty(204) }
+    if state.snapshot_orders(key) is some(earlier) {
+      if earlier == orders { return http.empty(204) }
       fail error.conflict("a different snapshot has this number and time", code: "snapshot_differs")
     }
 
     if state.snapshot_out_of_order_with(key) is some(rival) { return out_of_order_with(rival) }
 
-    state.snapshots.insert(key, snapshot)
+    state.add_snapshot(key, orders)
     http.empty(204)
   })
 }
@@ -175,12 +175,12 @@ fn out_of_order_with(rival: SnapshotKey) -> Response {
 
 // Recorders may list the prices in any order, so this sorts them, which lets two copies be
 // compared. The sort is stable, so each line stays as it was.
-fn snapshot_of(orders: [Order]) -> Snapshot {
+fn by_price(orders: [Order]) -> List<Order> {
   if Set.of(orders.map(order => order.order)).size < orders.size {
     fail error.bad_request("an order is listed twice", code: "duplicate_order")
   }
 
-  Snapshot { orders: orders.sorted_by(order => (Int(order.side), order.price)) }
+  orders.sorted_by(order => (Int(order.side), order.price))
 }
 
 // Without this, one snapshot with a wrong time would keep out all the ones that follow it.
@@ -194,7 +194,7 @@ fn withdraw_snapshot(
   key = (market.text, seq, time)
   database.write(request, recorder.caller, (state, _) => {
     if not state.snapshots.has(key) { fail error.not_found() }
-    state.snapshots.remove(key)
+    state.remove_snapshot(key)
     http.empty(204)
   })
 }
@@ -204,7 +204,7 @@ fn withdraw_snapshots(recorder: Recorder, request: Request, market: Market, seq:
   database.write(request, recorder.caller, (state, _) => {
     keys = state.snapshots.all().under((market.text, seq)).keys()
     if keys.is_empty() { fail error.not_found() }
-    for key in keys { state.snapshots.remove(key) }
+    for key in keys { state.remove_snapshot(key) }
     http.empty(204)
   })
 }

@@ -14,8 +14,17 @@ pub type SnapshotKey = (Text, Int, Timestamp)
 // table. A report makes several searches for each snapshot, so one large row would slow them all.
 pub const max_row_orders = 250
 
-// Within each price, the orders are listed from the front of the line to the back.
-pub data Snapshot { orders: List<Order> }
+pub type FewOrders = List<Order> where it.size <= max_row_orders
+
+// A snapshot's first orders, and how many parts hold the rest. Within each price, they're listed
+// from the front of the line to the back. Older data has rows that hold all of a large snapshot.
+pub data Snapshot { orders: List<Order>, parts: Int = 0 }
+pub data SnapshotPart { orders: FewOrders }
+
+// A snapshot's key, and which of its parts this is, from 0.
+pub type PartKey = (Text, Int, Timestamp, Int)
+
+fn part_key(key: SnapshotKey, at: Int) -> PartKey { (key.0, key.1, key.2, at) }
 
 pub data SnapshotIndexes { time: store.Index<(Text, Timestamp, Int)> }
 
@@ -34,6 +43,7 @@ pub data OwnOrder {}
 pub type State {
   pub events: store.Table<(Text, Int), Copies, store.OnDisk> = store.Table(),  // by number
   pub snapshots: store.Table<SnapshotKey, Snapshot, store.OnDisk, SnapshotIndexes> = store.Table(),
+  pub snapshot_parts: store.Table<PartKey, SnapshotPart, store.OnDisk> = store.Table(),
   own_orders: store.Table<(Text, Text), OwnOrder, store.OnDisk> = store.Table(),  // by order id
 }
 
@@ -43,7 +53,7 @@ pub const database = saved_state.Database<State>.new()
 
 pub State is saved_state.Stored {
   fn rules(before: State, after: State, edit tx: Tx) {
-    State { events, snapshots, own_orders } = after
+    State { events, snapshots, snapshot_parts, own_orders } = after
 
     copies_kept = events.all_changes(before.events, (_, earlier, later) => {
       was = earlier else return true
@@ -71,6 +81,7 @@ pub State is saved_state.Stored {
     // Recorders' replies depend on the record, so marking an order must leave no trace there.
     same_record = events.all_changes(before.events, (_, _, _) => false)
       and snapshots.all_changes(before.snapshots, (_, _, _) => false)
+      and snapshot_parts.all_changes(before.snapshot_parts, (_, _, _) => false)
     same_marks = own_orders.all_changes(before.own_orders, (_, _, _) => false)
     kept_apart = tx.keeps_rule(
       "no change is to both the record and the firm's orders",
@@ -109,6 +120,34 @@ pub fn State.unmark(edit self, _by: Analyst, market: Str, order: Str) -> Bool {
   if not @own_orders.has((market, order)) { return false }
   @own_orders.remove((market, order))
   true
+}
+
+pub fn State.add_snapshot(edit self, key: SnapshotKey, orders: [Order]) {
+  first = orders.first_items(max_row_orders)
+  var parts = 0
+  for part in orders[first.size..].chunks(max_row_orders) {
+    @snapshot_parts.insert(part_key(key, parts), SnapshotPart { orders: part })
+    parts += 1
+  }
+
+  @snapshots.insert(key, Snapshot { orders: first, parts })
+}
+
+// All of a snapshot's orders, if it's stored.
+pub fn State.snapshot_orders(self, key: SnapshotKey) -> List<Order>? {
+  snapshot = try @snapshots.get(key)
+  var orders = snapshot.orders
+  for at in 0..snapshot.parts {
+    part = @snapshot_parts.get(part_key(key, at)) else panic("a snapshot is saved with its parts")
+    orders.append(part.orders)
+  }
+
+  orders
+}
+
+pub fn State.remove_snapshot(edit self, key: SnapshotKey) {
+  _ = @snapshot_parts.remove_range(:under(key))
+  @snapshots.remove(key)
 }
 
 // Returns a stored snapshot whose time and number disagree about which side of this one it's on.

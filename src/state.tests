@@ -4,6 +4,7 @@ import ./desk { buy }
 import ./events { Event, Order }
 
 const key = ("m", 1)
+const sixth: SnapshotKey = ("m", 6, Timestamp.from_nanos(6))
 
 fn event_at(nanos: Int) -> Event { Event { time: Timestamp.from_nanos(nanos), action: :other } }
 
@@ -33,27 +34,29 @@ fn add_snapshot(edit state: State, seq: Int, nanos: Int) {
 }
 
 test "no change is to both the record and the firm's orders" {
-  (role, is_event) = (each(recorder_role, analyst_role), each(true, false))
+  (role, row) = (each(recorder_role, analyst_role), each(RowKind.all))
   broken = broken_rule(role, state => {
     mark(edit state)
-    change_record(edit state, is_event)
+    change_record(edit state, row)
   })
 
   expect broken == "no change is to both the record and the firm's orders"
 }
 
 test "only a recorder changes the record, and only an analyst the firm's orders" {
-  (role, is_event) = (each(0, recorder_role, analyst_role), each(true, false))
-  expect (broken_rule(role, state => change_record(edit state, is_event)) is none)
+  (role, row) = (each(0, recorder_role, analyst_role), each(RowKind.all))
+  expect (broken_rule(role, state => change_record(edit state, row)) is none)
     == (role == recorder_role)
   expect (broken_rule(role, state => mark(edit state)) is none) == (role == analyst_role)
 }
 
-fn change_record(edit state: State, is_event: Bool) {
-  if is_event {
-    state.events.put(key, :both(event_at(1)))
-  } else {
-    add_snapshot(edit state, seq: 6, nanos: 6)
+type RowKind = event | snapshot | snapshot_part
+
+fn change_record(edit state: State, row: RowKind) {
+  match row {
+    :event => state.events.put(key, :both(event_at(1)))
+    :snapshot => add_snapshot(edit state, seq: 6, nanos: 6)
+    :snapshot_part => state.snapshot_parts.put(part_key(sixth, 0), SnapshotPart { orders: [] })
   }
 }
 
@@ -70,6 +73,31 @@ fn line_of(size: Size) -> List<Order> { List.filled_by(size, i => buy("{i}", 1, 
 test "no large row is saved" {
   size = each(max_row_orders, max_row_orders + 1)
   row = Snapshot { orders: line_of(size) }
-  expect is_allowed(state => state.snapshots.insert(("m", 6, Timestamp.from_nanos(6)), row))
-    == (size == max_row_orders)
+  expect is_allowed(state => state.snapshots.insert(sixth, row)) == (size == max_row_orders)
+}
+
+test "a snapshot of any size reads back as it was saved, and is removed whole" {
+  size = each(0..4) * max_row_orders + each(0, 1, max_row_orders - 1)
+  neighbor: SnapshotKey = ("m", 6, Timestamp.from_nanos(7))
+  var state = State {}
+  state.add_snapshot(neighbor, line_of(size).reversed())
+  parts = state.snapshot_parts.size()
+  state.add_snapshot(sixth, line_of(size))
+  expect state.snapshot_orders(sixth) == line_of(size)
+
+  state.remove_snapshot(sixth)
+  expect state.snapshot_orders(sixth) is none and state.snapshot_parts.size() == parts
+  expect state.snapshot_orders(neighbor) == line_of(size).reversed()
+}
+
+test "a large snapshot that was saved as one row can be read and removed" {
+  var before = State {}
+  before.snapshots.insert(sixth, Snapshot { orders: line_of(1000) })
+  expect before.snapshot_orders(sixth) == line_of(1000)
+
+  var after = copy before, tx = saved_state.fake_tx("caller", Moment.epoch(), recorder_role)
+  after.remove_snapshot(sixth)
+  expect after.snapshot_orders(sixth) is none
+  saved_state.run_rules(before, after, edit tx)
+  expect tx.broken_rule is none
 }
