@@ -28,6 +28,8 @@ Each setting is a list of `name:token` pairs with commas between them. Use rando
     curl -H "$A" "$M/queue?at=2027-01-08T14:30:01.5Z"   # 30 are ahead of ours
     curl -H "$A" "$M/statistics?edge=1&after_ms=1000"   # 40% was filled, and gained 1.5 a unit
 
+The first start on data from a version that saved each snapshot as one row rewrites the snapshots, and requests wait meanwhile. With ten million orders in them, that took 9 seconds and half as much disk again. That version can't open the data afterward, so take a backup first.
+
 On `/markets` and every route under it, a query parameter that the route doesn't take gets 400, with a message that names it, and nothing is changed. So does an empty one, except that an empty `prefix` or `after` counts as left out.
 
 ## Listing the markets
@@ -48,7 +50,7 @@ On `/markets` and every route under it, a query parameter that the route doesn't
 - `prefix` keeps the names that begin with it, and case matters. `after` keeps those that come after it, and needn't be a listed name.
 - Names come `limit` at a time (100, and from 1 to 1,000). If more follow, the reply has `next`, which is the page's last name. Percent-encode it, and pass it as `after`.
 
-A page's time doesn't depend on how many events its markets have. A page of 1,000 took about 20 ms, and at most 200, in a store of 13 million events. Just after several of the largest snapshots were posted, it took 2 to 3 seconds for a while.
+A page's time doesn't depend on how many events its markets have. A page of 1,000 took about 20 ms, and at most 200, in a store of 13 million events.
 
 ## Recording
 Every path in this section and the next begins with `/markets/NAME`. A market is one instrument with one run of event numbers, from 1, so use a new name when the numbers start again. It exists once it has an event or a snapshot. Percent-encode its name, as in `EUR%2FUSD`. A name gets 400 if it has a control byte, or looks like a relative path, as `a/../b` and `.\b` do.
@@ -100,6 +102,8 @@ A snapshot that's timed just before event `seq`, or just after event `seq` + 1, 
 - An error is `{"error": CODE, "message": TEXT}`. `GET /healthz`, with no prefix, needs no token.
 
 A request replays from the last snapshot before the time that it asks about, and may take two minutes and 1 GiB. On four cores, the server took in 150,000 events a second, and statistics for a day of ten million took 8 seconds. Statistics for half a million placements fit in that memory, but nearly three million get 507, and need a shorter period. A long request may get 503 while the store merges its files, and can be sent again.
+
+Large snapshots in other markets don't slow a report. On a day of 30,000 snapshots, `/statistics` took under a second, and under two with a head start, both before and after another market was sent the largest.
 
 ### What a head start would have got
 With `head_start_us`, from 0 to 1,000,000, `/placements`, `/fills` and `/statistics` answer as if every placement in the market had arrived that many microseconds sooner. All other events keep their times, and 0 gives what really happened. To compare two head starts, ask for the same period with each. Here the order `ours` joined a microsecond after `x`:
@@ -172,6 +176,7 @@ The proofs are about calls that return. They take the store's word for reading a
 **Proved of the stored data:**
 - No route removes or rewrites a feed's copy of an event, or changes both the record and the firm's orders.
 - A batch that's accepted has all of its events stored as that feed's copies, and changes no other copy. An event is `new` only if it adds a number to the record, and it makes no difference which feed is first. A well-formed batch is refused with `event_differs` only if it contradicts itself or its feed.
+- No snapshot's first row is saved with more than 250 orders. Its other rows' sizes are checked on every write. That they read back as the whole snapshot is only tested.
 - That a refused batch saves nothing, and that what's acknowledged survives a crash, is only tested.
 
 **Checked by the compiler:** every route under `/markets` requires a recorder or an analyst, and the firm's orders can be read or changed only for an analyst. It's proved that a recorder's route admits just recorders, and an analyst's just analysts. `GET /markets` is proved to admit just those two, and never to take one for the other. Each is proved to admit them just when the check of the query's parameters finds nothing. What that check finds, and finding a token's role, are only tested.
@@ -188,4 +193,5 @@ The proofs are about calls that return. They take the store's word for reading a
 - Simulations add races, power cuts and disk faults to posting events, posting and withdrawing snapshots, and marking and unmarking orders. One checks `last_seq` against what was acknowledged.
 - Two worlds that differ only in which orders are marked send a recorder the same replies. That's tested and not proved, and doesn't cover how long a reply takes or when the disk fills.
 - Each route is sent the other routes' parameters, random ones and empty ones.
-- Each route is tried by each kind of caller, and a script puts the largest requests through the built server.
+- Each route is tried by each kind of caller, and a script puts the largest requests through the built server. Another times one market's reports while a second is sent the largest snapshots.
+- Opening an earlier version's data was only tried by hand.

@@ -47,7 +47,11 @@ pub type State {
   own_orders: store.Table<(Text, Text), OwnOrder, store.OnDisk> = store.Table(),  // by order id
 }
 
-pub State is store.Tables
+// Version 2 has the same keys. The upgrade writes all of the older data's snapshots to files, where
+// the large ones slow no search.
+pub State is store.Tables { snapshots as store.key_version(2, by: same_key) }
+
+fn same_key(key: SnapshotKey) -> SnapshotKey? { key }
 
 pub const database = saved_state.Database<State>.new()
 
