@@ -1,8 +1,5 @@
 # Notes
 
-## Open question
-- May a recorder see the marks in `/markets`? The ticket "List the markets" lets recorders call it, and doesn't say that their list differs. But `marked`, or a name that has only marks, would break rule 6. So the rule is kept, and a recorder gets neither.
-
 ## Rules that must always hold
 1. The quantity at each price is exactly the sum of its surviving orders.
 2. An order that grows or changes price goes to the back of the line. Nothing else moves an order back.
@@ -11,7 +8,7 @@
 5. An event that was acknowledged is never lost or rewritten.
 6. Only recorders can write the exchange's record, and only analysts can see the firm's orders. No reply to a recorder depends on which they are.
 7. Where every event is recorded and sound, a snapshot whose time is off by a second or less opens no gap.
-8. If the record shows that a snapshot's time is wrong, no book is shown with the wrong events in it.
+8. If the record shows that a snapshot's time is wrong, no book is shown with the wrong events in it. README.md's limits say what the record can't settle.
 9. Each marked id either has a placement in the period, or counts once in `without_placement`.
 10. A head start of 0 gives what really happened. No head start gives a placement more ahead or less filled than it really had, or more filled than its quantity.
 11. With a head start, no trade gives the firm more than was really traded.

@@ -75,11 +75,17 @@ Times are RFC 3339, to the nanosecond, and all from the exchange's clock. Prices
 A snapshot that's timed just before event `seq`, or just after event `seq` + 1, counts in every report as taken at that event's time. Posting and withdrawing go by the time as posted. NOTES.md has the exact rule.
 
 ### Limits of the record
-- A snapshot's time may be off by a second at most. The time of event `seq` is the best one to give it. Beside a lost number, a small error can go unnoticed.
+- A snapshot's time may be off by a second at most. The time of event `seq` is the best one to give it.
 - So an event whose time only a snapshot contradicts, by a second or less, is believed.
+- A snapshot is doubted if either copy of a disputed event next to it contradicts its time, even if the snapshot is right.
+- Beside a lost number, a snapshot's time can be wrong by as much as the time between the recorded events around it, unnoticed.
+- A snapshot is believed if its time fits the nearest event on each side, even where that event's only copy has a wrong time.
+- Beside a lost number, a snapshot with too low a number can count an event twice, in a `known` book.
 - If the exchange's clock runs ahead and steps back, the gap begins only at the step.
 - A snapshot that differs from the rebuilt book doesn't take back earlier answers. `/gaps` shows that it happened.
 - An event can't be withdrawn. The way out is to record the market again under a new name.
+- One stray event with a huge number sets `last_seq` for good. And `last_seq` doesn't show what a recorder's own feed lacks.
+- Events that one feed posts under the wrong market's name dispute the other feed's for good.
 
 ## Analysis
 | Analyst's route | What it does |
