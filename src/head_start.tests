@@ -2,20 +2,12 @@
 import time { Timestamp }
 import server/scenarios { Reply }
 import ./desk {
-  amend, ask, at_nanos, buy, cancel, mark_own, post_timed_events, post_timed_snapshot, reduce, rows,
-  sell, token_settings, trade,
+  amend, ask, at_micros, at_ms, buy, cancel, mark_own, post_timed_events, post_timed_snapshot,
+  reduce, rows, sell, with_server, trade,
 }
 import ./events { Action, Order }
-import ./main
 
 with scenarios
-
-fn with_server(scene: fn()) {
-  scenarios.run(main.main, settings: token_settings.map(setting => setting[..]), scene)
-}
-
-fn at_micros(micros: Int) -> Timestamp { at_nanos(micros * desk.microsecond) }
-fn at_ms(ms: Int) -> Timestamp { at_micros(1000 * ms) }
 
 const opening: List<Order> = [buy("b1", 100, 30), sell("s1", 103, 50)]
 

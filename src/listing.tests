@@ -3,49 +3,25 @@ import json
 import random
 import tasks
 import server/scenarios { Reply, TestClient, anonymous, power_loss, start }
-import ./desk { analyst, at, at_nanos, cancel, recorder, token_settings }
-import ./main
+import ./desk {
+  analyst, at, at_ms, cancel, forger, mark_own, post_events, post_snapshot, post_timed_snapshot,
+  recorder, rows, unmark_own, withdraw, with_server,
+}
 
 with scenarios
 
-fn with_server(scene: fn()) {
-  scenarios.run(main.main, settings: token_settings.map(setting => setting[..]), scene)
-}
-
-fn path_of(market: Str) -> Text { "/markets/{market.percent_encode()}" }
-
-fn try_event(market: Str, feed: Str, seq: Int) -> Reply {
-  body = "\{\"events\":[\{\"seq\":{seq},\"time\":\"{at(1)}\",\"type\":\"other\"}]}"
-  recorder().post("{path_of(market)}/feeds/{feed}/events", body)
-}
-
 fn post_event(market: Str, feed: Str, seq: Int) {
-  expect try_event(market, feed, seq).status() == 200
-}
-
-fn post_snapshot(market: Str, seq: Int, time: Timestamp) {
-  body = "\{\"seq\":{seq},\"time\":\"{time}\",\"orders\":[]}"
-  expect recorder().post("{path_of(market)}/snapshots", body).status() == 204
-}
-
-fn withdraw(market: Str, seq: Int, time: Str) {
-  expect recorder().delete("{path_of(market)}/snapshots/{seq}/{time}").status() == 204
-}
-
-fn mark(market: Str, orders: [Text]) {
-  body = json.object().put("orders", orders).finish()
-  expect analyst().post("{path_of(market)}/own-orders", body).status() == 204
-}
-
-fn unmark(market: Str, order: Str) {
-  expect analyst().delete("{path_of(market)}/own-orders?order={order}").status() == 204
+  expect post_events(feed, [(seq, 1, :other)], market).status() == 200
 }
 
 fn post_three_markets() {
   for (feed, seq) in [("a", 1), ("a", 2), ("b", 5)] { post_event("ACME-2", feed, seq) }
-  for second in [0, 5] { post_snapshot("ACME-10", 0, at(second)) }
+  for second in [0, 5] {
+    expect post_snapshot(0, second, [], "ACME-10").status() == 204
+  }
+
   post_event("EUR/USD", "a", 1)
-  post_snapshot("EUR/USD", 1, at_nanos(500 * desk.millisecond))
+  expect post_timed_snapshot(1, at_ms(500), [], "EUR/USD").status() == 204
 }
 
 const acme_10 = `{"name":"ACME-10","last_snapshot":{"seq":0,"time":"2027-01-08T14:30:05Z"}}`
@@ -62,8 +38,7 @@ fn body_of(entries: [Str], next: Str? = none) -> Text {
 test "either role may list the markets, and a stranger may not" {
   with_server(() => {
     for client in [analyst(), recorder()] { expect client.get("/markets").body == body_of([]) }
-    forger = anonymous().with_header("authorization", "Bearer [REDACTED]")
-    for client in [anonymous(), forger] { expect client.get("/markets").status() == 401 }
+    for client in [anonymous(), forger()] { expect client.get("/markets").status() == 401 }
   })
 }
 
@@ -79,14 +54,15 @@ test "each market is listed with how far its record has got" {
 test "the last snapshot is withdrawn by its listed time, and a name with nothing left isn't listed" {
   with_server(() => {
     post_three_markets()
-    withdraw("ACME-10", 0, "{at(5)}")
+    expect withdraw(0, 5, "ACME-10").status() == 204
     expect analyst().get("/markets").body
       == body_of([acme_10.replace("14:30:05", "14:30:00"), acme_2, eur_usd])
-    withdraw("ACME-10", 0, "{at(0)}")
+    expect withdraw(0, 0, "ACME-10").status() == 204
     expect analyst().get("/markets").body == body_of([acme_2, eur_usd])
 
     // Reports move this one to its event's time.
-    withdraw("EUR/USD", 1, recorder().get("/markets").text_at("markets.1.last_snapshot.time"))
+    listed = recorder().get("/markets").text_at("markets.1.last_snapshot.time")
+    expect recorder().delete("/markets/EUR%2FUSD/snapshots/1/{listed}").status() == 204
     expect analyst().get("/markets").body == body_of([acme_2, `{"name":"EUR/USD","last_seq":1}`])
   })
 }
@@ -94,14 +70,14 @@ test "the last snapshot is withdrawn by its listed time, and a name with nothing
 test "the last snapshot is the latest by number and then time, whatever order they came in" {
   with_server(() => {
     for (seq, second) in [(10, 7), (9, 7), (10, 8), (2, 1)] {
-      post_snapshot("ACME", seq, at(second))
+      expect post_snapshot(seq, second, []).status() == 204
     }
 
     for (seq, second) in [(10, 8), (10, 7), (9, 7), (2, 1)] {
-      expect desk.rows(recorder().get("/markets"), "markets", [
+      expect rows(recorder().get("/markets"), "markets", [
         "last_snapshot.seq", "last_snapshot.time",
       ]) == ["{seq} {at(second)}"]
-      withdraw("ACME", seq, "{at(second)}")
+      expect withdraw(seq, second).status() == 204
     }
   })
 }
@@ -109,8 +85,8 @@ test "the last snapshot is the latest by number and then time, whatever order th
 test "the last number may be disputed, or the largest that there is, but not a refused batch's" {
   with_server(() => {
     post_event("ACME", "a", 9)
-    expect desk.post_events("b", [(9, 1, cancel("x"))]).int_at("disputed") == 1
-    expect desk.post_events("a", [(10, 1, :other), (9, 1, cancel("x"))]).status() == 409
+    expect post_events("b", [(9, 1, cancel("x"))]).int_at("disputed") == 1
+    expect post_events("a", [(10, 1, :other), (9, 1, cancel("x"))]).status() == 409
     expect recorder().get("/markets").int_at("markets.0.last_seq") == 9
     post_event("ACME", "b", (1 << 53) - 1)
     expect recorder().get("/markets").int_at("markets.0.last_seq") == (1 << 53) - 1
@@ -168,17 +144,17 @@ const marked_acme_2 = `{"name":"ACME-2","last_seq":5,"marked":2}`
 test "an analyst sees how many ids are marked, even under a mistyped name and after a restart" {
   with_server(() => {
     post_three_markets()
-    for second in [5, 0] { withdraw("ACME-10", 0, "{at(second)}") }
-    mark("ACME-2", ["p", "q"])
-    mark("ACME-2", ["p"])
-    mark("ACEM-2", ["p"])
+    for second in [5, 0] { expect withdraw(0, second, "ACME-10").status() == 204 }
+    mark_own(["p", "q"], "ACME-2")
+    mark_own(["p"], "ACME-2")
+    mark_own(["p"], "ACEM-2")
     expect analyst().get("/markets").body == body_of([mistyped, marked_acme_2, eur_usd])
     expect analyst().get("/markets/ACEM-2/book").status() == 404
 
     power_loss()
     start([])
     expect analyst().get("/markets").body == body_of([mistyped, marked_acme_2, eur_usd])
-    unmark("ACEM-2", "p")
+    expect unmark_own("p", "ACEM-2").status() == 204
     expect analyst().get("/markets").body == body_of([marked_acme_2, eur_usd])
   })
 }
@@ -186,7 +162,7 @@ test "an analyst sees how many ids are marked, even under a mistyped name and af
 test "marks leave no trace in a recorder's entries, pages or `next`" {
   with_server(() => {
     post_three_markets()
-    for market in ["ACEM-2", "ACME-2", "ACME-3", "ZINC"] { mark(market, ["p"]) }
+    for market in ["ACEM-2", "ACME-2", "ACME-3", "ZINC"] { mark_own(["p"], market) }
     for (query, body) in [
       ("limit=3", body_of([acme_10, acme_2, eur_usd])),
       ("limit=1", body_of([acme_10], next: "ACME-10")),
@@ -202,7 +178,7 @@ test "whatever fails, no acknowledged event has a higher number than `last_seq`"
   with_server(() => {
     post_event("ACME", "a", 1)
     acknowledged = simulate(() => tasks.map([("a", 7), ("b", 300)], ((feed, seq)) => {
-      if try_event("ACME", feed, seq).end is not :status(200) { return 1 }
+      if post_events(feed, [(seq, 1, :other)]).end is not :status(200) { return 1 }
       listed = recorder().get("/markets")
       if listed.end is :status(200) { expect listed.int_at("markets.0.last_seq") >= seq }
       seq
@@ -250,14 +226,18 @@ fn take_step(edit rng: random.Rng, edit all: List<Posted>) {
       seq = rng.below(2)
       second = seq + rng.below(2)
       if toggle(edit posted.snapshots, (seq, second)) {
-        post_snapshot(name, seq, at(second))
+        expect post_snapshot(seq, second, [], name).status() == 204
       } else {
-        withdraw(name, seq, "{at(second)}")
+        expect withdraw(seq, second, name).status() == 204
       }
     }
     else => {
       id = rng.below(2)
-      if toggle(edit posted.ids, id) { mark(name, ["{id}"]) } else { unmark(name, "{id}") }
+      if toggle(edit posted.ids, id) {
+        mark_own(["{id}"], name)
+      } else {
+        expect unmark_own("{id}", name).status() == 204
+      }
     }
   }
 }

@@ -11,15 +11,12 @@ import ./answers
 import ./desk {
   amend, analyst, ask, at, at_nanos, post_timed_events, post_timed_snapshot, buy, cancel, mark_own,
   post_events, post_snapshot, record, recorder, reduce, rows, sell, trade, token_settings,
+  with_server, at_micros, forger, long_line, unmark_own, withdraw, post_marks,
 }
 import ./events { Action, Order, Price }
 import ./model { Tick }
 
 with scenarios
-
-fn with_server(scene: fn()) {
-  scenarios.run(main, settings: token_settings.map(setting => setting[..]), scene)
-}
 
 const feed_a = "/markets/ACME/feeds/a/events"
 
@@ -86,14 +83,13 @@ const analyst_routes = [
 
 test "each route refuses a stranger, and the other role" {
   with_server(() => {
-    forger = anonymous().with_header("authorization", "Bearer [REDACTED]")
-    for (client, status) in [(anonymous(), 401), (forger, 401), (analyst(), 403)] {
+    for (client, status) in [(anonymous(), 401), (forger(), 401), (analyst(), 403)] {
       for (method, path) in recorder_routes {
         expect client.call(method, "/markets/ACME/{path}", "").status() == status
       }
     }
 
-    for (client, status) in [(anonymous(), 401), (forger, 401), (recorder(), 403)] {
+    for (client, status) in [(anonymous(), 401), (forger(), 401), (recorder(), 403)] {
       for (method, path) in analyst_routes {
         expect client.call(method, "/markets/ACME/{path}", "").status() == status
       }
@@ -118,8 +114,8 @@ test "a recorder can't tell which orders are the firm's" {
   two_worlds.run(with_server, worlds => {
     _ = post_snapshot(0, 0, [buy("mine", 1, 3), sell("theirs", 2, 2)])
     _ = worlds.secretly(owner: analyst(), outsiders: [recorder(), anonymous()], () => {
-      _ = analyst().post("/markets/NEXT/own-orders", `{"orders":["mine"]}`)
-      analyst().post("/markets/ACME/own-orders", `{"orders":["mine","later"]}`)
+      _ = post_marks(["mine"], "NEXT")
+      post_marks(["mine", "later"])
     })
 
     if posts_events { post_every_kind_of_event() } else { post_and_withdraw_snapshots() }
@@ -142,30 +138,19 @@ fn post_and_withdraw_snapshots() {
   expect recorder().delete("/markets/ACME/snapshots/4").status() == 204
   expect recorder().delete("/markets/NEXT/snapshots/0").status() == 404
   expect post_snapshot(4, 40, [buy("mine", 1, 9)]).status() == 204
-  expect recorder().delete("/markets/ACME/snapshots/4/{at(40)}").status() == 204
+  expect withdraw(4, 40).status() == 204
 }
 
 test "markets are kept apart" {
+  long_before = Timestamp.parse("2020-01-01T00:00:00Z")
+  long_after = Timestamp.parse("2030-01-01T00:00:00Z")
   with_server(() => {
-    for market in ["ACM", "ACME", "ACME2"] {
-      _ = analyst()
-        .post("/markets/{market}/own-orders", json.object().put("orders", [market]).finish())
-    }
-
+    for market in ["ACM", "ACME", "ACME2"] { mark_own([market], market) }
     _ = post_snapshot(0, 0, [buy("ACM", 1, 1), buy("ACME", 1, 1), buy("ACME2", 1, 1)])
     for market in ["ACM", "ACME2"] {
-      expect analyst().get("/markets/{market}/book").status() == 404
-      _ = recorder().post(
-        "/markets/{market}/feeds/a/events",
-        `{"events":[{"seq":9,"time":"2020-01-01T00:00:00Z","type":"other"},{"seq":10,"time":"2030-01-01T00:00:00Z","type":"other"}]}`,
-      )
-      expect recorder()
-          .post(
-            "/markets/{market}/snapshots",
-            `{"seq":5,"time":"2020-01-01T00:00:00Z","orders":[]}`,
-          )
-          .status()
-        == 204
+      expect ask("book", market).status() == 404
+      _ = post_timed_events("a", [(9, long_before, :other), (10, long_after, :other)], market)
+      expect post_timed_snapshot(5, long_before, [], market).status() == 204
     }
 
     expect verdict_at(-1) == "no_snapshot" and verdict_at(1) == "provisional"
@@ -175,12 +160,11 @@ test "markets are kept apart" {
 
 test "a market's name may have a slash" {
   with_server(() => {
-    empty = `{"seq":0,"time":"2027-01-08T14:30:00Z","orders":[]}`
-    expect recorder().post("/markets/EUR%2FUSD/snapshots", empty).status() == 204
+    expect post_snapshot(0, 0, [], "EUR/USD").status() == 204
     expect analyst().get("/markets/EUR%2FUSD/book").text_at("status") == "provisional"
-    expect analyst().get("/markets/EUR/book").status() == 404
-    expect recorder().post("/markets/{"x".repeat(64)}/snapshots", empty).status() == 204
-    expect recorder().post("/markets/{"x".repeat(65)}/snapshots", empty).status() == 404
+    expect ask("book", "EUR").status() == 404
+    expect post_snapshot(0, 0, [], "x".repeat(64)).status() == 204
+    expect post_snapshot(0, 0, [], "x".repeat(65)).status() == 404
   })
 }
 
@@ -188,7 +172,7 @@ test "an id that's padded with zero bytes can be unmarked" {
   with_server(() => {
     _ = post_snapshot(0, 0, [buy("A7\0\0", 100, 1)])
     mark_own(["A7\0\0"])
-    expect analyst().delete("/markets/ACME/own-orders?order=A7%00%00").status() == 204
+    expect unmark_own("A7\0\0").status() == 204
     expect ask("queue").int_at("book.own_orders.size") == 0
   })
 }
@@ -215,14 +199,13 @@ type Pieces = List<Piece> where 1 <= it.size <= 4
 
 test "any id can be marked, looked up and unmarked" (pieces: Pieces) {
   id = pieces.map(piece => piece.text).join("")
-  by_id = "order={id.percent_encode()}"
   with_server(() => {
     _ = post_snapshot(0, 0, [])
     record(1, [:add(buy("other", 100, 1)), :add(buy(id, 100, 1))])
     mark_own(["other", id])
-    expect rows(ask("placements?{by_id}"), "placements", ["seq"]) == ["2"]
-    expect analyst().delete("/markets/ACME/own-orders?{by_id}").status() == 204
-    expect analyst().delete("/markets/ACME/own-orders?{by_id}").status() == 404
+    expect rows(ask("placements?order={id.percent_encode()}"), "placements", ["seq"]) == ["2"]
+    expect unmark_own(id).status() == 204
+    expect unmark_own(id).status() == 404
     expect rows(ask("placements"), "placements", ["seq"]) == ["1"]
   })
 }
@@ -277,9 +260,9 @@ fn set_up_desk(name: Str) -> Customer {
     _ = post_snapshot(0, second, [buy("x", 1, 2), sell("y", 2, 2)])
   }
 
-  _ = recorder().delete("/markets/ACME/snapshots/0/{at(1)}")
+  _ = withdraw(0, 1)
   mark_own(["mine", "{name}", "x"])
-  _ = analyst().delete("/markets/ACME/own-orders?order=x")
+  _ = unmark_own("x")
   Customer { people: [recorder(), analyst()] }
 }
 
@@ -352,7 +335,7 @@ test "whatever fails, an acknowledged marking or unmarking is kept, and no list 
     _ = post_snapshot(0, 0, [buy("p", 100, 1), buy("q", 100, 1), buy("r", 100, 1)])
     mark_own(["r"])
     (is_marked, is_unmarked) = through_faults(
-      () => analyst().post("/markets/ACME/own-orders", `{"orders":["p","q"]}`),
+      () => post_marks(["p", "q"]),
       () => analyst().delete("/markets/ACME/own-orders/r"),
     )
 
@@ -404,9 +387,6 @@ test "a snapshot may be posted again, but not with other contents" {
     expect post_snapshot(4, 11, [x, z, x]).text_at("error") == "duplicate_order"
   })
 }
-
-// One price's orders, which take several rows to store.
-fn long_line(size: Size) -> List<Order> { List.filled_by(size, i => buy("{size - i}", 100, 1)) }
 
 fn is_shown(line: [Order], second: Int) -> Bool {
   shown = json.parse(book_at(second).body).at("book").at("bids").item(0).at("orders")
@@ -469,9 +449,8 @@ test "one wrong snapshot of a quiet market can be withdrawn alone" {
     expect post_snapshot(8, 30, []).text_at("message")
       == "its time is out of order with snapshot 7 at {at(999_999_999)}"
 
-    wrong = "/markets/ACME/snapshots/7/{at(999_999_999)}"
-    expect recorder().delete(wrong).status() == 204
-    expect recorder().delete(wrong).status() == 404
+    expect withdraw(7, 999_999_999).status() == 204
+    expect withdraw(7, 999_999_999).status() == 404
     expect post_snapshot(8, 30, []).status() == 204
     expect verdict_at(10) == "known"
   })
@@ -490,21 +469,18 @@ test "any snapshot gets in by withdrawing just the ones that its refusals name" 
       while not rivals.is_empty() {
         refusal = post_snapshot(seq, second, []).text_at("message")
         named = rivals.find_where(it => refusal.ends_with("snapshot {it.0} at {at(it.1)}"))
-        expect withdraw(rivals.remove(named else panic("it names no rival"))).status() == 204
+        (rival_seq, rival_second) = rivals.remove(named else panic("it names no rival"))
+        expect withdraw(rival_seq, rival_second).status() == 204
       }
 
       expect post_snapshot(seq, second, []).status() == 204
       stored.push_unique((seq, second))
     }
 
-    for key in Set.of(posts) {
-      expect withdraw(key).status() == if stored.has(key) { 204 } else { 404 }
+    for (seq, second) in Set.of(posts) {
+      expect withdraw(seq, second).status() == if stored.has((seq, second)) { 204 } else { 404 }
     }
   })
-}
-
-fn withdraw(key: (Few, Few)) -> Reply {
-  recorder().delete("/markets/ACME/snapshots/{key.0}/{at(key.1)}")
 }
 
 fn book_at(second: Int) -> Reply { ask("book?at={at(second)}") }
@@ -621,17 +597,12 @@ test "a mistimed snapshot that's posted twice makes one gap on each side" {
   })
 }
 
-// A time in whole seconds and microseconds.
-fn at_micros(seconds: Int, micros: Int) -> Timestamp {
-  at_nanos(seconds * desk.second + micros * 1000)
-}
-
 // A short day's events, none of which falls on a whole millisecond but the last.
 fn short_day() -> List<(Int, Timestamp, Action)> {
   [
-    (1, at_micros(1, 400), :add(buy("ours", 100, 10))),
-    (2, at_micros(2, 400), trade("b1", 30)),
-    (3, at_micros(3, 400), trade("ours", 4)),
+    (1, at_micros(1_000_400), :add(buy("ours", 100, 10))),
+    (2, at_micros(2_000_400), trade("b1", 30)),
+    (3, at_micros(3_000_400), trade("ours", 4)),
     (4, at(9), cancel("ours")),
   ]
 }
@@ -655,9 +626,9 @@ fn standing_at(time: Timestamp) -> Text {
 
 fn expect_whole_short_day() {
   expect rows(ask("gaps"), "gaps", ["reason"]) == ["no_snapshot"]
-  expect standing_at(at_micros(2, 200)) == "known 1 10 30"
-  expect standing_at(at_micros(2, 400)) == "known 2 10 0"
-  expect standing_at(at_micros(3, 20_000)) == "known 3 6 0"
+  expect standing_at(at_micros(2_000_200)) == "known 1 10 30"
+  expect standing_at(at_micros(2_000_400)) == "known 2 10 0"
+  expect standing_at(at_micros(3_020_000)) == "known 3 6 0"
 
   statistics = ask("statistics?after_ms=1000")
   expect statistics.int_at("overall.fill_rates.placements") == 1
@@ -667,7 +638,7 @@ fn expect_whole_short_day() {
 }
 
 test "a snapshot that's off by a second or less takes its event's time, whichever came first" {
-  time = each(at(2), at_micros(3, 50_000), at_micros(1, 400), at_micros(4, 400))
+  time = each(at(2), at_micros(3_050_000), at_micros(1_000_400), at_micros(4_000_400))
   events_come_first = each(true, false)
   with_server(() => {
     post_short_day(time, events_come_first: events_come_first)
@@ -687,9 +658,9 @@ test "a gap lasts until a snapshot's moved time, and an order that joined in it 
   with_server(() => {
     post_short_day(at(2), lost: 1)
     expect rows(ask("gaps?from={at(1)}"), "gaps", ["reason", "from", "until"])
-      == ["missing_event {at(0)} {at_micros(2, 400)}"]
-    expect ask("queue?at={at_micros(2, 200)}").text_at("status") == "unknown"
-    expect standing_at(at_micros(2, 400)) == "known 2 10 0"
+      == ["missing_event {at(0)} {at_micros(2_000_400)}"]
+    expect ask("queue?at={at_micros(2_000_200)}").text_at("status") == "unknown"
+    expect standing_at(at_micros(2_000_400)) == "known 2 10 0"
     expect rows(ask("fills"), "fills", ["quantity"]) == ["4"]
     expect ask("statistics").int_at("overall.fill_rates.placements") == 0
     expect own_order_counts("") == (1, 1)
@@ -706,7 +677,7 @@ test "a snapshot isn't moved to an event that's lost or disputed" {
       post_short_day(at(1), lost: 2)
     } else {
       post_short_day(at(2))
-      _ = post_timed_events("b", [(2, at_micros(2, 400), trade("b1", 29))])
+      _ = post_timed_events("b", [(2, at_micros(2_000_400), trade("b1", 29))])
     }
 
     expect verdict_at(5) == "time_out_of_order"
@@ -832,9 +803,9 @@ test "a snapshot that another is moved past is doubted, whatever period is asked
 test "a moved snapshot is still compared with the rebuilt book" {
   with_server(() => {
     post_short_day(at(2))
-    _ = post_timed_snapshot(2, at_micros(3, 50_000), [buy("ours", 100, 9)])
+    _ = post_timed_snapshot(2, at_micros(3_050_000), [buy("ours", 100, 9)])
     expect rows(ask("gaps?from={at(1)}"), "gaps", ["reason", "from", "until"])
-      == ["snapshot_mismatch {at_micros(2, 400)} {at_micros(3, 400)}"]
+      == ["snapshot_mismatch {at_micros(2_000_400)} {at_micros(3_000_400)}"]
   })
 }
 
@@ -855,8 +826,8 @@ test "a snapshot is moved at the first and the last times that can be written" {
 test "a moved snapshot is withdrawn by the time that it was posted with" {
   with_server(() => {
     post_short_day(at(2))
-    expect recorder().delete("/markets/ACME/snapshots/2/{at_micros(2, 400)}").status() == 404
-    expect recorder().delete("/markets/ACME/snapshots/2/{at(2)}").status() == 204
+    expect recorder().delete("/markets/ACME/snapshots/2/{at_micros(2_000_400)}").status() == 404
+    expect withdraw(2, 2).status() == 204
   })
 }
 
@@ -1042,7 +1013,7 @@ test "statistics count each marked id that has no placement in the period, once"
   with_server(() => {
     mark_own(["carried", "reused", "cut", "in gap", "waiting", "typo"])
     mark_own(["reused", "typo"])
-    _ = analyst().post("/markets/ACME2/own-orders", `{"orders":["elsewhere"]}`)
+    mark_own(["elsewhere"], "ACME2")
     record(1, [
       :add(buy("reused", 100, 1)),
       amend("reused", 100, 2),

@@ -1,13 +1,8 @@
 // These tests send the real server query parameters that its routes don't take.
 import server/scenarios { Reply, TestClient, anonymous }
-import ./desk { analyst, ask, at, buy, mark_own, post_snapshot, recorder, token_settings }
-import ./main
+import ./desk { analyst, ask, at, buy, mark_own, post_snapshot, recorder, with_server, withdraw }
 
 with scenarios
-
-fn with_server(scene: fn()) {
-  scenarios.run(main.main, settings: token_settings.map(setting => setting[..]), scene)
-}
 
 fn is_refused_for(reply: Reply, name: Str) -> Bool {
   reply.status() == 400 and reply.text_at("message").starts_with("{name}: ")
@@ -16,10 +11,8 @@ fn is_refused_for(reply: Reply, name: Str) -> Bool {
 test "a time in the query withdraws no snapshot" {
   with_server(() => {
     for second in 1..=3 { _ = post_snapshot(5, second, []) }
-    path = "/markets/ACME/snapshots/5"
-    expect is_refused_for(recorder().delete("{path}?time={at(2)}"), "time")
-    expect [2, 2, 1, 3].map(second => recorder().delete("{path}/{at(second)}").status())
-      == [204, 404, 204, 204]
+    expect is_refused_for(recorder().delete("/markets/ACME/snapshots/5?time={at(2)}"), "time")
+    expect [2, 2, 1, 3].map(second => withdraw(5, second).status()) == [204, 404, 204, 204]
   })
 }
 

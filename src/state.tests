@@ -1,6 +1,6 @@
 // The routes never break `State.rules`, so these tests do it on purpose.
 import time { Timestamp }
-import ./desk { buy }
+import ./desk { long_line }
 import ./events { Event, Order }
 
 const key = ("m", 1)
@@ -68,11 +68,9 @@ test "a snapshot with a higher number isn't from an earlier time" {
   expect not is_allowed(state => add_snapshot(edit state, seq: 4, nanos: 6))
 }
 
-fn line_of(size: Size) -> List<Order> { List.filled_by(size, i => buy("{i}", 1, 1)) }
-
 test "no large row is saved" {
   size = each(max_row_orders, max_row_orders + 1)
-  row = Snapshot { orders: line_of(size) }
+  row = Snapshot { orders: long_line(size) }
   expect is_allowed(state => state.snapshots.insert(sixth, row)) == (size == max_row_orders)
 }
 
@@ -80,20 +78,20 @@ test "a snapshot of any size reads back as it was saved, and is removed whole" {
   size = each(0..4) * max_row_orders + each(0, 1, max_row_orders - 1)
   neighbor: SnapshotKey = ("m", 6, Timestamp.from_nanos(7))
   var state = State {}
-  state.add_snapshot(neighbor, line_of(size).reversed())
+  state.add_snapshot(neighbor, long_line(size).reversed())
   parts = state.snapshot_parts.size()
-  state.add_snapshot(sixth, line_of(size))
-  expect state.snapshot_orders(sixth) == line_of(size)
+  state.add_snapshot(sixth, long_line(size))
+  expect state.snapshot_orders(sixth) == long_line(size)
 
   state.remove_snapshot(sixth)
   expect state.snapshot_orders(sixth) is none and state.snapshot_parts.size() == parts
-  expect state.snapshot_orders(neighbor) == line_of(size).reversed()
+  expect state.snapshot_orders(neighbor) == long_line(size).reversed()
 }
 
 test "a large snapshot that was saved as one row can be read and removed" {
   var before = State {}
-  before.snapshots.insert(sixth, Snapshot { orders: line_of(1000) })
-  expect before.snapshot_orders(sixth) == line_of(1000)
+  before.snapshots.insert(sixth, Snapshot { orders: long_line(1000) })
+  expect before.snapshot_orders(sixth) == long_line(1000)
 
   var after = copy before, tx = saved_state.fake_tx("caller", Moment.epoch(), recorder_role)
   after.remove_snapshot(sixth)
