@@ -8,6 +8,7 @@ import server/request_search
 import server/scenarios { Reply, TestClient, anonymous, power_loss, start }
 import server/two_worlds
 import ./answers
+import ./calls { Call, Role }
 import ./desk {
   amend, analyst, ask, at, at_nanos, post_timed_events, post_timed_snapshot, buy, cancel, mark_own,
   post_events, post_snapshot, record, recorder, reduce, rows, sell, trade, token_settings,
@@ -62,36 +63,12 @@ test "a malformed event is refused" {
   })
 }
 
-const recorder_routes = [
-  ("POST", "feeds/a/events"),
-  ("POST", "snapshots"),
-  ("DELETE", "snapshots/0"),
-  ("DELETE", "snapshots/0/2027-01-08T14:30:00Z"),
-]
-
-const analyst_routes = [
-  ("POST", "own-orders"),
-  ("DELETE", "own-orders/x"),
-  ("DELETE", "own-orders?order=x"),
-  ("GET", "book"),
-  ("GET", "queue"),
-  ("GET", "gaps"),
-  ("GET", "placements"),
-  ("GET", "fills"),
-  ("GET", "statistics"),
-]
-
-test "each route refuses a stranger, and the other role" {
+test "each route refuses a stranger and the other role, with its body or without" {
   with_server(() => {
-    for (client, status) in [(anonymous(), 401), (forger(), 401), (analyst(), 403)] {
-      for (method, path) in recorder_routes {
-        expect client.call(method, "/markets/ACME/{path}", "").status() == status
-      }
-    }
-
-    for (client, status) in [(anonymous(), 401), (forger(), 401), (recorder(), 403)] {
-      for (method, path) in analyst_routes {
-        expect client.call(method, "/markets/ACME/{path}", "").status() == status
+    for call in calls.all + calls.all.map(call => Call { ..call, body: "" }) {
+      for client in [anonymous(), forger()] { expect call.send_by(client).status() == 401 }
+      for role in Role.all.filter(role => not call.roles.has(role)) {
+        expect call.send_by(role.client()).status() == 403
       }
     }
   })
@@ -214,37 +191,18 @@ test "a market's name works on every route, unless no URL can carry it" (pieces:
   name = pieces.map(piece => piece.text).join("")
   is_ambiguous = pieces.any(piece => piece is :zero | :newline)
     or name.replace("\\", "/").split('/').any(part => part == "." or part == "..")
+  has_slash = pieces.any(piece => piece is :slash | :escaped)
   with_server(() => {
-    for (client, method, path, body) in a_call_to_every_route() {
-      status = client.call(method, "/markets/{name.percent_encode()}/{path}", body).status()
-      expect if is_ambiguous { status == 400 } else { status is 200 | 204 }
+    calls.set_up(name)
+    for call in calls.all.filter(call => call.names_market()) {
+      status = call.in_market(name).send_by(call.roles[0].client()).status()
+      if is_ambiguous or (has_slash and call == calls.unmark_by_path) {
+        expect status == 400
+      } else {
+        expect status == call.status
+      }
     }
-
-    by_path = analyst().delete("/markets/{name.percent_encode()}/own-orders/x")
-    has_slash = pieces.any(piece => piece is :slash | :escaped)
-    expect by_path.status() == if is_ambiguous or has_slash { 400 } else { 204 }
   })
-}
-
-// Each of these succeeds, if they're made in order on a new market. They leave x marked.
-fn a_call_to_every_route() -> List<(TestClient, Str, Str, Str)> {
-  snapshot = `{"seq":0,"time":"2027-01-08T14:30:00Z","orders":[]}`
-  event = `{"events":[{"seq":1,"time":"2027-01-08T14:30:00Z","type":"other"}]}`
-  var calls: List<(TestClient, Str, Str, Str)> = [
-    (recorder(), "POST", "snapshots", snapshot),
-    (recorder(), "DELETE", "snapshots/0", ""),
-    (recorder(), "POST", "snapshots", snapshot),
-    (recorder(), "DELETE", "snapshots/0/2027-01-08T14:30:00Z", ""),
-    (recorder(), "POST", "feeds/a/events", event),
-    (analyst(), "POST", "own-orders", `{"orders":["x","y"]}`),
-    (analyst(), "DELETE", "own-orders?order=y", ""),
-  ]
-
-  for (method, path) in analyst_routes {
-    if method == "GET" { calls.push((analyst(), method, path, "")) }
-  }
-
-  calls
 }
 
 fn set_up_desk(name: Str) -> Customer {

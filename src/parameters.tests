@@ -1,6 +1,7 @@
 // These tests send the real server query parameters that its routes don't take.
 import server/scenarios { Reply, TestClient, anonymous }
-import ./desk { analyst, ask, at, buy, mark_own, post_snapshot, recorder, with_server, withdraw }
+import ./calls { Call, Role }
+import ./desk { analyst, ask, at, post_snapshot, recorder, with_server, withdraw }
 
 with scenarios
 
@@ -56,76 +57,20 @@ test "a bare question mark, an empty cursor and a repeated list are harmless" {
   })
 }
 
-// A request that succeeds after `set_up`, and the parameters that README.md gives its route.
-data Call {
-  method: Text = "GET",
-  path: Text,
-  body: Text = "",
-  is_by_recorder: Bool = false,
-  takes: List<Text> = [],
-}
-
-const acme = "/markets/ACME"
-
-const calls: List<Call> = [
-  Call { path: "/markets", takes: ["prefix", "after", "limit"] },
-  Call { path: "/markets", is_by_recorder: true, takes: ["prefix", "after", "limit"] },
-  Call { path: "{acme}/book", takes: ["at", "levels"] },
-  Call { path: "{acme}/queue", takes: ["at"] },
-  Call { path: "{acme}/gaps", takes: ["from", "to"] },
-  Call {
-    path: "{acme}/placements",
-    takes: ["from", "to", "order", "after", "limit", "head_start_us"],
-  },
-  Call {
-    path: "{acme}/fills",
-    takes: ["from", "to", "order", "after", "limit", "head_start_us", "after_ms"],
-  },
-  Call {
-    path: "{acme}/statistics",
-    takes: ["from", "to", "by", "edge", "after_ms", "head_start_us"],
-  },
-  Call { method: "POST", path: "{acme}/own-orders", body: `{"orders":["z"]}` },
-  Call { method: "DELETE", path: "{acme}/own-orders/x" },
-  Call { method: "DELETE", path: "{acme}/own-orders?order=y", takes: ["order"] },
-  Call {
-    method: "POST",
-    path: "{acme}/feeds/a/events",
-    body: `{"events":[{"seq":1,"time":"2027-01-08T14:30:00Z","type":"other"}]}`,
-    is_by_recorder: true,
-  },
-  Call {
-    method: "POST",
-    path: "{acme}/snapshots",
-    body: `{"seq":9,"time":"2027-01-08T15:00:00Z","orders":[]}`,
-    is_by_recorder: true,
-  },
-  Call { method: "DELETE", path: "{acme}/snapshots/5", is_by_recorder: true },
-  Call { method: "DELETE", path: "{acme}/snapshots/6/2027-01-08T14:30:06Z", is_by_recorder: true },
-]
-
-fn set_up() {
-  for seq in [0, 5, 6] { _ = post_snapshot(seq, seq, [buy("x", 1, 1)]) }
-  mark_own(["x", "y"])
-}
-
 // Each of the calls that writes would change this.
 fn what_is_stored() -> Text { analyst().get("/markets").body + ask("gaps").body }
 
-fn Call.send_by(self, client: TestClient, query: Str) -> Reply {
-  client.call(@method, "{@path}{if @path.has('?') { "&" } else { "?" }}{query}", @body)
-}
-
-fn Call.send(self, query: Str) -> Reply {
-  @send_by(if @is_by_recorder { recorder() } else { analyst() }, query)
+// Each call, once for each role that may send it.
+fn allowed_calls() -> List<(Call, TestClient)> {
+  calls.all.flat_map(call => call.roles.map(role => (call, role.client())))
 }
 
 // Sends this parameter to each route that doesn't take it.
 fn expect_refused_everywhere(name: Str, value: Str) {
   stored = what_is_stored()
-  for call in calls.filter(call => not call.takes.has(name)) {
+  for (call, client) in allowed_calls().filter(((call, _)) => not call.takes.has(name)) {
     for query in [name.percent_encode(), "{name.percent_encode()}={value.percent_encode()}"] {
-      expect is_refused_for(call.send(query), name)
+      expect is_refused_for(call.send_by(client, query), name)
     }
   }
 
@@ -134,12 +79,12 @@ fn expect_refused_everywhere(name: Str, value: Str) {
 
 test "no route takes another's parameter, or a part of its own path" {
   with_server(() => {
-    set_up()
-    names = Set.of(calls.flat_map(call => call.takes) + ["market", "feed", "seq", "time"])
+    calls.set_up()
+    names = Set.of(calls.all.flat_map(call => call.takes) + ["market", "feed", "seq", "time"])
     for name in names { expect_refused_everywhere(name, "1") }
 
     // So it was the parameter that each was refused for.
-    for call in calls { expect call.send("").status() is 200 | 204 }
+    for (call, client) in allowed_calls() { expect call.send_by(client).status() == call.status }
   })
 }
 
@@ -150,23 +95,23 @@ test "whatever its name and value, a stray parameter is refused and changes noth
   value: Word,
 ) {
   with_server(() => {
-    set_up()
+    calls.set_up()
     expect_refused_everywhere(name, value)
   })
 }
 
 test "each parameter that a route takes is read, and only `prefix` and `after` may be empty" {
   with_server(() => {
-    set_up()
-    for call in calls.filter(call => call.method == "GET") {
+    calls.set_up()
+    for (call, client) in allowed_calls().filter(((call, _)) => call.method == "GET") {
       for name in call.takes {
         // No parameter can have this value but those of `/markets`, which then lists nothing.
-        expect call.send("{name}={"z".repeat(65)}").body != call.send("").body
+        expect call.send_by(client, "{name}={"z".repeat(65)}").body != call.send_by(client).body
         for empty in [name, "{name}="] {
           if name == "prefix" or name == "after" {
-            expect call.send(empty).body == call.send("").body
+            expect call.send_by(client, empty).body == call.send_by(client).body
           } else {
-            expect is_refused_for(call.send(empty), name)
+            expect is_refused_for(call.send_by(client, empty), name)
           }
         }
       }
@@ -176,26 +121,26 @@ test "each parameter that a route takes is read, and only `prefix` and `after` m
 
 test "a stray parameter is found wherever it is, and before any other mistake" {
   with_server(() => {
-    set_up()
+    calls.set_up()
     for query in ["foo&levels=1", "levels=1&foo", "&&foo=&", "levels=x&foo=1", "%66oo=1"] {
       expect is_refused_for(ask("book?{query}"), "foo")
     }
 
-    expect is_refused_for(analyst().delete("{acme}/own-orders?id=x"), "id")
-    expect is_refused_for(recorder().post("{acme}/snapshots?seq=1", ""), "seq")
+    expect is_refused_for(analyst().delete("/markets/ACME/own-orders?id=x"), "id")
+    expect is_refused_for(recorder().post("/markets/ACME/snapshots?seq=1", ""), "seq")
     expect ask("book?=1").status() == 400
-    expect analyst().call("HEAD", "{acme}/book?foo=1", "").status() == 400
-    expect analyst().call("HEAD", "{acme}/book?levels=1", "").status() == 200
+    expect analyst().call("HEAD", "/markets/ACME/book?foo=1", "").status() == 400
+    expect analyst().call("HEAD", "/markets/ACME/book?levels=1", "").status() == 200
   })
 }
 
 test "a caller without the right token is refused for that, whatever the parameters" {
   with_server(() => {
-    for call in calls {
+    for call in calls.all {
       expect call.send_by(anonymous(), "foo=1&at=").status() == 401
-      if call.path == "/markets" { continue }
-      other_role = if call.is_by_recorder { analyst() } else { recorder() }
-      expect call.send_by(other_role, "foo=1&at=").status() == 403
+      for role in Role.all.filter(role => not call.roles.has(role)) {
+        expect call.send_by(role.client(), "foo=1&at=").status() == 403
+      }
     }
   })
 }
