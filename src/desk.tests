@@ -127,3 +127,11 @@ pub fn rows(reply: Reply, list: Str, fields: [Str]) -> List<Text> {
     fields.map(field => reply.json_at("{list}.{i}.{field}").replace(`"`, "")).join(" ")
   })
 }
+
+pub fn book_at(seconds: Int) -> Reply { ask("book?at={at(seconds)}") }
+
+// The status of the book at an instant, or the reason if it's unknown.
+pub fn verdict_at(seconds: Int) -> Text {
+  reply = book_at(seconds)
+  reply.text_at(if reply.text_at("status") == "unknown" { "reason" } else { "status" })
+}

@@ -5,14 +5,12 @@ import tasks
 import time { Timestamp }
 import server/access_test { Customer }
 import server/request_search
-import server/scenarios { Reply, TestClient, anonymous, power_loss, start }
-import server/two_worlds
+import server/scenarios { Reply, power_loss, start }
 import ./answers
-import ./calls { Call, Role }
 import ./desk {
-  amend, analyst, ask, at, at_nanos, post_timed_events, post_timed_snapshot, buy, cancel, mark_own,
-  post_events, post_snapshot, record, recorder, reduce, rows, sell, trade, token_settings,
-  with_server, at_micros, forger, long_line, unmark_own, withdraw, post_marks,
+  amend, analyst, ask, at, at_micros, at_nanos, book_at, buy, cancel, long_line, mark_own,
+  post_events, post_marks, post_snapshot, post_timed_events, post_timed_snapshot, record, recorder,
+  reduce, rows, sell, token_settings, trade, unmark_own, verdict_at, with_server, withdraw,
 }
 import ./events { Action, Order, Price }
 import ./model { Tick }
@@ -63,145 +61,12 @@ test "a malformed event is refused" {
   })
 }
 
-test "each route refuses a stranger and the other role, with its body or without" {
-  with_server(() => {
-    for call in calls.all + calls.all.map(call => Call { ..call, body: "" }) {
-      for client in [anonymous(), forger()] { expect call.send_by(client).status() == 401 }
-      for role in Role.all.filter(role => not call.roles.has(role)) {
-        expect call.send_by(role.client()).status() == 403
-      }
-    }
-  })
-}
-
 test "the server won't start if a recorder could pass for an analyst" {
   analysts = each("ann:recorder-token-0123456789", "rack:analyst-token-0123456789")
   settings = [token_settings[0][..], "ANALYST_TOKENS={analysts}"]
   scenarios.run(main, autostart: false, settings, () => {
     ran = scenarios.run_command("")
     expect ran.exit_code == 2 and ran.stderr.contains("shares a name or a token")
-  })
-}
-
-// The recorder names the firm's orders in every kind of post, and is refused in every way. The two
-// kinds have a scene each, since one that has both is more than the harness can hold.
-test "a recorder can't tell which orders are the firm's" {
-  set_time_limit(5m)
-  posts_events = each(true, false)
-  two_worlds.run(with_server, worlds => {
-    _ = post_snapshot(0, 0, [buy("mine", 1, 3), sell("theirs", 2, 2)])
-    _ = worlds.secretly(owner: analyst(), outsiders: [recorder(), anonymous()], () => {
-      _ = post_marks(["mine"], "NEXT")
-      post_marks(["mine", "later"])
-    })
-
-    if posts_events { post_every_kind_of_event() } else { post_and_withdraw_snapshots() }
-    for order in ["mine", "theirs"] { _ = recorder().delete("/markets/ACME/own-orders/{order}") }
-    worlds.also_get(["/markets/ACME/queue", "/markets/ACME/fills?order=mine", "/markets?limit=1"])
-  })
-}
-
-fn post_every_kind_of_event() {
-  record(1, [:add(buy("later", 1, 2)), trade("mine", 1), amend("mine", 1, 9), reduce("later", 1)])
-  _ = post_events("b", [(1, 10, :add(buy("later", 1, 2))), (2, 20, cancel("mine"))])
-  expect post_events("a", [(2, 20, cancel("mine"))]).status() == 409
-}
-
-fn post_and_withdraw_snapshots() {
-  expect post_snapshot(4, 40, [buy("later", 1, 1), buy("mine", 1, 9)]).status() == 204
-  expect post_snapshot(4, 40, []).status() == 409
-  expect post_snapshot(5, 30, [buy("mine", 1, 1)]).status() == 409
-  expect post_snapshot(5, 50, [buy("mine", 1, 1), buy("mine", 1, 1)]).status() == 400
-  expect recorder().delete("/markets/ACME/snapshots/4").status() == 204
-  expect recorder().delete("/markets/NEXT/snapshots/0").status() == 404
-  expect post_snapshot(4, 40, [buy("mine", 1, 9)]).status() == 204
-  expect withdraw(4, 40).status() == 204
-}
-
-test "markets are kept apart" {
-  long_before = Timestamp.parse("2020-01-01T00:00:00Z")
-  long_after = Timestamp.parse("2030-01-01T00:00:00Z")
-  with_server(() => {
-    for market in ["ACM", "ACME", "ACME2"] { mark_own([market], market) }
-    _ = post_snapshot(0, 0, [buy("ACM", 1, 1), buy("ACME", 1, 1), buy("ACME2", 1, 1)])
-    for market in ["ACM", "ACME2"] {
-      expect ask("book", market).status() == 404
-      _ = post_timed_events("a", [(9, long_before, :other), (10, long_after, :other)], market)
-      expect post_timed_snapshot(5, long_before, [], market).status() == 204
-    }
-
-    expect verdict_at(-1) == "no_snapshot" and verdict_at(1) == "provisional"
-    expect rows(ask("queue"), "book.own_orders", ["order"]) == ["ACME"]
-  })
-}
-
-test "a market's name may have a slash" {
-  with_server(() => {
-    expect post_snapshot(0, 0, [], "EUR/USD").status() == 204
-    expect analyst().get("/markets/EUR%2FUSD/book").text_at("status") == "provisional"
-    expect ask("book", "EUR").status() == 404
-    expect post_snapshot(0, 0, [], "x".repeat(64)).status() == 204
-    expect post_snapshot(0, 0, [], "x".repeat(65)).status() == 404
-  })
-}
-
-test "an id that's padded with zero bytes can be unmarked" {
-  with_server(() => {
-    _ = post_snapshot(0, 0, [buy("A7\0\0", 100, 1)])
-    mark_own(["A7\0\0"])
-    expect unmark_own("A7\0\0").status() == 204
-    expect ask("queue").int_at("book.own_orders.size") == 0
-  })
-}
-
-test "a path unmarks an id, wherever its slashes are" {
-  id = each("a/b", "/a", "a/", "a//b")
-  with_server(() => {
-    mark_own([id])
-    expect analyst().delete("/markets/ACME/own-orders/{id.percent_encode()}").status() == 204
-  })
-}
-
-table Piece | text: Str {
-  letter    | "é"
-  slash     | "/"
-  dot       | "."
-  escaped   | "%2F"
-  syntax    | "?#&=+ \\"
-  zero      | "\0"
-  newline   | "\n"
-}
-
-type Pieces = List<Piece> where 1 <= it.size <= 4
-
-test "any id can be marked, looked up and unmarked" (pieces: Pieces) {
-  id = pieces.map(piece => piece.text).join("")
-  with_server(() => {
-    _ = post_snapshot(0, 0, [])
-    record(1, [:add(buy("other", 100, 1)), :add(buy(id, 100, 1))])
-    mark_own(["other", id])
-    expect rows(ask("placements?order={id.percent_encode()}"), "placements", ["seq"]) == ["2"]
-    expect unmark_own(id).status() == 204
-    expect unmark_own(id).status() == 404
-    expect rows(ask("placements"), "placements", ["seq"]) == ["1"]
-  })
-}
-
-test "a market's name works on every route, unless no URL can carry it" (pieces: Pieces) {
-  name = pieces.map(piece => piece.text).join("")
-  is_ambiguous = pieces.any(piece => piece is :zero | :newline)
-    or name.replace("\\", "/").split('/').any(part => part == "." or part == "..")
-  has_slash = pieces.any(piece => piece is :slash | :escaped)
-  with_server(() => {
-    calls.set_up(name)
-    for call in calls.all.filter(call => call.names_market()) {
-      status = call.in_market(name).send_by(call.roles[0].client()).status()
-      if is_ambiguous or (has_slash and call == calls.unmark_by_path) {
-        expect status == 400
-      } else {
-        expect status == call.status
-      }
-    }
   })
 }
 
@@ -439,14 +304,6 @@ test "any snapshot gets in by withdrawing just the ones that its refusals name" 
       expect withdraw(seq, second).status() == if stored.has((seq, second)) { 204 } else { 404 }
     }
   })
-}
-
-fn book_at(second: Int) -> Reply { ask("book?at={at(second)}") }
-
-// The status of the book at an instant, or the reason if it's unknown.
-fn verdict_at(second: Int) -> Text {
-  reply = book_at(second)
-  reply.text_at(if reply.text_at("status") == "unknown" { "reason" } else { "status" })
 }
 
 test "the book is rebuilt for any instant" {
