@@ -135,3 +135,9 @@ pub fn verdict_at(seconds: Int) -> Text {
   reply = book_at(seconds)
   reply.text_at(if reply.text_at("status") == "unknown" { "reason" } else { "status" })
 }
+
+// Whether these orders, from the front, are the line at the best bid.
+pub fn is_shown(line: [Order], seconds: Int) -> Bool {
+  shown = json.parse(book_at(seconds).body).at("book").at("bids").item(0).at("orders")
+  shown.items().map(it => it.at("order").text()) == line.map(it => it.order)
+}

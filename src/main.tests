@@ -1,65 +1,19 @@
 // These tests run the real server on a simulated network, disk and clock.
-import json
 import random
-import tasks
 import time { Timestamp }
 import server/access_test { Customer }
 import server/request_search
-import server/scenarios { Reply, power_loss, start }
+import server/scenarios
 import ./answers
 import ./desk {
-  amend, analyst, ask, at, at_micros, at_nanos, book_at, buy, cancel, long_line, mark_own,
-  post_events, post_marks, post_snapshot, post_timed_events, post_timed_snapshot, record, recorder,
-  reduce, rows, sell, token_settings, trade, unmark_own, verdict_at, with_server, withdraw,
+  amend, analyst, ask, at, at_micros, at_nanos, book_at, buy, cancel, mark_own, post_events,
+  post_snapshot, post_timed_events, post_timed_snapshot, record, recorder, reduce, rows, sell,
+  token_settings, trade, unmark_own, verdict_at, with_server, withdraw,
 }
 import ./events { Action, Order, Price }
 import ./model { Tick }
 
 with scenarios
-
-const feed_a = "/markets/ACME/feeds/a/events"
-
-test "an event counts once, and a copy that differs is disputed" {
-  with_server(() => {
-    added = (1, 1, Action.add(buy("x", 100, 5)))
-    expect post_events("a", [added, (2, 2, cancel("x"))]).body
-      == `{"new":2,"duplicate":0,"disputed":0}`
-    expect post_events("a", [added]).body == `{"new":0,"duplicate":1,"disputed":0}`
-    expect post_events("b", [(3, 3, :other), (2, 2, cancel("y")), added]).body
-      == `{"new":1,"duplicate":1,"disputed":1}`
-  })
-}
-
-test "a feed can't change its word, and the batch that tries saves nothing" {
-  with_server(() => {
-    _ = post_events("a", [(1, 1, cancel("x"))])
-    refused = post_events("a", [(2, 2, :other), (1, 1, cancel("y"))])
-    expect refused.status() == 409 and refused.text_at("error") == "event_differs"
-    expect post_events("a", [(2, 2, :other)]).int_at("new") == 1
-  })
-}
-
-test "a malformed event is refused" {
-  with_server(() => {
-    good = `{"events":[{"seq":1,"time":"2027-01-08T14:30:00.000000001Z","type":"add","order":"x","side":"buy","price":-3,"quantity":5}]}`
-    for (part, mistake) in [
-      (`"seq":1`, `"seq":0`),
-      (`"quantity":5`, `"quantity":0`),
-      (`"quantity":5`, `"quantity":1000000000001`),
-      (`"quantity":5`, `"quantity":5,"hidden":true`),
-      (`"price":-3`, `"price":1.5`),
-      (`"order":"x"`, `"order":""`),
-      (`"side":"buy",`, ""),
-      (`"add"`, `"halt"`),
-      (`01-08`, `02-30`),
-    ] {
-      expect recorder().post(feed_a, good.replace(part, mistake)).status() == 400
-    }
-
-    expect recorder().post("/markets/ACME/feeds/c/events", good).status() == 404
-    expect recorder().post(feed_a, good).int_at("new") == 1
-  })
-}
 
 test "the server won't start if a recorder could pass for an analyst" {
   analysts = each("ann:recorder-token-0123456789", "rack:analyst-token-0123456789")
@@ -92,218 +46,6 @@ fn set_up_desk(name: Str) -> Customer {
 test "no sequence of requests breaks a rule or panics" (seed: request_search.Seed) {
   set_time_limit(5m)
   request_search.run(with_server, seed, set_up_desk)
-}
-
-test "when both feeds post an event at once, it's new to exactly one" {
-  with_server(() => {
-    replies =
-      simulate(only: [], () => tasks.map(["a", "b"], feed => post_events(feed, [(1, 1, :other)])))
-    expect replies.sum(reply => reply.int_at("new")) == 1
-    expect replies.sum(reply => reply.int_at("duplicate")) == 1
-  })
-}
-
-test "whatever fails, an acknowledged batch is kept, and no batch is kept in part" {
-  with_server(() => {
-    replies = simulate(() => tasks.map_index(2, i => post_pair(i)))
-    power_loss()
-    start([])
-    for i, reply in replies {
-      lost = post_pair(i).int_at("new")
-      expect lost == 0 or (lost == 2 and reply.end is not :status(200))
-    }
-  })
-}
-
-fn post_pair(i: Int) -> Reply {
-  post_events("a", [(2 * i + 1, i, :other), (2 * i + 2, i, :other)])
-}
-
-// Runs two requests at once under every kind of fault, and then cuts the power. Returns whether
-// each was acknowledged.
-fn through_faults(
-  first: concurrent fn() -> Reply,
-  second: concurrent fn() -> Reply,
-) -> (Bool, Bool) {
-  replies = simulate(() => tasks.map_index(2, i => if i == 0 { first() } else { second() }))
-  power_loss()
-  start([])
-  (replies[0].end is :status(204), replies[1].end is :status(204))
-}
-
-test "whatever fails, an acknowledged snapshot or withdrawal is kept, and neither in part" {
-  with_server(() => {
-    for (seq, second) in [(0, 0), (1, 10), (1, 20)] { _ = post_snapshot(seq, second, []) }
-    (is_posted, is_withdrawn) = through_faults(
-      () => post_snapshot(2, 30, [buy("y", 100, 7), buy("x", 100, 5)]),
-      () => recorder().delete("/markets/ACME/snapshots/1"),
-    )
-
-    // /book finds a snapshot by its time, and /gaps by its number, so the index has to be right
-    // too.
-    has_new = book_at(30).int_at("seq") == 2
-    has_old = book_at(10).int_at("seq") == 1
-    expect (has_new or not is_posted) and not (has_old and is_withdrawn)
-    expect (book_at(20).int_at("seq") == 1) == has_old
-    expect rows(ask("gaps"), "gaps", ["until"])
-      == [(0, true), (10, has_old), (30, has_new)].filter(it => it.1).map(it => "{at(it.0)}")
-    if has_new {
-      expect rows(book_at(30), "book.bids.0.orders", ["order", "quantity"]) == ["y 7", "x 5"]
-    }
-  })
-}
-
-test "whatever fails, an acknowledged marking or unmarking is kept, and no list is marked in part" {
-  with_server(() => {
-    _ = post_snapshot(0, 0, [buy("p", 100, 1), buy("q", 100, 1), buy("r", 100, 1)])
-    mark_own(["r"])
-    (is_marked, is_unmarked) = through_faults(
-      () => post_marks(["p", "q"]),
-      () => analyst().delete("/markets/ACME/own-orders/r"),
-    )
-
-    own = rows(ask("queue"), "book.own_orders", ["order"])
-    expect own.has("p") == own.has("q")
-    expect (own.has("p") or not is_marked) and not (own.has("r") and is_unmarked)
-  })
-}
-
-test "of two snapshots that contradict each other and come at once, exactly one is kept" {
-  rival = each((5, 10), (4, 11))
-  with_server(() => {
-    replies = simulate(only: [], () => tasks.map_index(2, i => {
-      (seq, second) = if i == 0 { (5, 10) } else { rival }
-      post_snapshot(seq, second, [buy("x", 100, i + 1)])
-    }))
-
-    statuses = replies.map(reply => reply.status())
-    expect statuses.sorted() == [204, 409]
-    expect ask("book").int_at("book.bids.0.quantity") == if statuses[0] == 204 { 1 } else { 2 }
-  })
-}
-
-test "an answer that races a late batch has all of it or none" {
-  with_server(() => {
-    _ = post_snapshot(0, 0, [buy("x", 100, 9)])
-    record(3, [trade("x", 1)])
-    before = ask("book").body
-    replies = simulate(only: [], () => tasks.map_index(2, i => {
-      if i == 0 {
-        post_events("b", [(1, 10, trade("x", 1)), (2, 20, trade("x", 1))])
-      } else {
-        ask("book")
-      }
-    }))
-
-    after = ask("book")
-    expect after.int_at("book.bids.0.quantity") == 6
-    expect replies[1].body == before or replies[1].body == after.body
-  })
-}
-
-test "a snapshot may be posted again, but not with other contents" {
-  with_server(() => {
-    (x, y, z) = (buy("x", 100, 5), buy("y", 100, 1), sell("z", 101, 1))
-    expect post_snapshot(3, 10, [x, y, z]).status() == 204
-    expect post_snapshot(3, 10, [z, x, y]).status() == 204
-    expect post_snapshot(3, 10, [y, x, z]).text_at("error") == "snapshot_differs"
-    expect post_snapshot(4, 11, [x, z, x]).text_at("error") == "duplicate_order"
-  })
-}
-
-fn is_shown(line: [Order], second: Int) -> Bool {
-  shown = json.parse(book_at(second).body).at("book").at("bids").item(0).at("orders")
-  shown.items().map(it => it.at("order").text()) == line.map(it => it.order)
-}
-
-test "a long line is compared, shown and withdrawn whole" {
-  path = each("0", "0/{at(0)}")
-  with_server(() => {
-    line = long_line(600)
-    for _ in 0..2 { expect post_snapshot(0, 0, line).status() == 204 }
-    expect post_snapshot(0, 0, line[..599]).text_at("error") == "snapshot_differs"
-    expect is_shown(line, 0)
-
-    expect recorder().delete("/markets/ACME/snapshots/{path}").status() == 204
-    expect post_snapshot(0, 0, long_line(300)).status() == 204
-    expect is_shown(long_line(300), 0)
-  })
-}
-
-test "whatever fails, a long line is posted or withdrawn whole" {
-  with_server(() => {
-    line = long_line(251)
-    _ = post_snapshot(1, 10, line)
-    (is_posted, is_withdrawn) = through_faults(
-      () => post_snapshot(2, 20, line),
-      () => recorder().delete("/markets/ACME/snapshots/1"),
-    )
-
-    _ = post_snapshot(0, 0, [])
-    has_old = book_at(10).int_at("seq") == 1
-    has_new = book_at(20).int_at("seq") == 2
-    expect (has_new or not is_posted) and not (has_old and is_withdrawn)
-
-    // This is refused unless what was kept is the whole line, or nothing.
-    for seq in [1, 2] { expect post_snapshot(seq, 10 * seq, line).status() == 204 }
-    expect is_shown(line, 20)
-  })
-}
-
-test "snapshots' times and numbers go the same way, and a wrong one can be withdrawn" {
-  with_server(() => {
-    for (seq, second) in [(5, 10), (5, 20), (6, 20), (0, 10), (7, 999_999_999)] {
-      expect post_snapshot(seq, second, []).status() == 204
-    }
-
-    for (seq, second) in [(4, 11), (5, 21), (6, 19), (8, 30)] {
-      expect post_snapshot(seq, second, []).text_at("error") == "snapshot_out_of_order"
-    }
-
-    expect recorder().delete("/markets/ACME/snapshots/7").status() == 204
-    expect recorder().delete("/markets/ACME/snapshots/7").status() == 404
-    expect post_snapshot(8, 30, []).status() == 204
-  })
-}
-
-test "one wrong snapshot of a quiet market can be withdrawn alone" {
-  with_server(() => {
-    for second in [10, 20, 999_999_999] { _ = post_snapshot(7, second, []) }
-    expect post_snapshot(8, 30, []).text_at("message")
-      == "its time is out of order with snapshot 7 at {at(999_999_999)}"
-
-    expect withdraw(7, 999_999_999).status() == 204
-    expect withdraw(7, 999_999_999).status() == 404
-    expect post_snapshot(8, 30, []).status() == 204
-    expect verdict_at(10) == "known"
-  })
-}
-
-type Few = Int where 0 <= it <= 3
-
-test "any snapshot gets in by withdrawing just the ones that its refusals name" (
-  posts: [(Few, Few); 6],
-) {
-  with_server(() => {
-    var stored = List<(Few, Few)>()
-    for (seq, second) in posts {
-      var rivals = stored.filter(it => (Int(it.0) - seq) * (Int(it.1) - second) < 0)
-      stored.retain(it => not rivals.has(it))
-      while not rivals.is_empty() {
-        refusal = post_snapshot(seq, second, []).text_at("message")
-        named = rivals.find_where(it => refusal.ends_with("snapshot {it.0} at {at(it.1)}"))
-        (rival_seq, rival_second) = rivals.remove(named else panic("it names no rival"))
-        expect withdraw(rival_seq, rival_second).status() == 204
-      }
-
-      expect post_snapshot(seq, second, []).status() == 204
-      stored.push_unique((seq, second))
-    }
-
-    for (seq, second) in Set.of(posts) {
-      expect withdraw(seq, second).status() == if stored.has((seq, second)) { 204 } else { 404 }
-    }
-  })
 }
 
 test "the book is rebuilt for any instant" {
