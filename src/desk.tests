@@ -141,3 +141,9 @@ pub fn is_shown(line: [Order], seconds: Int) -> Bool {
   shown = json.parse(book_at(seconds).body).at("book").at("bids").item(0).at("orders")
   shown.items().map(it => it.at("order").text()) == line.map(it => it.order)
 }
+
+// How many ids /statistics says are marked, and how many of those have no placement.
+pub fn own_order_counts(query: Str) -> (Int, Int) {
+  reply = ask("statistics?{query}")
+  (reply.int_at("own_orders.marked"), reply.int_at("own_orders.without_placement"))
+}
