@@ -147,3 +147,10 @@ pub fn own_order_counts(query: Str) -> (Int, Int) {
   reply = ask("statistics?{query}")
   (reply.int_at("own_orders.marked"), reply.int_at("own_orders.without_placement"))
 }
+
+// Whether it's a 400 that names this parameter or field.
+pub fn is_refused_for(reply: Reply, name: Str) -> Bool {
+  reply.status() == 400
+    and reply.text_at("field") == name
+    and reply.text_at("message").starts_with("{name}: ")
+}

@@ -351,3 +351,22 @@ test "statistics count the period's placements that were cut short" {
     expect cut_short("5000&to={at_ms(101)}") == 0
   })
 }
+
+test "a market with no snapshot has nothing to report" {
+  with_server(() => {
+    mark_own(["p"])
+    _ = post_timed_events("a", [
+      (1, at_ms(1000), :add(buy("p", 100, 1))),
+      (2, at_ms(2000), trade("p", 1)),
+    ])
+    for report in ["placements", "fills"] {
+      reply = ask("{report}?head_start_us=50")
+      expect reply.status() == 200 and reply.json_at(report) == "[]"
+    }
+
+    statistics = ask("statistics?head_start_us=50")
+    expect statistics.json_at("own_orders") == `{"marked":1,"without_placement":1}`
+    expect statistics.json_at("head_start") == `{"us":50,"cut_short":0}`
+    expect not statistics.json_at("overall").contains("by_quantity")
+  })
+}

@@ -1,13 +1,11 @@
-// These tests send the real server query parameters that its routes don't take.
-import server/scenarios { Reply, TestClient, anonymous }
+// These tests send the real server query parameters that are stray, empty, left out or too large.
+import server/scenarios { TestClient, anonymous }
 import ./calls { Call, Role }
-import ./desk { analyst, ask, at, post_snapshot, recorder, with_server, withdraw }
+import ./desk {
+  buy, is_refused_for, rows, analyst, ask, at, post_snapshot, recorder, with_server, withdraw,
+}
 
 with scenarios
-
-fn is_refused_for(reply: Reply, name: Str) -> Bool {
-  reply.status() == 400 and reply.text_at("message").starts_with("{name}: ")
-}
 
 test "a time in the query withdraws no snapshot" {
   with_server(() => {
@@ -142,5 +140,41 @@ test "a caller without the right token is refused for that, whatever the paramet
         expect call.send_by(role.client(), "foo=1&at=").status() == 403
       }
     }
+  })
+}
+
+fn post_twelve_prices() {
+  expect post_snapshot(0, 0, List.filled_by(12, i => buy("{i}", i + 1, 1))).status() == 204
+}
+
+test "by default, a book has ten prices, and each measure has its own bands" {
+  with_server(() => {
+    post_twelve_prices()
+    book = ask("book")
+    expect rows(book, "book.bids", ["price"]) == List.filled_by(10, i => "{12 - i}")
+    expect book.int_at("book.asks.size") == 0
+    expect rows(ask("statistics"), "bands", ["from"]).join(" ") == "0 1 2 5 10 20 50 100"
+    expect rows(ask("statistics?by=quantity_ahead"), "bands", ["from"]).join(" ")
+      == "0 1 10 100 1000 10000 100000"
+  })
+}
+
+// Gives a parameter `count` times, with values that rise from `first`.
+fn repeated(name: Str, first: Int, count: Size) -> Text {
+  List.filled_by(count, i => "{name}={first + i}").join("&")
+}
+
+test "a parameter is taken up to its limit, and is named if it's past that" {
+  with_server(() => {
+    post_twelve_prices()
+    most = ask("statistics?{repeated("after_ms", 0, 16)}&{repeated("edge", 1, 64)}")
+    expect most.int_at("overall.moves.size") == 16 and most.int_at("bands.size") == 65
+
+    expect is_refused_for(ask("statistics?{repeated("after_ms", 0, 17)}"), "after_ms")
+    expect is_refused_for(ask("statistics?{repeated("edge", 1, 65)}"), "edge")
+    expect is_refused_for(ask("statistics?edge=0"), "edge")
+    expect is_refused_for(ask("book?levels=0"), "levels")
+    expect is_refused_for(ask("fills?limit=0"), "limit")
+    expect is_refused_for(ask("placements?limit=10001"), "limit")
   })
 }

@@ -1,8 +1,8 @@
 // These tests post events and snapshots to the real server, and withdraw snapshots.
 import server/scenarios
 import ./desk {
-  at, buy, cancel, is_shown, long_line, post_events, post_snapshot, recorder, sell, verdict_at,
-  with_server, withdraw,
+  analyst, ask, is_refused_for, post_marks, at, buy, cancel, is_shown, long_line, post_events,
+  post_snapshot, recorder, sell, verdict_at, with_server, withdraw,
 }
 import ./events { Action }
 
@@ -27,6 +27,48 @@ test "a feed can't change its word, and the batch that tries saves nothing" {
     refused = post_events("a", [(2, 2, :other), (1, 1, cancel("y"))])
     expect refused.status() == 409 and refused.text_at("error") == "event_differs"
     expect post_events("a", [(2, 2, :other)]).int_at("new") == 1
+  })
+}
+
+test "a batch may repeat an event, but not contradict itself" {
+  with_server(() => {
+    expect post_events("a", [(1, 1, :other), (1, 1, :other)]).body
+      == `{"new":1,"duplicate":1,"disputed":0}`
+    refused = post_events("a", [(2, 2, :other), (2, 3, :other)])
+    expect refused.status() == 409 and refused.text_at("error") == "event_differs"
+    expect analyst().get("/markets").int_at("markets.0.last_seq") == 1
+  })
+}
+
+test "a post that's too long is refused, and neither it nor an empty one makes a market" {
+  set_time_limit(120s)
+  with_server(() => {
+    events = List.filled_by(10_001, i => (i + 1, 1, Action.other))
+    expect is_refused_for(post_events("a", events), "events")
+    expect is_refused_for(post_snapshot(0, 0, long_line(200_001)), "orders")
+    expect is_refused_for(post_marks(List.filled_by(10_001, i => "{i}")), "orders")
+
+    empty = post_events("a", [])
+    expect empty.status() == 200 and empty.body == `{"new":0,"duplicate":0,"disputed":0}`
+    expect post_marks([]).status() == 204
+    expect analyst().get("/markets").body == `{"markets":[]}` and ask("book").status() == 404
+  })
+}
+
+test "a time is the same instant in any zone, and is given back in UTC" {
+  with_server(() => {
+    snapshot = `{"seq":0,"time":"2027-01-08T09:30:00-05:00","orders":[]}`
+    expect recorder().post("/markets/ACME/snapshots", snapshot).status() == 204
+    on_a = `{"events":[{"seq":1,"time":"2027-01-08T15:30:01+01:00","type":"other"}]}`
+    on_b = `{"events":[{"seq":1,"time":"2027-01-08T14:30:01.000Z","type":"other"}]}`
+    expect recorder().post(feed_a, on_a).int_at("new") == 1
+    expect recorder().post("/markets/ACME/feeds/b/events", on_b).int_at("duplicate") == 1
+
+    expect analyst().get("/markets").text_at("markets.0.last_snapshot.time")
+      == "2027-01-08T14:30:00Z"
+    book = ask("book?at=2027-01-08T15:30:00%2B01:00")
+    expect book.text_at("status") == "known" and book.int_at("seq") == 0
+    expect recorder().delete("/markets/ACME/snapshots/0/2027-01-08T14:30:00Z").status() == 204
   })
 }
 

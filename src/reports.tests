@@ -1,9 +1,10 @@
 // These tests ask the real server for its gaps, placements, fills and statistics.
 import server/scenarios
 import ./desk {
-  amend, analyst, ask, at, buy, cancel, mark_own, own_order_counts, post_snapshot, record, reduce,
-  rows, sell, trade, with_server,
+  amend, analyst, ask, at, buy, cancel, mark_own, own_order_counts, post_events, post_snapshot,
+  record, reduce, rows, sell, trade, with_server,
 }
+import ./events { Action }
 
 with scenarios
 
@@ -176,5 +177,44 @@ test "statistics count each marked id that has no placement in the period, once"
 
     _ = analyst().delete("/markets/ACME/own-orders/typo")
     expect own_order_counts("") == (5, 2)
+  })
+}
+
+// In second 1, `p` joins a line and is filled, 1,001 times.
+fn post_many_fills() {
+  mark_own(["p"])
+  _ = post_snapshot(0, 0, [])
+  events = List.filled_by(2002, i => {
+    (i + 1, 1, if i % 2 == 0 { Action.add(buy("p", 100, 1)) } else { trade("p", 1) })
+  })
+
+  expect post_events("a", events).status() == 200
+}
+
+test "a page has 1,000 placements or fills by default, with a head start or without" {
+  sooner = each("", "head_start_us=0", "head_start_us=50")
+  with_server(() => {
+    post_many_fills()
+    for (report, next, last) in [("placements", 1999, 2001), ("fills", 2000, 2002)] {
+      first = ask("{report}?{sooner}")
+      expect first.int_at("{report}.size") == 1000 and first.int_at("next") == next
+      second = ask("{report}?after={next}&{sooner}")
+      expect rows(second, report, ["seq"]) == ["{last}"] and not second.contains("next")
+    }
+  })
+}
+
+test "a period may be empty but not run backward, and a missing market is noticed first" {
+  sooner = each("", "head_start_us=50")
+  with_server(() => {
+    post_many_fills()
+    for report in ["placements", "fills"] {
+      expect ask("{report}?from={at(1)}&to={at(1)}&{sooner}").json_at(report) == "[]"
+    }
+
+    for report in ["placements", "fills", "statistics"] {
+      backward = "{report}?from={at(2)}&to={at(1)}&{sooner}"
+      expect ask(backward).status() == 400 and ask(backward, "NONE").status() == 404
+    }
   })
 }
