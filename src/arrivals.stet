@@ -6,6 +6,7 @@ import ./history { Window }
 import ./placements { Placement, Tracker, is_sound }
 import ./replay { Knowledge }
 import ./state { State }
+import ./times
 
 // How much sooner every placement arrives, in microseconds.
 pub type HeadStart = Int where 0 <= it <= 1_000_000
@@ -64,7 +65,7 @@ fn arrival(real: Placement, head_start: HeadStart, clear_since: Position) -> Pos
       and (head_start > 0 or result == Position { time: real.time, seq: real.seq })
   }
 
-  time = asked_time(real.time, head_start) else return clear_since
+  time = times.earlier_by(real.time, head_start) else return clear_since
 
   // Its own number puts it after an earlier instant's events, or with 0, just where it was.
   max(Position { time, seq: real.seq }, clear_since)
@@ -74,16 +75,7 @@ spec fn nanos_of(time: Timestamp) -> Int { time.to_parts().0 * 1_000_000_000 + t
 
 // Whether a placement `arrived` later than was asked.
 pub fn is_cut_short(placement: Placement, head_start: HeadStart) -> Bool {
-  placement.arrived != asked_time(placement.time, head_start)
-}
-
-// Returns none if that's before the first time that can be written.
-fn asked_time(time: Timestamp, head_start: HeadStart) -> Timestamp? {
-  (seconds, nanos) = time.to_parts()
-  sooner = nanos - 1000 * head_start
-  Timestamp.from_stand_in(
-    if sooner < 0 { (seconds - 1, sooner + 1_000_000_000) } else { (seconds, sooner) }
-  )
+  placement.arrived != times.earlier_by(placement.time, head_start)
 }
 
 // What has stood in the way of an earlier arrival: a gap, or the other side's best price.

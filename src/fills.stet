@@ -5,6 +5,7 @@ import ./events { Event, Price, Side }
 import ./history { Window }
 import ./replay { Knowledge, Replay }
 import ./state { State }
+import ./times { nanos }
 
 // How long after a fill the price is looked at, in milliseconds.
 pub type Horizon = Int where it >= 0
@@ -222,17 +223,6 @@ pub fn Aging.is_done(self) -> Bool {
   }
 
   @measured.all(count => count == @fills.size)
-}
-
-fn nanos(time: Timestamp) -> i128 {
-  (seconds, fraction) = time.to_parts()
-  i128(seconds) * 1_000_000_000 + fraction
-}
-
-// The claims on horizons share `nanos` with the code, so it has claims of its own.
-pub proof fn nanos_count_time(a: Timestamp, b: Timestamp, count: Int) {
-  claim nanos(Timestamp.from_nanos(count)) == count
-  claim (a <= b) == (nanos(a) <= nanos(b))
 }
 
 fn measure(knowledge: Knowledge, side: Side, price: Price, after_ms: Horizon) -> Move {

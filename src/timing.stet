@@ -1,6 +1,7 @@
 // When a snapshot counts as taken, and whether that time can be believed.
 import time { Timestamp }
 import ./events { Copies, Feed, Seq }
+import ./times { nanos }
 
 // Recorders round a snapshot's time, or stamp it when it's sent. Up to this much, the events win.
 const max_move = 1s
@@ -121,7 +122,9 @@ pub fn Timing.behind(self, previous: Timestamp) -> Timing {
 }
 
 // No snapshot that was posted with an earlier time than the result is moved as far as `time`.
-pub fn earliest_reaching(time: Timestamp) -> Timestamp { Timestamp.of(time.moment() - max_move) }
+pub fn earliest_reaching(time: Timestamp) -> Timestamp {
+  times.earlier_by(time, max_move.micros()) else times.first
+}
 
 // This is why the timeline need only look a second back.
 pub proof fn earlier_ones_fall_short(
@@ -138,8 +141,7 @@ fn agreed_time(neighbor: Neighbor?, seq: Int) -> Timestamp? {
 }
 
 fn is_just_before(earlier: Timestamp, later: Timestamp) -> Bool {
-  (seconds, nanos) = earlier.to_parts()
-  earlier < later and later.to_parts() <= (seconds + max_move.seconds(), nanos)
+  0 < nanos(later) - nanos(earlier) <= 1000 * max_move.micros()
 }
 
 fn is_between(before: Neighbor?, time: Timestamp, after: Neighbor?) -> Bool {
