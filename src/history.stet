@@ -3,6 +3,7 @@ import error
 import time { Timestamp }
 import server/store
 import ./events { Copies, Event, Order }
+import ./optionals
 import ./replay { Replay }
 import ./state { SnapshotKey, State }
 import ./timeline { Timed }
@@ -52,7 +53,7 @@ fn play_events(
   var rows = Rows(state.events.all().after((market, replay.seq)).through((market, last_seq)))
   while rows.next() is some((seq, copies)) {
     // If two events' times are out of order, either may be the wrong one, so neither is believed.
-    latest = earlier_of(end?.timing.time, rows.upcoming?.1.agreed()?.time)
+    latest = optionals.lower(end?.timing.time, rows.upcoming?.1.agreed()?.time)
     event = replay.screen_event(seq, copies, latest) else break
     if not watch(replay, event) { return false }
     replay.apply(event)
@@ -76,10 +77,6 @@ fn Rows.next(edit self) -> (Int, Copies)? { replace(edit @upcoming, next_row(edi
 fn next_row(edit rows: Walk) -> (Int, Copies)? {
   row = try rows.next()
   (row.key().1, row.value())
-}
-
-fn earlier_of(first: Timestamp?, second: Timestamp?) -> Timestamp? {
-  if first is some(a) and second is some(b) and b < a { second } else { first else second }
 }
 
 fn orders_of(state: State, key: SnapshotKey) -> List<Order> {

@@ -68,7 +68,7 @@ fn best_on_side(book: Book, standings: [Standing], side: Side, count: LevelCount
     filtering_gives_line(book, standings, side, price)
   }
 
-  prices = lines.keys().sorted_by(price => if side is :buy { -price } else { price })
+  prices = lines.keys().sorted_by(price => side.rank(price))
   prove every price in prices { lines.has(price) }
   prove every standing in standings {
     standing.order.side != side or lines.has(standing.order.price)

@@ -7,6 +7,7 @@ import time { Timestamp }
 import server/http { Request }
 import server/verbs { Verbs }
 import ./access { Analyst, RecorderOrAnalyst }
+import ./optionals
 import ./state { database, State }
 
 pub fn add_routes(edit router: http.Router<Text>) { router.read("GET /markets", list_markets) }
@@ -51,13 +52,9 @@ fn next_name(state: State, analyst: Analyst?, prefix: Str, after: Text?) -> Text
   with_event = state.events.all().with_prefix(prefix).after(after).limit(1).keys().first()?.0
   by_time = state.snapshots.all_by(it => it.time)
   with_snapshot = by_time.with_prefix(prefix).after(after).limit(1).keys().first()?.0
-  recorded = earlier(with_event, with_snapshot)
+  recorded = optionals.lower(with_event, with_snapshot)
   by = analyst else return recorded
-  earlier(recorded, state.next_marked_market(by, prefix, after))
-}
-
-fn earlier(a: Text?, b: Text?) -> Text? {
-  if a is some(first) and b is some(second) { min(first, second) } else { a else b }
+  optionals.lower(recorded, state.next_marked_market(by, prefix, after))
 }
 
 fn entry_of(state: State, analyst: Analyst?, name: Str) -> Entry {
