@@ -12,10 +12,9 @@ import ./timeline { Timed }
 pub type Player { snapshot: SnapshotKey, pub readonly replay: Replay }
 
 fn Player.new(state: State, start: Timed) -> Player {
-  Timed { key, timing } = start
-  var replay = Replay.from_snapshot(key.1, timing.time, orders_of(state, key))
-  replay.screen_time(timing)
-  Player { snapshot: key, replay }
+  var replay = Replay.from_snapshot(start.seq(), start.timing.time, orders_of(state, start.key))
+  replay.screen_time(start.timing)
+  Player { snapshot: start.key, replay }
 }
 
 // Plays on. `watch` is called before each step, with the book as it stood until then, and returns
@@ -23,13 +22,14 @@ fn Player.new(state: State, start: Timed) -> Player {
 // single step, whose book is unknown. Returns true if the record ran out before the watcher had
 // seen enough.
 pub fn Player.play(edit self, state: State, watch: fn(Replay, Event) -> Bool) -> Bool {
-  market = copy @snapshot.0
+  (market, _, _) = copy @snapshot
   loop {
     next = timeline.next(state, @snapshot, @replay.time)
     if not play_events(state, market, edit @replay, next, watch) { return false }
 
-    Timed { key, timing } = next else return true
-    (seq, time) = (key.1, timing.time)
+    snapshot = next else return true
+    Timed { key, timing } = snapshot
+    (seq, time) = (snapshot.seq(), timing.time)
     orders = orders_of(state, key)
     @replay.screen_snapshot(seq, orders)
     @replay.screen_time(timing)
@@ -49,7 +49,7 @@ fn play_events(
   end: Timed?,
   watch: fn(Replay, Event) -> Bool,
 ) -> Bool {
-  last_seq = end?.key.1 else Int.max_value()
+  last_seq = end?.seq() else Int.max_value()
   var rows = Rows(state.events.all().after((market, replay.seq)).through((market, last_seq)))
   while rows.next() is some((seq, copies)) {
     // If two events' times are out of order, either may be the wrong one, so neither is believed.

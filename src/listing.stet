@@ -51,7 +51,8 @@ fn page_of(state: State, analyst: Analyst?, query: PageQuery) -> Page {
 fn next_name(state: State, analyst: Analyst?, prefix: Str, after: Text?) -> Text? {
   with_event = state.events.all().with_prefix(prefix).after(after).limit(1).keys().first()?.0
   by_time = state.snapshots.all_by(it => it.time)
-  with_snapshot = by_time.with_prefix(prefix).after(after).limit(1).keys().first()?.0
+  snapshot_keys = by_time.with_prefix(prefix).after(after).limit(1).keys()
+  with_snapshot = snapshot_keys.first().map(((market, _, _)) => copy market)
   recorded = optionals.lower(with_event, with_snapshot)
   by = analyst else return recorded
   optionals.lower(recorded, state.next_marked_market(by, prefix, after))

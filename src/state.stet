@@ -6,9 +6,15 @@ import server/store
 import ./access { Analyst, analyst_role, recorder_role }
 import ./events { Copies, Feed, Order }
 
-// A snapshot's market, the number of the last event that it includes, and when it was taken. A
-// quiet market has many snapshots with one number.
+// A snapshot's market, the number of the last event that it includes, and its time as posted. A
+// quiet market has many snapshots with one number. It's a tuple so that the store can search by its
+// first parts. Take it apart by name, since the index below has those parts in another order.
 pub type SnapshotKey = (Text, Int, Timestamp)
+
+fn posted_time(key: SnapshotKey) -> Timestamp {
+  (_, _, posted) = key
+  posted
+}
 
 // A search of any table on disk copies the nearest row that was saved lately, even one from another
 // table. A report makes several searches for each snapshot, so one large row would slow them all.
@@ -24,8 +30,12 @@ pub data SnapshotPart { orders: FewOrders }
 // A snapshot's key, and which of its parts this is, from 0.
 pub type PartKey = (Text, Int, Timestamp, Int)
 
-fn part_key(key: SnapshotKey, at: Int) -> PartKey { (key.0, key.1, key.2, at) }
+fn part_key(key: SnapshotKey, at: Int) -> PartKey {
+  (market, seq, posted) = key
+  (market, seq, posted, at)
+}
 
+// A search by `time` is narrowed by market, time and number, but still finds SnapshotKeys.
 pub data SnapshotIndexes { time: store.Index<(Text, Timestamp, Int)> }
 
 SnapshotIndexes is store.Indexes<SnapshotKey, Snapshot> {
@@ -157,13 +167,13 @@ pub fn State.remove_snapshot(edit self, key: SnapshotKey) {
 // Returns a stored snapshot whose time and number disagree about which side of this one it's on.
 // The stored ones are in order, so if any does, one of the two neighbors does.
 pub fn State.snapshot_out_of_order_with(self, key: SnapshotKey) -> SnapshotKey? {
-  (market, _, time) = key
+  (market, _, posted) = key
   for earlier in @snapshots.all().under(market).before(key).reversed().limit(1).keys() {
-    if earlier.2 > time { return earlier }
+    if posted_time(earlier) > posted { return earlier }
   }
 
   for later in @snapshots.all().under(market).after(key).limit(1).keys() {
-    if later.2 < time { return later }
+    if posted_time(later) < posted { return later }
   }
 
   none

@@ -7,13 +7,20 @@ import ./timing { Neighbor, Neighbors, Timing, earliest_reaching }
 // The key has the time as it was posted, which no report should use.
 pub data Timed { key: SnapshotKey, timing: Timing }
 
+// The number of the last event that the snapshot includes.
+pub fn Timed.seq(self) -> Int {
+  (_, seq, _) = @key
+  seq
+}
+
 pub fn first(state: State, market: Str) -> Timed? {
   timed(state, try state.snapshots.all().under(market).limit(1).keys().first())
 }
 
 // The snapshot that follows `key`, given the time that's been reached.
 pub fn next(state: State, key: SnapshotKey, reached: Timestamp) -> Timed? {
-  later = try state.snapshots.all().under(key.0).after(key).limit(1).keys().first()
+  (market, _, _) = key
+  later = try state.snapshots.all().under(market).after(key).limit(1).keys().first()
   Timed { key: later, timing: by_events(state, later).behind(reached) }
 }
 
