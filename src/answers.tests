@@ -67,8 +67,8 @@ data Levels is Json { bids: List<Level>, asks: List<Level> }
 data Level { price: Int, quantity: Int, orders: List<Waiting> }
 data Waiting { order: Text, quantity: Int }
 
-data Queue is Json { own_orders: List<OwnOrder> }
-data OwnOrder { order: Text, side: Side, price: Int, quantity: Int, ahead: Depth, behind: Depth }
+data Queue is Json { own_orders: List<PlaceInLine> }
+data PlaceInLine { order: Text, side: Side, price: Int, quantity: Int, ahead: Depth, behind: Depth }
 data Depth { orders: Int, quantity: Int }
 
 fn depth_of(orders: [Order]) -> Depth {
@@ -88,7 +88,7 @@ fn check_instant(query: Str, sight: Sight, levels: Int) {
     Order { order, side, price, quantity } = it
     place = model.place_of(orders, order)
     (ahead, behind) = (depth_of(place.ahead), depth_of(place.behind))
-    OwnOrder { order, side, price, quantity, ahead, behind }
+    PlaceInLine { order, side, price, quantity, ahead, behind }
   })
 
   // A snapshot only gives the order within each line, so the lines may come in any order.

@@ -1,5 +1,5 @@
-// What the plain exchange says of a head start, written from the ticket's words. It looks at every
-// placement on every tick, and keeps no index.
+// What the plain exchange says of a head start, written from the rules in README.md and NOTES.md.
+// It looks at every placement on every tick, and keeps no index.
 import ./events { Order }
 import ./model { Place, Stay, Tick, Trade }
 

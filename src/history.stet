@@ -1,5 +1,4 @@
 // Plays a market's stored snapshots and events in order.
-import error
 import time { Timestamp }
 import server/store
 import ./events { Copies, Event, Order }
@@ -83,12 +82,12 @@ fn orders_of(state: State, key: SnapshotKey) -> List<Order> {
   state.snapshot_orders(key) else panic("the key came from this table")
 }
 
-// `is_at_end` is true if nothing later has been recorded.
-pub data Played { replay: Replay, is_at_end: Bool }
+// A market as it stood at one instant. `is_at_end` is true if nothing later has been recorded.
+pub data MarketAt { replay: Replay, is_at_end: Bool }
 
 // The market as it stood at an instant, including what happened in that instant. With no instant,
 // it's as the record ends. Returns none if there's no snapshot that early.
-pub fn play_until(state: State, market: Str, instant: Timestamp?) -> Played? {
+pub fn play_until(state: State, market: Str, instant: Timestamp?) -> MarketAt? {
   start = match instant {
     some(time) => timeline.last_by(state, market, time, includes_end: true)
     none => timeline.last_through(state, market, Int.max_value())
@@ -96,7 +95,7 @@ pub fn play_until(state: State, market: Str, instant: Timestamp?) -> Played? {
 
   var player = Player(state, try start)
   is_at_end = player.play(state, (_, next) => not (instant is some(time) and next.time > time))
-  Played { replay: player.replay, is_at_end }
+  MarketAt { replay: player.replay, is_at_end }
 }
 
 // The events that a report is about. `from` is included, and `to` isn't. `after` is the number of
@@ -130,10 +129,4 @@ pub fn player_for(state: State, market: Str, window: Window) -> Player? {
   }
 
   Player(state, start)
-}
-
-// Fails with 404 unless a recorder has posted something to this market.
-pub fn check_market(state: State, market: Str) {
-  has_events = not state.events.all().under(market).limit(1).keys().is_empty()
-  if not has_events and timeline.first(state, market) is none { fail error.not_found() }
 }

@@ -25,15 +25,15 @@ data Instant<T> { status: Status, seq: Int?, reason: Reason?, book: T? }
 Instant<T: Json> is Json
 
 fn instant<T: Owned>(state: State, market: Str, at: Timestamp?, show: fn(Book) -> T) -> Instant<T> {
-  history.check_market(state, market)
-  played = history.play_until(state, market, at)
+  markets.check_exists(state, market)
+  stood = history.play_until(state, market, at)
     else return Instant { status: :unknown, seq: none, reason: :no_snapshot, book: none }
 
-  seq = played.replay.seq
-  match played.replay.book {
+  seq = stood.replay.seq
+  match stood.replay.book {
     :unknown(reason) => Instant { status: :unknown, seq, reason, book: none }
     :known(book) => {
-      status: Status = if played.is_at_end { :provisional } else { :known }
+      status: Status = if stood.is_at_end { :provisional } else { :known }
       Instant { status, seq, reason: none, book: show(book) }
     }
   }

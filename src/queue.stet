@@ -3,9 +3,9 @@ import json { Json }
 import ./book { Book, Depth, Resting, Standing, is_depth_ahead, is_depth_behind }
 import ./events { Side }
 
-pub data Queue is Json { own_orders: List<OwnOrder> }
+pub data Queue is Json { own_orders: List<PlaceInLine> }
 
-pub data OwnOrder {
+pub data PlaceInLine {
   order: Text,
   side: Side,
   price: Int,
@@ -25,10 +25,12 @@ pub fn of(book: Book, own: Set<Text>) -> Queue {
     if own.has(id) { result.own_orders.any(listed => listed.order == id) }
   }
 
-  Queue { own_orders: book.standings().filter(it => own.has(it.id)).map(it => own_order(book, it)) }
+  Queue {
+    own_orders: book.standings().filter(it => own.has(it.id)).map(it => place_in_line(book, it)),
+  }
 }
 
-spec fn is_true_of(listed: OwnOrder, orders: Map<Text, Resting>) -> Bool {
+spec fn is_true_of(listed: PlaceInLine, orders: Map<Text, Resting>) -> Bool {
   orders.get(listed.order) is some(order)
     and listed.side == order.side
     and listed.price == order.price
@@ -37,13 +39,13 @@ spec fn is_true_of(listed: OwnOrder, orders: Map<Text, Resting>) -> Bool {
     and is_depth_behind(listed.behind, orders.entry_list(), order)
 }
 
-fn own_order(book: Book, standing: Standing) -> OwnOrder {
+fn place_in_line(book: Book, standing: Standing) -> PlaceInLine {
   proved require book.orders.get(standing.id) == standing.order
   proved require is_depth_ahead(standing.ahead, book.orders.entry_list(), standing.order)
   claim result.order == standing.id and is_true_of(result, book.orders)
 
   Standing { id, order, ahead } = standing
-  OwnOrder {
+  PlaceInLine {
     order: id,
     side: order.side,
     price: order.price,

@@ -37,7 +37,7 @@ data Gaps is Json { gaps: List<Gap> }
 
 fn list_gaps(_: Analyst, request: Request, market: Market, period: Period) -> Gaps {
   database.read(request, state => {
-    history.check_market(state, market.text)
+    markets.check_exists(state, market.text)
     Gaps { gaps: gaps.find(state, market.text, window_of(period.from, period.to)) }
   })
 }
@@ -89,7 +89,7 @@ fn list_placements(
   sooner: HeadStartQuery,
 ) -> Placements {
   database.read(request, state => {
-    history.check_market(state, market.text)
+    markets.check_exists(state, market.text)
     window = query.window()
     if sooner.head_start_us is some(us) {
       own = state.own_orders_in(analyst, market.text)
@@ -123,7 +123,7 @@ fn list_fills(
   sooner: HeadStartQuery,
 ) -> Fills {
   database.read(request, state => {
-    history.check_market(state, market.text)
+    markets.check_exists(state, market.text)
     window = query.window()
     found = if sooner.head_start_us is some(us) {
       own = state.own_orders_in(analyst, market.text)
@@ -153,7 +153,7 @@ fn show_statistics(
 ) -> Statistics {
   edges: Edges = if bands.edge.is_empty() { bands.by.default_edges } else { bands.edge }
   database.read(request, state => {
-    history.check_market(state, market.text)
+    markets.check_exists(state, market.text)
     own = state.own_orders_in(analyst, market.text)
     window = window_of(period.from, period.to)
     statistics.report(
