@@ -107,19 +107,17 @@ pub data PlacementsLeftOut { unknown: Int, waiting: Int }
 
 fn fill_rates(placements: [Placement]) -> FillRates {
   proved require every placement in placements { is_sound(placement) }
-  claim 0 <= result.filled <= result.quantity
-  claim result.left_out.unknown == placements.count(it => it.outcome is :unknown)
 
-  // Each placement is counted once or left out once, and one that a gap cut off adds to no total.
-  claim result.placements + result.left_out.unknown + result.left_out.waiting == placements.size
+  // One that wasn't seen to end is only counted as left out.
+  claim result.left_out.unknown == placements.count(it => it.outcome is :unknown)
+  claim result.left_out.waiting == placements.count(it => it.outcome is :waiting)
+  claim result.placements == placements.count(it => it.outcome is not (:unknown | :waiting))
+  claim result.with_fills
+    == placements.count(it => it.filled > 0 and it.outcome is not (:unknown | :waiting))
   claim result.quantity
     == placements.sum(it => if it.outcome is :unknown | :waiting { 0 } else { it.quantity })
   claim result.filled
     == placements.sum(it => if it.outcome is :unknown | :waiting { 0 } else { it.filled })
-  claim result.with_fills
-    == placements.count(it => it.filled > 0 and it.outcome is not (:unknown | :waiting))
-  claim result.with_fills <= result.placements
-  claim result.placements == placements.count(it => it.outcome is not (:unknown | :waiting))
 
   ended = placements.filter(it => it.outcome is :filled | :canceled | :requeued)
   with_fills = ended.count(it => it.filled > 0)
