@@ -4,9 +4,7 @@ import error
 import settings
 import server/auth
 import server/config
-import server/http { Request, SignedIn }
-import server/verbs
-import ./parameters
+import server/http { SignedIn }
 
 pub const recorder_role = 1
 pub const analyst_role = 2
@@ -31,32 +29,32 @@ pub fn Tokens.sign_in(self, request: http.SignInRequest) -> auth.SignIn<Text> {
   auth.by_proof(auth.verify_token(request.bearer(), @analysts), analyst_role)
 }
 
-// Every route admits one of the callers below before it reads its inputs. So each checks the
-// query's parameters once it has checked the role, and no route can leave that out.
-pub data Given { request: Request }
+// What a handler's first parameter is. src/routes.stet admits it before anything else is read.
+pub access trait Caller {
+  const name: Str
+  spec is_open_to(role: Int) -> Bool
+  admit(take by: SignedIn<Text>) -> Self fails error.Error uses nothing
+    claim succeeds == Self.is_open_to(old by.role)
+}
 
 pub check Recorder { pub caller: SignedIn<Text> }
 
-pub Recorder is verbs.Caller<Text> {
-  checks = ["recorder"]
-  fn admit(take by: SignedIn<Text>, given: Given, edit _tx: verbs.NoDatabase) -> Recorder {
-    claim succeeds == (old by.role == recorder_role and parameters.refusal(given.request) is none)
-
+pub Recorder is Caller {
+  name = "recorder"
+  spec fn is_open_to(role: Int) -> Bool { role == recorder_role }
+  fn admit(take by: SignedIn<Text>) -> Recorder {
     if by.role != recorder_role { fail error.forbidden("only a recorder may do this") }
-    parameters.check(given.request)
     Recorder { caller: by }
   }
 }
 
 pub check Analyst { pub caller: SignedIn<Text> }
 
-pub Analyst is verbs.Caller<Text> {
-  checks = ["analyst"]
-  fn admit(take by: SignedIn<Text>, given: Given, edit _tx: verbs.NoDatabase) -> Analyst {
-    claim succeeds == (old by.role == analyst_role and parameters.refusal(given.request) is none)
-
+pub Analyst is Caller {
+  name = "analyst"
+  spec fn is_open_to(role: Int) -> Bool { role == analyst_role }
+  fn admit(take by: SignedIn<Text>) -> Analyst {
     if by.role != analyst_role { fail error.forbidden("only an analyst may do this") }
-    parameters.check(given.request)
     Analyst { caller: by }
   }
 }
@@ -64,22 +62,16 @@ pub Analyst is verbs.Caller<Text> {
 // A caller in either role. Only `analyst` opens the firm's orders.
 pub check RecorderOrAnalyst { pub analyst: Analyst? }
 
-pub RecorderOrAnalyst is verbs.Caller<Text> {
-  checks = ["recorder or analyst"]
-  fn admit(take by: SignedIn<Text>, given: Given, edit _tx: verbs.NoDatabase) -> RecorderOrAnalyst {
-    claim succeeds
-      == ((old by.role == recorder_role or old by.role == analyst_role)
-        and parameters.refusal(given.request) is none)
+pub RecorderOrAnalyst is Caller {
+  name = "recorder or analyst"
+  spec fn is_open_to(role: Int) -> Bool { role == recorder_role or role == analyst_role }
+  fn admit(take by: SignedIn<Text>) -> RecorderOrAnalyst {
     claim if succeeds {
       (result.analyst is not none) == (old by.role == analyst_role)
     }
 
-    if by.role != recorder_role and by.role != analyst_role {
-      fail error.forbidden("only a recorder or an analyst may do this")
-    }
-
-    parameters.check(given.request)
     if by.role == analyst_role { return RecorderOrAnalyst { analyst: Analyst { caller: by } } }
-    RecorderOrAnalyst { analyst: none }
+    if by.role == recorder_role { return RecorderOrAnalyst { analyst: none } }
+    fail error.forbidden("only a recorder or an analyst may do this")
   }
 }

@@ -2,7 +2,6 @@
 import json { Json }
 import time { Timestamp }
 import server/http { Request }
-import server/verbs { Verbs }
 import ./access { Analyst }
 import ./book { Book }
 import ./history
@@ -10,11 +9,12 @@ import ./levels { LevelCount, Levels }
 import ./markets { Market }
 import ./queue { Queue }
 import ./replay { Reason }
+import ./routes
 import ./state { database, State }
 
 pub fn add_routes(edit router: http.Router<Text>) {
-  router.read("GET /markets/:market*/book", show_book)
-  router.read("GET /markets/:market*/queue", show_queue)
+  routes.read(edit router, "GET /markets/:market*/book", show_book)
+  routes.read(edit router, "GET /markets/:market*/queue", show_queue)
 }
 
 // A book is provisional if nothing later has been recorded, so more events may be on their way.

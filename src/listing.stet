@@ -5,12 +5,15 @@
 import json { Json }
 import time { Timestamp }
 import server/http { Request }
-import server/verbs { Verbs }
 import ./access { Analyst, RecorderOrAnalyst }
 import ./optionals
+import ./parameters
+import ./routes
 import ./state { database, State }
 
-pub fn add_routes(edit router: http.Router<Text>) { router.read("GET /markets", list_markets) }
+pub fn add_routes(edit router: http.Router<Text>) {
+  routes.read(edit router, "GET /markets", list_markets)
+}
 
 // The time is as posted, and not the one that reports go by, since withdrawing needs it.
 data LastSnapshot { seq: Int, time: Timestamp }
@@ -20,6 +23,7 @@ data Page is Json { markets: List<Entry>, next: Text? }
 
 type PageSize = Int where 1 <= it <= 1000
 data PageQuery is http.Query { prefix: Text = "", after: Text?, limit: PageSize = 100 }
+PageQuery is parameters.Input { prefix as :may_be_empty, after as :may_be_empty }
 
 fn list_markets(caller: RecorderOrAnalyst, request: Request, query: PageQuery) -> Page {
   database.read(request, state => page_of(state, caller.analyst, query))

@@ -3,17 +3,17 @@
 import error
 import json { Json }
 import server/http { Request, Response }
-import server/verbs { Verbs }
 import ./access { Analyst }
 import ./events { OrderId }
 import ./markets { Market }
+import ./routes
 import ./state { database }
 
 pub fn add_routes(edit router: http.Router<Text>) {
   router.with(http.Options { max_body: 1 << 20 }, group => {
-    group.write("POST /markets/:market*/own-orders", mark)
-    group.write("DELETE /markets/:market/own-orders/:order*", unmark_by_path)
-    group.write("DELETE /markets/:market*/own-orders", unmark_by_query)
+    routes.write(edit group, "POST /markets/:market*/own-orders", mark)
+    routes.write(edit group, "DELETE /markets/:market/own-orders/:order*", unmark_by_path)
+    routes.write(edit group, "DELETE /markets/:market*/own-orders", unmark_by_query)
   })
 }
 

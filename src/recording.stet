@@ -5,21 +5,21 @@ import json { Json }
 import time { Timestamp }
 import server/http { Request, Response }
 import server/store
-import server/verbs { Verbs }
 import ./access { Recorder }
 import ./events { Action, Copies, Event, Feed, Order, Seq }
 import ./markets { Market }
+import ./routes
 import ./state { database, SnapshotKey }
 
 pub fn add_routes(edit router: http.Router<Text>) {
   router.with(http.Options { max_body: 8 << 20, cpu: 2s }, group => {
-    group.write("POST /markets/:market*/feeds/:feed/events", post_events)
+    routes.write(edit group, "POST /markets/:market*/feeds/:feed/events", post_events)
   })
 
   router.with(http.Options { max_body: 32 << 20, cpu: 5s, memory: 1 << 30 }, group => {
-    group.write("POST /markets/:market*/snapshots", post_snapshot)
-    group.write("DELETE /markets/:market*/snapshots/:seq", withdraw_snapshots)
-    group.write("DELETE /markets/:market*/snapshots/:seq/:time", withdraw_snapshot)
+    routes.write(edit group, "POST /markets/:market*/snapshots", post_snapshot)
+    routes.write(edit group, "DELETE /markets/:market*/snapshots/:seq", withdraw_snapshots)
+    routes.write(edit group, "DELETE /markets/:market*/snapshots/:seq/:time", withdraw_snapshot)
   })
 }
 

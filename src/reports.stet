@@ -3,7 +3,6 @@ import error
 import json { Json }
 import time { Timestamp }
 import server/http { Request }
-import server/verbs { Verbs }
 import ./access { Analyst }
 import ./arrivals { HeadStart }
 import ./events { OrderId, Seq }
@@ -12,15 +11,17 @@ import ./gaps { Gap }
 import ./head_start
 import ./history { Window }
 import ./markets { Market }
+import ./parameters
 import ./placements { Placement }
+import ./routes
 import ./state { database, State }
 import ./statistics { Edges, Measure, Statistics }
 
 pub fn add_routes(edit router: http.Router<Text>) {
-  router.read("GET /markets/:market*/gaps", list_gaps)
-  router.read("GET /markets/:market*/placements", list_placements)
-  router.read("GET /markets/:market*/fills", list_fills)
-  router.read("GET /markets/:market*/statistics", show_statistics)
+  routes.read(edit router, "GET /markets/:market*/gaps", list_gaps)
+  routes.read(edit router, "GET /markets/:market*/placements", list_placements)
+  routes.read(edit router, "GET /markets/:market*/fills", list_fills)
+  routes.read(edit router, "GET /markets/:market*/statistics", show_statistics)
 }
 
 data Period is http.Query { from: Timestamp?, to: Timestamp? }
@@ -52,6 +53,8 @@ data PageQuery is http.Query {
   after: Seq?,
   limit: PageSize = 1000,
 }
+
+PageQuery is parameters.Input { after as :may_be_empty }
 
 fn PageQuery.window(self) -> Window { window_of(@from, @to, @after) }
 
