@@ -2,7 +2,8 @@
 import time { Timestamp }
 import ./book { Book }
 import ./events { Price, Side }
-import ./history { Window }
+import ./history
+import ./pages { Page }
 import ./placements { Placement, Tracker, is_sound }
 import ./replay { Knowledge }
 import ./state { State }
@@ -27,15 +28,15 @@ pub fn find(
 ) -> List<Arrival> {
   claim every it in result { is_sound(it.real) }
 
-  var player = history.player_for(state, market, Window {}) else return []
-  var tracker = Tracker(own, Window {}, limit: Int.max_value())
+  var player = history.player_for(state, market) else return []
+  var tracker = Tracker(own), page = Page.whole()
   var obstacles = Obstacles(Position { time: player.replay.time, seq: player.replay.seq })
   var positions = List<Position>()  // for each of `tracker.placements`
   is_at_end = player.play(state, (replay, next) => {
     invariant tracker.keeps_up_with(player.replay)
 
     obstacles.watch(replay.book, replay.seq, next.time)
-    tracker.watch(replay, next)
+    tracker.watch(replay, next, edit page)
     if tracker.placements.get(positions.size) is some(begun) {
       positions.push(arrival(begun, head_start, obstacles.clear_since(begun.side, begun.price)))
     }

@@ -2,7 +2,8 @@
 import time { Timestamp }
 import ./book { Book }
 import ./events { Event, Price, Side }
-import ./history { Window }
+import ./history
+import ./pages { Page }
 import ./replay { Knowledge, Replay }
 import ./state { State }
 import ./times { nanos }
@@ -261,33 +262,29 @@ fn midpoint_of(book: Book) -> Ticks? {
   Ticks.units(5 * (bid + ask))
 }
 
-pub data Found { fills: List<Fill>, has_more: Bool }
-
-// Returns the first `limit` fills of these orders in a window.
+// Returns the fills of these orders that go on a page.
 pub fn find(
   state: State,
   market: Str,
   own: Set<Text>,
-  window: Window,
   horizons: [Horizon],
-  limit: Int,
-) -> Found {
-  var player = history.player_for(state, market, window)
-    else return Found { fills: [], has_more: false }
-  var aging = Aging(horizons), has_more = false
+  edit page: Page,
+) -> List<Fill> {
+  var player = history.player_for(state, market, page.period.from, page.after) else return []
+  var aging = Aging(horizons)
   is_at_end = player.play(state, (replay, next) => {
     invariant aging.is_up_to(player.replay.time)
 
     aging.watch(replay, until: next.time)
     if Fill.of(replay, next) is some(fill)
         and own.has(fill.order)
-        and window.includes(fill.seq, fill.time) {
-      if aging.fills.size < limit { aging.add(fill) } else { has_more = true }
+        and page.selects(fill.order, fill.seq, fill.time) {
+      if page.add(fill.seq) { aging.add(fill) }
     }
 
-    not (aging.is_done() and (has_more or window.ends_by(next.time)))
+    not (page.is_done(next.time) and aging.is_done())
   })
 
   if is_at_end { aging.finish(player.replay) }
-  Found { fills: aging.fills, has_more }
+  aging.fills
 }

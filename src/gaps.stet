@@ -1,6 +1,7 @@
 // Finds the stretches of time in which a market's book is unknown.
 import time { Timestamp }
-import ./history { Window }
+import ./history
+import ./periods { Period }
 import ./replay { Reason, Replay }
 import ./state { State }
 import ./timeline
@@ -9,18 +10,18 @@ import ./timeline
 // The first gap has no beginning, and one that no snapshot has followed yet has no end.
 pub data Gap { reason: Reason, after_seq: Int?, from: Timestamp?, until: Timestamp? }
 
-// Returns the gaps that touch the window, in order.
-pub fn find(state: State, market: Str, window: Window) -> List<Gap> {
+// Returns the gaps that touch the period, in order.
+pub fn find(state: State, market: Str, period: Period) -> List<Gap> {
   until = timeline.first(state, market)?.timing.time
   var gaps: List<Gap> = [Gap { reason: :no_snapshot, after_seq: none, from: none, until }]
-  var player = history.player_for(state, market, window) else return gaps
+  var player = history.player_for(state, market, period.from) else return gaps
   is_at_end = player.play(state, (replay, next) => {
     if gap_at(replay, until: next.time) is some(gap) { gaps.push(gap) }
-    not window.ends_by(next.time)
+    not period.ends_by(next.time)
   })
 
   if is_at_end and gap_at(player.replay, until: none) is some(gap) { gaps.push(gap) }
-  gaps.filter(gap => gap.touches(window))
+  gaps.filter(gap => gap.touches(period))
 }
 
 fn gap_at(replay: Replay, until: Timestamp?) -> Gap? {
@@ -28,7 +29,7 @@ fn gap_at(replay: Replay, until: Timestamp?) -> Gap? {
   Gap { reason, after_seq: replay.seq, from: replay.time, until }
 }
 
-fn Gap.touches(self, window: Window) -> Bool {
-  not (@from is some(from) and window.ends_by(from))
-    and not (@until is some(until) and window.starts_after(until))
+fn Gap.touches(self, period: Period) -> Bool {
+  not (@from is some(from) and period.ends_by(from))
+    and not (@until is some(until) and period.starts_after(until))
 }

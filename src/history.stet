@@ -98,32 +98,22 @@ pub fn play_until(state: State, market: Str, instant: Timestamp?) -> MarketAt? {
   MarketAt { replay: player.replay, is_at_end }
 }
 
-// The events that a report is about. `from` is included, and `to` isn't. `after` is the number of
-// the last event on the previous page.
-pub data Window { from: Timestamp? = none, to: Timestamp? = none, after: Int? = none }
-
-pub fn Window.includes(self, seq: Int, time: Timestamp) -> Bool {
-  claim result
-    == ((@from else time) <= time
-      and (if @to is some(to) { time < to } else { true })
-      and (if @after is some(after) { seq > after } else { true }))
-
-  not @starts_after(time) and not @ends_by(time) and not (@after is some(after) and seq <= after)
-}
-
-pub fn Window.starts_after(self, time: Timestamp) -> Bool { @from is some(from) and time < from }
-pub fn Window.ends_by(self, time: Timestamp) -> Bool { @to is some(to) and to <= time }
-
-// A player at the last snapshot before the window, or else at the market's first, if it has any.
-pub fn player_for(state: State, market: Str, window: Window) -> Player? {
+// A player at the last snapshot that's before the time `from`, or that has no event after the
+// number `after`, whichever is later. Otherwise it's at the market's first, if it has any.
+pub fn player_for(
+  state: State,
+  market: Str,
+  from: Timestamp? = none,
+  after: Int? = none,
+) -> Player? {
   var start = try timeline.first(state, market)
-  if window.from is some(from)
-      and timeline.last_by(state, market, from, includes_end: false) is some(found) {
+  if from is some(time)
+      and timeline.last_by(state, market, time, includes_end: false) is some(found) {
     start = found
   }
 
-  if window.after is some(after)
-      and timeline.last_through(state, market, after) is some(found)
+  if after is some(seq)
+      and timeline.last_through(state, market, seq) is some(found)
       and found.key > start.key {
     start = found
   }

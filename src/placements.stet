@@ -2,7 +2,8 @@
 import time { Timestamp }
 import ./book { Book, Depth, Resting, is_applied }
 import ./events { Action, Event, Order, Side }
-import ./history { Window }
+import ./history
+import ./pages { Page }
 import ./replay { Replay }
 import ./state { State }
 
@@ -28,13 +29,10 @@ pub data Placement {
   ended: Timestamp? = none,
 }
 
-// Collects the first `limit` placements that begin in a window.
+// Collects the placements that go on a page, and follows each to its end.
 pub type Tracker {
   pub readonly own: Set<Text>,
-  window: Window,
-  limit: Int,
   pub readonly placements: List<Placement> = [],
-  pub readonly has_more: Bool = false,
   waiting: Map<Text, Size> = Map(),  // where each order that's still in line is in `placements`
 }
   claim every placement in @placements { is_sound(placement) and @own.has(placement.order) }
@@ -71,32 +69,24 @@ pub spec fn Tracker.keeps_up_with(self, replay: Replay) -> Bool {
   if replay.book is :known(book) { @agrees_with(book.orders) } else { true }
 }
 
-pub fn Tracker.new(take own: Set<Text>, window: Window, limit: Int) -> Tracker {
-  Tracker { own, window, limit }
-}
+pub fn Tracker.new(take own: Set<Text>) -> Tracker { Tracker { own } }
 
-pub fn track(
-  state: State,
-  market: Str,
-  take own: Set<Text>,
-  window: Window,
-  limit: Int,
-) -> Tracker {
-  var tracker = Tracker(own, window, limit)
-  var player = history.player_for(state, market, window) else return tracker
+pub fn track(state: State, market: Str, take own: Set<Text>, edit page: Page) -> List<Placement> {
+  var tracker = Tracker(own)
+  var player = history.player_for(state, market, page.period.from, page.after) else return []
   is_at_end = player.play(state, (replay, next) => {
     invariant tracker.keeps_up_with(player.replay)
 
-    tracker.watch(replay, next)
-    not tracker.is_done(next.time)
+    tracker.watch(replay, next, edit page)
+    not (page.is_done(next.time) and tracker.is_done())
   })
 
   if is_at_end { tracker.finish(player.replay) }
-  tracker
+  tracker.placements
 }
 
 // Takes a step of `Player.play`.
-pub fn Tracker.watch(edit self, replay: Replay, next: Event) {
+pub fn Tracker.watch(edit self, replay: Replay, next: Event, edit page: Page) {
   proved require @keeps_up_with(replay)
   proved require if replay.book is :known(book) { book.allows(next.action) }
   claim if replay.book is :known(book) {
@@ -116,18 +106,21 @@ pub fn Tracker.watch(edit self, replay: Replay, next: Event) {
     }
   }
 
-  // A placement begins just when an own order joins a line in the window, if there's room for it.
+  // A placement begins just when an own order joins a line, if the page selects it and has room.
   claim if replay.book is :known(book) {
     if book.joining(next.action) is some(order)
         and @own.has(order.order)
-        and @window.includes(replay.seq + 1, next.time)
-        and old @placements.size != @limit {
+        and page.selects(order.order, replay.seq + 1, next.time)
+        and old page.size < page.limit {
       @placements.size == old @placements.size + 1
         and is_begun(@placements[old @placements.size], book, order, replay.seq + 1, next.time)
     } else {
       @placements.size == old @placements.size
     }
   }
+
+  // The page counts just the placements that begin.
+  claim page.size - old page.size == @placements.size - old @placements.size
 
   // Nothing begins while the book is unknown, and nothing is followed through a gap.
   claim if replay.book is :unknown(_) {
@@ -136,7 +129,7 @@ pub fn Tracker.watch(edit self, replay: Replay, next: Event) {
 
   :known(book) = replay.book else return @lose_track()
   id = next.action.order() else return
-  if not @own.has(id) { return }
+  if not (page.is_for(id) and @own.has(id)) { return }
 
   if @waiting.get(id) is some(at) {
     edit placement = @placements[at]
@@ -148,7 +141,10 @@ pub fn Tracker.watch(edit self, replay: Replay, next: Event) {
     }
   }
 
-  if book.joining(next.action) is some(order) { @begin(book, order, replay.seq + 1, next.time) }
+  seq = replay.seq + 1
+  if book.joining(next.action) is some(order) and page.selects(id, seq, next.time) {
+    if page.add(seq) { @begin(book, order, seq, next.time) }
+  }
 }
 
 // What an event does to the placement of its order, which was waiting as `order`.
@@ -218,21 +214,15 @@ pub fn Tracker.ahead_on_joining(self, order: Str) -> Depth? {
   @placements[try @waiting.get(order)].ahead
 }
 
-// Returns true if nothing after this time can change the placements.
-pub fn Tracker.is_done(self, time: Timestamp) -> Bool {
+// Returns true if no later event can change the placements that have begun.
+pub fn Tracker.is_done(self) -> Bool {
   claim if result { @placements.all(it => it.outcome is not :waiting) }
 
-  @waiting.is_empty() and (@has_more or @window.ends_by(time))
+  @waiting.is_empty()
 }
 
 fn Tracker.begin(edit self, book: Book, joining: Order, seq: Int, time: Timestamp) {
   proved require @own.has(joining.order) and not @waiting.has(joining.order)
-
-  if not @window.includes(seq, time) { return }
-  if @placements.size == @limit {
-    @has_more = true
-    return
-  }
 
   Order { order, side, price, quantity } = joining
   @waiting[order] = @placements.size

@@ -9,12 +9,13 @@ import ./events { OrderId, Seq }
 import ./fills { Fill, Horizon }
 import ./gaps { Gap }
 import ./head_start
-import ./history { Window }
 import ./markets { Market }
+import ./pages { Page }
 import ./parameters
+import ./periods { Period }
 import ./placements { Placement }
 import ./routes
-import ./state { database, State }
+import ./state { database }
 import ./statistics { Edges, Measure, Statistics }
 
 pub fn add_routes(edit router: http.Router<Text>) {
@@ -24,22 +25,22 @@ pub fn add_routes(edit router: http.Router<Text>) {
   routes.read(edit router, "GET /markets/:market*/statistics", show_statistics)
 }
 
-data Period is http.Query { from: Timestamp?, to: Timestamp? }
+data PeriodQuery is http.Query { from: Timestamp?, to: Timestamp? }
 
-fn window_of(from: Timestamp?, to: Timestamp?, after: Seq? = none) -> Window {
+fn period_of(from: Timestamp?, to: Timestamp?) -> Period {
   if from is some(start) and to is some(end) and end < start {
     fail error.bad_request("`to` is before `from`")
   }
 
-  Window { from, to, after }
+  Period { from, to }
 }
 
 data Gaps is Json { gaps: List<Gap> }
 
-fn list_gaps(_: Analyst, request: Request, market: Market, period: Period) -> Gaps {
+fn list_gaps(_: Analyst, request: Request, market: Market, query: PeriodQuery) -> Gaps {
   database.read(request, state => {
     markets.check_exists(state, market.text)
-    Gaps { gaps: gaps.find(state, market.text, window_of(period.from, period.to)) }
+    Gaps { gaps: gaps.find(state, market.text, period_of(query.from, query.to)) }
   })
 }
 
@@ -56,33 +57,11 @@ data PageQuery is http.Query {
 
 PageQuery is parameters.Input { after as :may_be_empty }
 
-fn PageQuery.window(self) -> Window { window_of(@from, @to, @after) }
-
-fn PageQuery.is_for(self, order: Str) -> Bool { @order is none or @order == order }
-
-fn PageQuery.own_orders(self, state: State, analyst: Analyst, market: Str) -> Set<Text> {
-  var own = state.own_orders_in(analyst, market)
-  if @order is some(wanted) { own.retain(order => order == wanted) }
-  own
-}
+fn PageQuery.page(self) -> Page { Page(period_of(@from, @to), @order, @after, @limit) }
 
 data HeadStartQuery is http.Query { head_start_us: HeadStart? }
 
 data Placements is Json { placements: List<Placement>, next: Int? }
-
-fn PageQuery.page_of(self, all: [Placement], window: Window) -> Placements {
-  var page = List<Placement>()
-  for it in all {
-    if not (@is_for(it.order) and window.includes(it.seq, it.time)) { continue }
-    if page.size == @limit {
-      return Placements { next: page.last()?.seq, placements: page }
-    }
-
-    page.push(it)
-  }
-
-  Placements { placements: page, next: none }
-}
 
 fn list_placements(
   analyst: Analyst,
@@ -93,22 +72,16 @@ fn list_placements(
 ) -> Placements {
   database.read(request, state => {
     markets.check_exists(state, market.text)
-    window = query.window()
-    if sooner.head_start_us is some(us) {
-      own = state.own_orders_in(analyst, market.text)
-      played = head_start.play(state, market.text, own, us, horizons: [], _ => false)
-      return query.page_of(played.placements, window)
+    var page = query.page()
+    own = state.own_orders_in(analyst, market.text)
+    found = if sooner.head_start_us is some(us) {
+      played = head_start.play(state, market.text, own, us, horizons: [], shares => shares.clear())
+      played.placements.filter(it => page.selects(it.order, it.seq, it.time) and page.add(it.seq))
+    } else {
+      placements.track(state, market.text, own, edit page)
     }
 
-    found = placements.track(
-      state,
-      market.text,
-      query.own_orders(state, analyst, market.text),
-      window,
-      query.limit,
-    )
-    next = if found.has_more { found.placements.last()?.seq } else { none }
-    Placements { placements: found.placements, next }
+    Placements { placements: found, next: page.next() }
   })
 }
 
@@ -127,19 +100,15 @@ fn list_fills(
 ) -> Fills {
   database.read(request, state => {
     markets.check_exists(state, market.text)
-    window = query.window()
+    var page = query.page()
+    own = state.own_orders_in(analyst, market.text)
     found = if sooner.head_start_us is some(us) {
-      own = state.own_orders_in(analyst, market.text)
-      head_start.find_fills(state, market.text, own, us, horizons.after_ms, query.limit, fill => {
-        query.is_for(fill.order) and window.includes(fill.seq, fill.time)
-      })
+      head_start.find_fills(state, market.text, own, us, horizons.after_ms, edit page)
     } else {
-      own = query.own_orders(state, analyst, market.text)
-      fills.find(state, market.text, own, window, horizons.after_ms, query.limit)
+      fills.find(state, market.text, own, horizons.after_ms, edit page)
     }
 
-    next = if found.has_more { found.fills.last()?.seq } else { none }
-    Fills { fills: found.fills, next }
+    Fills { fills: found, next: page.next() }
   })
 }
 
@@ -149,7 +118,7 @@ fn show_statistics(
   analyst: Analyst,
   request: Request,
   market: Market,
-  period: Period,
+  query: PeriodQuery,
   bands: BandQuery,
   horizons: HorizonQuery,
   sooner: HeadStartQuery,
@@ -158,9 +127,9 @@ fn show_statistics(
   database.read(request, state => {
     markets.check_exists(state, market.text)
     own = state.own_orders_in(analyst, market.text)
-    window = window_of(period.from, period.to)
+    period = period_of(query.from, query.to)
     statistics.report(
-      state, market.text, own, window, bands.by, edges, horizons.after_ms, sooner.head_start_us,
+      state, market.text, own, period, bands.by, edges, horizons.after_ms, sooner.head_start_us,
     )
   })
 }

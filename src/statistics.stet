@@ -5,7 +5,9 @@ import ./arrivals { HeadStart }
 import ./book { Depth }
 import ./fills { Aging, Fill, Horizon, has_moves_for }
 import ./head_start
-import ./history { Window }
+import ./history
+import ./pages { Page }
+import ./periods { Period }
 import ./placements { Placement, Tracker, is_sound }
 import ./state { State }
 import ./summaries { MoveTotal, PlacedFill, PlacementTotal, Summary, is_summary_of, summarize }
@@ -49,20 +51,20 @@ pub data HeadStartCounts { us: HeadStart, cut_short: Int }
 // The places from `from` up to, but not including, `below`. The last band has no end.
 pub data Band { from: Int, below: Int?, summary: format.Flat<Summary> }
 
-// Reports on the placements that begin in a window, and on their fills, whenever those came.
+// Reports on the placements that begin in a period, and on their fills, whenever those came.
 pub fn report(
   state: State,
   market: Str,
   take own: Set<Text>,
-  window: Window,
+  period: Period,
   by: Measure,
   edges: Edges,
   horizons: [Horizon],
   head_start_us: HeadStart?,
 ) -> Statistics {
   us = head_start_us
-    else return by_bands(sample(state, market, own, window, horizons), by, edges, horizons)
-  sooner = sample_with_head_start(state, market, own, window, horizons, us)
+    else return by_bands(sample(state, market, own, period, horizons), by, edges, horizons)
+  sooner = sample_with_head_start(state, market, own, period, horizons, us)
   cut_short = sooner.placements.count(it => arrivals.is_cut_short(it, us))
   Statistics {
     ..by_bands(sooner, by, edges, horizons),
@@ -226,7 +228,7 @@ spec fn Band.has(self, ahead: Depth, by: Measure) -> Bool {
   if @below is some(end) { @from <= place < end } else { @from <= place }
 }
 
-// The placements that begin in a window, and their fills.
+// The placements that begin in a period, and their fills.
 data Sample {
   own_orders: OwnOrderCounts,
   placements: List<Placement> = [],
@@ -243,7 +245,7 @@ fn sample(
   state: State,
   market: Str,
   take own: Set<Text>,
-  window: Window,
+  period: Period,
   horizons: [Horizon],
 ) -> Sample {
   claim result.is_sound(horizons)
@@ -254,9 +256,9 @@ fn sample(
       + (old own).count(id => result.placements.any(it => it.order == id))
     == old own.size
 
-  var player = history.player_for(state, market, window)
+  var player = history.player_for(state, market, period.from)
     else return Sample { own_orders: count_own(own, []) }
-  var tracker = Tracker(own, window, limit: Int.max_value()), aging = Aging(horizons)
+  var tracker = Tracker(own), page = Page.whole(period), aging = Aging(horizons)
   var aheads = List<Depth>()  // for each of `aging.fills`
   is_at_end = player.play(state, (replay, next) => {
     invariant tracker.keeps_up_with(player.replay) and aging.is_up_to(player.replay.time)
@@ -268,8 +270,8 @@ fn sample(
       aheads.push(ahead)
     }
 
-    tracker.watch(replay, next)
-    not (tracker.is_done(next.time) and aging.is_done())
+    tracker.watch(replay, next, edit page)
+    not (page.is_done(next.time) and tracker.is_done() and aging.is_done())
   })
 
   if is_at_end {
@@ -286,7 +288,7 @@ fn sample_with_head_start(
   state: State,
   market: Str,
   own: Set<Text>,
-  window: Window,
+  period: Period,
   horizons: [Horizon],
   us: HeadStart,
 ) -> Sample {
@@ -297,14 +299,12 @@ fn sample_with_head_start(
     == own.size
 
   var placed_seqs = List<Int>()  // for each of `played.fills`
-  var played = head_start.play(state, market, copy own, us, horizons, share => {
-    placed = share.placed else return false
-    if not window.includes(placed.seq, placed.time) { return false }
-    placed_seqs.push(placed.seq)
-    true
+  var played = head_start.play(state, market, copy own, us, horizons, shares => {
+    shares.retain(it => it.placed is some(placed) and period.includes(placed.time))
+    placed_seqs += shares.filter_map(it => it.placed?.seq)
   })
 
-  played.placements.retain(it => window.includes(it.seq, it.time))
+  played.placements.retain(it => period.includes(it.time))
   aheads = Map.of(played.placements, it => (it.seq, it.ahead))
   fills = List.filled_by(placed_seqs.size, i => {
     PlacedFill { fill: played.fills[i], ahead: aheads[placed_seqs[i]] }
