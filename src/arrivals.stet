@@ -1,7 +1,7 @@
 // When each placement would have arrived with a head start.
 import time { Timestamp }
 import ./book { Book }
-import ./events { Price, Side }
+import ./events { Position, Price, Side }
 import ./history
 import ./pages { Page }
 import ./placements { Placement, Tracker, is_sound }
@@ -11,10 +11,6 @@ import ./times
 
 // How much sooner every placement arrives, in microseconds.
 pub type HeadStart = Int where 0 <= it <= 1_000_000
-
-// A point in the record. The number orders those within one instant.
-pub data Position { time: Timestamp, seq: Int }
-pub Position is Ordered
 
 // A placement as it really went. With the head start, it's there for the events after `position`.
 pub data Arrival { real: Placement, position: Position }

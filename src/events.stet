@@ -51,6 +51,10 @@ pub fn Action.order(self) -> Str? {
 
 pub data Event { time: Timestamp, action: Action }
 
+// A point in the record. The number orders those within one instant.
+pub data Position { time: Timestamp, seq: Int }
+pub Position is Ordered
+
 pub type Feed = a | b
 pub Feed is Json
 

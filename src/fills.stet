@@ -1,7 +1,8 @@
 // The firm's fills, and how the price moved after each.
+import json { Json }
 import time { Timestamp }
 import ./book { Book }
-import ./events { Event, Price, Side }
+import ./events { Event, Position, Price, Side }
 import ./history
 import ./pages { Page }
 import ./replay { Knowledge, Replay }
@@ -39,7 +40,10 @@ pub data Fill {
   quantity: Int,
   taken_from: Text? = none,
   moves: List<Move> = [],
+  placed: Position? = none,  // where its placement really joined, if that's being followed
 }
+
+pub Fill is Json { skip placed }
 
 // Returns the next event as a fill, if it's a trade.
 pub fn Fill.of(replay: Replay, next: Event) -> Fill? {

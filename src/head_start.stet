@@ -4,7 +4,7 @@ import ./fills { Aging, Fill, Horizon, has_moves_for }
 import ./history
 import ./pages { Page }
 import ./placements { Placement, is_sound }
-import ./race { Race, Share }
+import ./race { Race }
 import ./state { State }
 
 // Every placement in the market, in the order that they really joined, and the wanted fills.
@@ -19,7 +19,7 @@ pub fn play(
   take own: Set<Text>,
   us: HeadStart,
   horizons: [Horizon],
-  narrow: fn(edit List<Share>),
+  narrow: fn(edit List<Fill>),
 ) -> Played {
   claim every placement in result.placements { is_sound(placement) }
   claim every fill in result.fills { has_moves_for(fill, horizons) }
@@ -31,12 +31,12 @@ pub fn play(
     invariant aging.is_up_to(player.replay.time)
 
     aging.watch(replay, until: next.time)
-    var shares = race.watch(replay, next)
-    narrow(edit shares)
-    for share in shares {
+    var fills = race.watch(replay, next)
+    narrow(edit fills)
+    for fill in fills {
       invariant aging.is_up_to(next.time)
 
-      aging.add(share.fill)
+      aging.add(fill)
     }
 
     true
@@ -55,10 +55,8 @@ pub fn find_fills(
   horizons: [Horizon],
   edit page: Page,
 ) -> List<Fill> {
-  play(state, market, own, us, horizons, shares => {
-    shares.retain(it => page.selects(it.fill.order, it.fill.seq, it.fill.time))
-    if shares.first() is some(first) and not page.add(first.fill.seq, shares.size) {
-      shares.clear()
-    }
+  play(state, market, own, us, horizons, fills => {
+    fills.retain(it => page.selects(it.order, it.seq, it.time))
+    if fills.first() is some(first) and not page.add(first.seq, fills.size) { fills.clear() }
   }).fills
 }

@@ -1,8 +1,7 @@
 // Other firms' waiting orders and when they joined their lines, which says who can pass them.
 import sorted { SortedMap }
-import ./arrivals { Position }
 import ./book { Book, Depth }
-import ./events { Action, Side }
+import ./events { Action, Position, Side }
 
 // An order that came in a snapshot isn't here, since no placement can arrive before it.
 pub type Newcomers { joined: Map<Text, Position> = Map(), lines: Map<(Side, Int), Line> = Map() }

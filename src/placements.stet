@@ -1,7 +1,7 @@
 // Follows the firm's orders from when they join a line until they leave it.
 import time { Timestamp }
 import ./book { Book, Depth, Resting, is_applied }
-import ./events { Action, Event, Order, Side }
+import ./events { Action, Event, Order, Position, Side }
 import ./history
 import ./pages { Page }
 import ./replay { Replay }
@@ -28,6 +28,9 @@ pub data Placement {
   outcome: Outcome = :waiting,
   ended: Timestamp? = none,
 }
+
+// Where the order really joined the line. No two placements have the same.
+pub fn Placement.joined(self) -> Position { Position { time: @time, seq: @seq } }
 
 // Collects the placements that go on a page, and follows each to its end.
 pub type Tracker {
@@ -201,17 +204,17 @@ spec fn is_cut_off(before: [Placement], after: [Placement]) -> Bool {
   }
 }
 
-// What was ahead of an order when it joined the line, if it's being followed.
-pub fn Tracker.ahead_on_joining(self, order: Str) -> Depth? {
-  claim if result is some(ahead) {
-    @placements.any(it => it.order == order and it.outcome is :waiting and it.ahead == ahead)
+// An order's placement, if it's waiting and being followed.
+pub fn Tracker.placement_of(self, order: Str) -> read Placement? {
+  claim if result is some(found) {
+    found.order == order and found.outcome is :waiting and @placements.has(found)
   }
 
   claim if result is none {
     @placements.all(it => it.order != order or it.outcome is not :waiting)
   }
 
-  @placements[try @waiting.get(order)].ahead
+  @placements[try @waiting.get(order)]
 }
 
 // Returns true if no later event can change the placements that have begun.

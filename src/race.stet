@@ -1,9 +1,9 @@
 // Follows every placement in a market, as if it had arrived with a head start.
 import sorted { SortedMap }
 import time { Timestamp }
-import ./arrivals { Arrival, Position }
+import ./arrivals { Arrival }
 import ./book { Book }
-import ./events { Event, Side }
+import ./events { Event, Position, Side }
 import ./fills { Fill }
 import ./newcomers { Newcomers }
 import ./placements { Placement, is_sound }
@@ -19,9 +19,6 @@ fn priority(side: Side, price: Int, seq: Int) -> Priority { (Int(side), side.ran
 fn priority_of(stake: Stake) -> Priority {
   priority(stake.real.side, stake.real.price, stake.real.seq)
 }
-
-// One of the firm's fills, and where its placement really joined, if it has one.
-pub data Share { fill: Fill, placed: Position? }
 
 // The other fields name a placement by its position in `stakes`.
 pub type Race {
@@ -41,7 +38,7 @@ pub fn Race.new(take own: Set<Text>, take arrivals: List<Arrival>) -> Race {
   stakes = arrivals.map(arrival => Stake(arrival))
   var to_arrive = List<Size>()
   for at, stake in stakes {
-    if stake.arrival < stake.really_joined() { to_arrive.push(at) }
+    if stake.arrival < stake.real.joined() { to_arrive.push(at) }
   }
 
   to_arrive.sort_by(at => stakes[at].arrival)
@@ -50,15 +47,15 @@ pub fn Race.new(take own: Set<Text>, take arrivals: List<Arrival>) -> Race {
 }
 
 // Takes a step of a replay from the market's first snapshot, and returns the firm's fills from it.
-pub fn Race.watch(edit self, replay: Replay, next: Event) -> List<Share> {
+pub fn Race.watch(edit self, replay: Replay, next: Event) -> List<Fill> {
   // No trade gives the firm more than was really traded, and nothing else gives it anything.
   claim if replay.book is :known(_) and next.action is :trade(trade) {
-    result.sum(it => it.fill.quantity) <= trade.quantity
+    result.sum(it => it.quantity) <= trade.quantity
   } else {
     result.is_empty()
   }
 
-  claim every it in result { is_from(it.fill, replay.seq + 1, next.time) }
+  claim every it in result { is_from(it, replay.seq + 1, next.time) }
 
   :known(book) = replay.book else {
     @lose_track()
@@ -129,33 +126,32 @@ fn Race.follow(edit self, book: Book, id: Str, event: Event) {
 }
 
 // What's kept of a trade of one of the firm's orders. If it has no placement, that's all of it.
-fn Race.keep(edit self, take trade: Fill) -> List<Share> {
+fn Race.keep(edit self, take trade: Fill) -> List<Fill> {
   proved require trade.quantity > 0
-  claim result.sum(it => it.fill.quantity) <= old trade.quantity
-  claim every it in result { is_from(it.fill, old trade.seq, old trade.time) }
+  claim result.sum(it => it.quantity) <= old trade.quantity
+  claim every it in result { is_from(it, old trade.seq, old trade.time) }
 
-  at = @really_waiting.get(trade.order) else return [Share { fill: trade, placed: none }]
+  at = @really_waiting.get(trade.order) else return [trade]
   edit stake = @stakes[at]
   quantity = stake.fill_own(trade.quantity, trade.time)
   if quantity == 0 { return [] }
-  [Share { fill: Fill { ..trade, quantity }, placed: stake.really_joined() }]
+  [Fill { ..trade, quantity, placed: stake.real.joined() }]
 }
 
 // Shares out a trade of another firm's order.
-fn Race.share(edit self, trade: Fill) -> List<Share> {
+fn Race.share(edit self, trade: Fill) -> List<Fill> {
   proved require trade.quantity > 0
-  claim result.sum(it => it.fill.quantity) <= trade.quantity
-  claim every it in result { is_from(it.fill, trade.seq, trade.time) }
+  claim result.sum(it => it.quantity) <= trade.quantity
+  claim every it in result { is_from(it, trade.seq, trade.time) }
 
-  var shares = List<Share>(), unshared = trade.quantity
+  var shares = List<Fill>(), unshared = trade.quantity
   while unshared > 0 and (@first_at_better_price(trade) else @first_to_pass(trade)) is some(at) {
-    invariant unshared >= 0 and shares.sum(it => it.fill.quantity) + unshared == trade.quantity
+    invariant unshared >= 0 and shares.sum(it => it.quantity) + unshared == trade.quantity
 
     edit stake = @stakes[at]
     quantity = stake.fill(unshared, trade.time)
-    (order, price) = (stake.real.order, stake.real.price)
-    fill = Fill { ..trade, order, price, quantity, taken_from: trade.order }
-    shares.push(Share { fill, placed: stake.really_joined() })
+    (order, price, placed) = (stake.real.order, stake.real.price, stake.real.joined())
+    shares.push(Fill { ..trade, order, price, quantity, taken_from: trade.order, placed })
     unshared -= quantity
     if stake.left == 0 { @close(at) }
   }

@@ -75,7 +75,7 @@ fn list_placements(
     var page = query.page()
     own = state.own_orders_in(analyst, market.text)
     found = if sooner.head_start_us is some(us) {
-      played = head_start.play(state, market.text, own, us, horizons: [], shares => shares.clear())
+      played = head_start.play(state, market.text, own, us, horizons: [], found => found.clear())
       played.placements.filter(it => page.selects(it.order, it.seq, it.time) and page.add(it.seq))
     } else {
       placements.track(state, market.text, own, edit page)

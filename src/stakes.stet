@@ -1,7 +1,8 @@
 // What one placement gets with a head start.
 import time { Timestamp }
-import ./arrivals { Arrival, Position }
+import ./arrivals { Arrival }
 import ./book { Depth }
+import ./events { Position }
 import ./placements { Outcome, Placement, is_sound }
 
 pub type Stake {
@@ -44,8 +45,6 @@ pub fn Stake.new(take arrival: Arrival) -> Stake {
     arrival: position,
   }
 }
-
-pub fn Stake.really_joined(self) -> Position { Position { time: @real.time, seq: @real.seq } }
 
 // Takes the orders that it passed, as they stand when it really joins.
 pub fn Stake.pass(edit self, passed: Depth) {

@@ -259,15 +259,12 @@ fn sample(
   var player = history.player_for(state, market, period.from)
     else return Sample { own_orders: count_own(own, []) }
   var tracker = Tracker(own), page = Page.whole(period), aging = Aging(horizons)
-  var aheads = List<Depth>()  // for each of `aging.fills`
   is_at_end = player.play(state, (replay, next) => {
     invariant tracker.keeps_up_with(player.replay) and aging.is_up_to(player.replay.time)
-    invariant every ahead in aheads { ahead.orders >= 0 and ahead.quantity >= 0 }
 
     aging.watch(replay, until: next.time)
-    if Fill.of(replay, next) is some(fill) and tracker.ahead_on_joining(fill.order) is some(ahead) {
-      aging.add(fill)
-      aheads.push(ahead)
+    if Fill.of(replay, next) is some(fill) and tracker.placement_of(fill.order) is some(placement) {
+      aging.add(Fill { ..fill, placed: placement.joined() })
     }
 
     tracker.watch(replay, next, edit page)
@@ -279,9 +276,7 @@ fn sample(
     aging.finish(player.replay)
   }
 
-  fills = List.filled_by(aheads.size, i => PlacedFill { fill: aging.fills[i], ahead: aheads[i] })
-  own_orders = count_own(tracker.own, tracker.placements)
-  Sample { own_orders, placements: tracker.placements, fills }
+  Sample.of(tracker.own, tracker.placements, aging.fills)
 }
 
 fn sample_with_head_start(
@@ -298,23 +293,29 @@ fn sample_with_head_start(
       + own.count(id => result.placements.any(it => it.order == id))
     == own.size
 
-  var placed_seqs = List<Int>()  // for each of `played.fills`
-  var played = head_start.play(state, market, copy own, us, horizons, shares => {
-    shares.retain(it => it.placed is some(placed) and period.includes(placed.time))
-    placed_seqs += shares.filter_map(it => it.placed?.seq)
+  var played = head_start.play(state, market, copy own, us, horizons, fills => {
+    fills.retain(it => it.placed is some(placed) and period.includes(placed.time))
   })
 
   played.placements.retain(it => period.includes(it.time))
-  aheads = Map.of(played.placements, it => (it.seq, it.ahead))
-  fills = List.filled_by(placed_seqs.size, i => {
-    PlacedFill { fill: played.fills[i], ahead: aheads[placed_seqs[i]] }
-  })
+  Sample.of(own, take played.placements, take played.fills)
+}
 
-  Sample {
-    own_orders: count_own(own, played.placements),
-    placements: take played.placements,
-    fills,
+// Takes placements in the order that they joined, and fills that each name one of them.
+fn Sample.of(own: Set<Text>, take placements: List<Placement>, take fills: List<Fill>) -> Sample {
+  var placed_fills = List<PlacedFill>()
+  for fill in take fills {
+    ahead = (placement_for(fill, placements) else panic("a fill's placement is sampled too")).ahead
+    placed_fills.push(PlacedFill { fill, ahead })
   }
+
+  Sample { own_orders: count_own(own, placements), placements, fills: placed_fills }
+}
+
+fn placement_for(fill: Fill, placements: [Placement]) -> read Placement? {
+  placed = try fill.placed
+  found = try placements.get(placements.partition_point(it => it.seq < placed.seq))
+  if found.seq == placed.seq { found } else { none }
 }
 
 fn is_in_band(place: Int, from: Int, below: Int?) -> Bool {
