@@ -16,12 +16,7 @@ pub type HeadStart = Int where 0 <= it <= 1_000_000
 pub data Arrival { real: Placement, position: Position }
 
 // Every placement in the market, in the order that they really joined.
-pub fn find(
-  state: State,
-  market: Str,
-  take own: Set<Text>,
-  head_start: HeadStart,
-) -> List<Arrival> {
+pub fn find(state: State, market: Str, own: Set<Text>, head_start: HeadStart) -> List<Arrival> {
   claim every it in result { is_sound(it.real) }
 
   var player = history.player_for(state, market) else return []

@@ -3,10 +3,7 @@ import json { Json }
 import time { Timestamp }
 import ./book { Book }
 import ./events { Event, Position, Price, Side }
-import ./history
-import ./pages { Page }
 import ./replay { Knowledge, Replay }
-import ./state { State }
 import ./times { nanos }
 
 // How long after a fill the price is looked at, in milliseconds.
@@ -119,7 +116,15 @@ pub fn Aging.new(horizons: [Horizon]) -> Aging {
   Aging { horizons, measured: List.filled(horizons.size, 0) }
 }
 
-pub fn Aging.add(edit self, take fill: Fill) {
+// Takes the fills from a trade at `now`.
+pub fn Aging.add_all(edit self, take fills: List<Fill>, now: Timestamp) {
+  proved require @is_up_to(now) and every fill in fills { fill.time == now }
+  claim @is_up_to(now) and @horizons == old @horizons
+
+  for fill in take fills { @add(fill) }
+}
+
+fn Aging.add(edit self, take fill: Fill) {
   proved require @is_up_to(fill.time)
   claim @is_up_to(old fill.time) and @horizons == old @horizons
   claim @fills.size == old @fills.size + 1 and @fills[..old @fills.size] == old @fills
@@ -264,31 +269,4 @@ fn measure(knowledge: Knowledge, side: Side, price: Price, after_ms: Horizon) ->
 fn midpoint_of(book: Book) -> Ticks? {
   (bid, ask) = (try book.best_price(:buy), try book.best_price(:sell))
   Ticks.units(5 * (bid + ask))
-}
-
-// Returns the fills of these orders that go on a page.
-pub fn find(
-  state: State,
-  market: Str,
-  own: Set<Text>,
-  horizons: [Horizon],
-  edit page: Page,
-) -> List<Fill> {
-  var player = history.player_for(state, market, page.period.from, page.after) else return []
-  var aging = Aging(horizons)
-  is_at_end = player.play(state, (replay, next) => {
-    invariant aging.is_up_to(player.replay.time)
-
-    aging.watch(replay, until: next.time)
-    if Fill.of(replay, next) is some(fill)
-        and own.has(fill.order)
-        and page.selects(fill.order, fill.seq, fill.time) {
-      if page.add(fill.seq) { aging.add(fill) }
-    }
-
-    not (page.is_done(next.time) and aging.is_done())
-  })
-
-  if is_at_end { aging.finish(player.replay) }
-  aging.fills
 }

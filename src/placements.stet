@@ -2,10 +2,9 @@
 import time { Timestamp }
 import ./book { Book, Depth, Resting, is_applied }
 import ./events { Action, Event, Order, Position, Side }
-import ./history
+import ./fills { Fill }
 import ./pages { Page }
 import ./replay { Replay }
-import ./state { State }
 
 pub type Outcome =
   | waiting  // It's still in line where the record ends.
@@ -34,7 +33,7 @@ pub fn Placement.joined(self) -> Position { Position { time: @time, seq: @seq } 
 
 // Collects the placements that go on a page, and follows each to its end.
 pub type Tracker {
-  pub readonly own: Set<Text>,
+  own: read Set<Text>,
   pub readonly placements: List<Placement> = [],
   waiting: Map<Text, Size> = Map(),  // where each order that's still in line is in `placements`
 }
@@ -72,21 +71,7 @@ pub spec fn Tracker.keeps_up_with(self, replay: Replay) -> Bool {
   if replay.book is :known(book) { @agrees_with(book.orders) } else { true }
 }
 
-pub fn Tracker.new(take own: Set<Text>) -> Tracker { Tracker { own } }
-
-pub fn track(state: State, market: Str, take own: Set<Text>, edit page: Page) -> List<Placement> {
-  var tracker = Tracker(own)
-  var player = history.player_for(state, market, page.period.from, page.after) else return []
-  is_at_end = player.play(state, (replay, next) => {
-    invariant tracker.keeps_up_with(player.replay)
-
-    tracker.watch(replay, next, edit page)
-    not (page.is_done(next.time) and tracker.is_done())
-  })
-
-  if is_at_end { tracker.finish(player.replay) }
-  tracker.placements
-}
+pub fn Tracker.new(own: Set<Text>) -> Tracker { Tracker { own } }
 
 // Takes a step of `Player.play`.
 pub fn Tracker.watch(edit self, replay: Replay, next: Event, edit page: Page) {
@@ -204,8 +189,16 @@ spec fn is_cut_off(before: [Placement], after: [Placement]) -> Bool {
   }
 }
 
+// Returns the next event as a fill, if it's a trade of one of the firm's orders. Call it before
+// `watch`, since the trade may end the fill's placement.
+pub fn Tracker.own_fill(self, replay: Replay, next: Event) -> Fill? {
+  fill = try Fill.of(replay, next)
+  if not @own.has(fill.order) { return none }
+  Fill { ..fill, placed: @placement_of(fill.order)?.joined() }
+}
+
 // An order's placement, if it's waiting and being followed.
-pub fn Tracker.placement_of(self, order: Str) -> read Placement? {
+fn Tracker.placement_of(self, order: Str) -> read Placement? {
   claim if result is some(found) {
     found.order == order and found.outcome is :waiting and @placements.has(found)
   }

@@ -22,7 +22,7 @@ fn priority_of(stake: Stake) -> Priority {
 
 // The other fields name a placement by its position in `stakes`.
 pub type Race {
-  own: Set<Text>,
+  own: read Set<Text>,
   stakes: List<Stake>,  // in the order that they really joined
   joined: Size = 0,  // how many of them have done so
   to_arrive: List<Size>,  // those that arrive early and haven't yet, with the next one last
@@ -32,7 +32,7 @@ pub type Race {
   newcomers: Newcomers = Newcomers(),
 }
 
-pub fn Race.new(take own: Set<Text>, take arrivals: List<Arrival>) -> Race {
+pub fn Race.new(own: Set<Text>, take arrivals: List<Arrival>) -> Race {
   proved require every it in arrivals { is_sound(it.real) }
 
   stakes = arrivals.map(arrival => Stake(arrival))

@@ -4,18 +4,18 @@ import json { Json }
 import time { Timestamp }
 import server/http { Request }
 import ./access { Analyst }
+import ./activity { Scenario }
 import ./arrivals { HeadStart }
 import ./events { OrderId, Seq }
 import ./fills { Fill, Horizon }
 import ./gaps { Gap }
-import ./head_start
 import ./markets { Market }
 import ./pages { Page }
 import ./parameters
 import ./periods { Period }
 import ./placements { Placement }
 import ./routes
-import ./state { database }
+import ./state { database, State }
 import ./statistics { Edges, Measure, Statistics }
 
 pub fn add_routes(edit router: http.Router<Text>) {
@@ -61,6 +61,12 @@ fn PageQuery.page(self) -> Page { Page(period_of(@from, @to), @order, @after, @l
 
 data HeadStartQuery is http.Query { head_start_us: HeadStart? }
 
+fn scenario_of(state: State, analyst: Analyst, market: Market, sooner: HeadStartQuery) -> Scenario {
+  markets.check_exists(state, market.text)
+  own = state.own_orders_in(analyst, market.text)
+  Scenario { market: market.text, own, head_start: sooner.head_start_us }
+}
+
 data Placements is Json { placements: List<Placement>, next: Int? }
 
 fn list_placements(
@@ -71,17 +77,9 @@ fn list_placements(
   sooner: HeadStartQuery,
 ) -> Placements {
   database.read(request, state => {
-    markets.check_exists(state, market.text)
-    var page = query.page()
-    own = state.own_orders_in(analyst, market.text)
-    found = if sooner.head_start_us is some(us) {
-      played = head_start.play(state, market.text, own, us, horizons: [], found => found.clear())
-      played.placements.filter(it => page.selects(it.order, it.seq, it.time) and page.add(it.seq))
-    } else {
-      placements.track(state, market.text, own, edit page)
-    }
-
-    Placements { placements: found, next: page.next() }
+    scenario = scenario_of(state, analyst, market, sooner)
+    found = activity.find(state, scenario, :placements, query.page())
+    Placements { placements: found.placements, next: found.next }
   })
 }
 
@@ -99,16 +97,9 @@ fn list_fills(
   sooner: HeadStartQuery,
 ) -> Fills {
   database.read(request, state => {
-    markets.check_exists(state, market.text)
-    var page = query.page()
-    own = state.own_orders_in(analyst, market.text)
-    found = if sooner.head_start_us is some(us) {
-      head_start.find_fills(state, market.text, own, us, horizons.after_ms, edit page)
-    } else {
-      fills.find(state, market.text, own, horizons.after_ms, edit page)
-    }
-
-    Fills { fills: found, next: page.next() }
+    scenario = scenario_of(state, analyst, market, sooner)
+    found = activity.find(state, scenario, :fills, query.page(), horizons.after_ms)
+    Fills { fills: found.fills, next: found.next }
   })
 }
 
@@ -125,11 +116,9 @@ fn show_statistics(
 ) -> Statistics {
   edges: Edges = if bands.edge.is_empty() { bands.by.default_edges } else { bands.edge }
   database.read(request, state => {
-    markets.check_exists(state, market.text)
-    own = state.own_orders_in(analyst, market.text)
-    period = period_of(query.from, query.to)
-    statistics.report(
-      state, market.text, own, period, bands.by, edges, horizons.after_ms, sooner.head_start_us,
-    )
+    scenario = scenario_of(state, analyst, market, sooner)
+    page = Page.whole(period_of(query.from, query.to))
+    found = activity.find(state, scenario, :placements_with_fills, page, horizons.after_ms)
+    statistics.report(scenario, found, bands.by, edges, horizons.after_ms)
   })
 }

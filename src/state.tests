@@ -99,3 +99,6 @@ test "a large snapshot that was saved as one row can be read and removed" {
   saved_state.run_rules(before, after, edit tx)
   expect tx.broken_rule is none
 }
+
+// For other modules' tests, which can't build one.
+pub fn empty_state() -> State { State {} }

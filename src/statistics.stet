@@ -1,15 +1,11 @@
 // Fill rates and price movements, by the place in line that each order joined at.
 import format
 import json { Json }
+import ./activity { Activity, Scenario }
 import ./arrivals { HeadStart }
 import ./book { Depth }
-import ./fills { Aging, Fill, Horizon, has_moves_for }
-import ./head_start
-import ./history
-import ./pages { Page }
-import ./periods { Period }
-import ./placements { Placement, Tracker, is_sound }
-import ./state { State }
+import ./fills { Fill, Horizon, has_moves_for }
+import ./placements { Placement, is_sound }
 import ./summaries { MoveTotal, PlacedFill, PlacementTotal, Summary, is_summary_of, summarize }
 
 // Where the bands after the first begin.
@@ -51,25 +47,21 @@ pub data HeadStartCounts { us: HeadStart, cut_short: Int }
 // The places from `from` up to, but not including, `below`. The last band has no end.
 pub data Band { from: Int, below: Int?, summary: format.Flat<Summary> }
 
-// Reports on the placements that begin in a period, and on their fills, whenever those came.
+// Sums up the placements that were found, and their fills.
 pub fn report(
-  state: State,
-  market: Str,
-  take own: Set<Text>,
-  period: Period,
+  scenario: Scenario,
+  take found: Activity,
   by: Measure,
   edges: Edges,
   horizons: [Horizon],
-  head_start_us: HeadStart?,
 ) -> Statistics {
-  us = head_start_us
-    else return by_bands(sample(state, market, own, period, horizons), by, edges, horizons)
-  sooner = sample_with_head_start(state, market, own, period, horizons, us)
-  cut_short = sooner.placements.count(it => arrivals.is_cut_short(it, us))
-  Statistics {
-    ..by_bands(sooner, by, edges, horizons),
-    head_start: HeadStartCounts { us, cut_short },
-  }
+  proved require found.is_sound(horizons)
+
+  head_start = scenario.head_start.map(us => {
+    HeadStartCounts { us, cut_short: found.placements.count(it => arrivals.is_cut_short(it, us)) }
+  })
+
+  Statistics { ..by_bands(Sample.of(scenario.own, found), by, edges, horizons), head_start }
 }
 
 fn count_own(own: Set<Text>, placements: [Placement]) -> OwnOrderCounts {
@@ -228,7 +220,7 @@ spec fn Band.has(self, ahead: Depth, by: Measure) -> Bool {
   if @below is some(end) { @from <= place < end } else { @from <= place }
 }
 
-// The placements that begin in a period, and their fills.
+// The placements that are reported on, and their fills.
 data Sample {
   own_orders: OwnOrderCounts,
   placements: List<Placement> = [],
@@ -241,75 +233,22 @@ spec fn Sample.is_sound(self, horizons: [Horizon]) -> Bool {
   }
 }
 
-fn sample(
-  state: State,
-  market: Str,
-  take own: Set<Text>,
-  period: Period,
-  horizons: [Horizon],
-) -> Sample {
-  claim result.is_sound(horizons)
-
+// Each of the fills has to name one of the placements.
+fn Sample.of(own: Set<Text>, take found: Activity) -> Sample {
   // Each marked id has a placement, or else counts once as having none.
-  claim result.own_orders.marked == old own.size
-  claim result.own_orders.without_placement
-      + (old own).count(id => result.placements.any(it => it.order == id))
-    == old own.size
-
-  var player = history.player_for(state, market, period.from)
-    else return Sample { own_orders: count_own(own, []) }
-  var tracker = Tracker(own), page = Page.whole(period), aging = Aging(horizons)
-  is_at_end = player.play(state, (replay, next) => {
-    invariant tracker.keeps_up_with(player.replay) and aging.is_up_to(player.replay.time)
-
-    aging.watch(replay, until: next.time)
-    if Fill.of(replay, next) is some(fill) and tracker.placement_of(fill.order) is some(placement) {
-      aging.add(Fill { ..fill, placed: placement.joined() })
-    }
-
-    tracker.watch(replay, next, edit page)
-    not (page.is_done(next.time) and tracker.is_done() and aging.is_done())
-  })
-
-  if is_at_end {
-    tracker.finish(player.replay)
-    aging.finish(player.replay)
-  }
-
-  Sample.of(tracker.own, tracker.placements, aging.fills)
-}
-
-fn sample_with_head_start(
-  state: State,
-  market: Str,
-  own: Set<Text>,
-  period: Period,
-  horizons: [Horizon],
-  us: HeadStart,
-) -> Sample {
-  claim result.is_sound(horizons)
   claim result.own_orders.marked == own.size
   claim result.own_orders.without_placement
       + own.count(id => result.placements.any(it => it.order == id))
     == own.size
 
-  var played = head_start.play(state, market, copy own, us, horizons, fills => {
-    fills.retain(it => it.placed is some(placed) and period.includes(placed.time))
-  })
-
-  played.placements.retain(it => period.includes(it.time))
-  Sample.of(own, take played.placements, take played.fills)
-}
-
-// Takes placements in the order that they joined, and fills that each name one of them.
-fn Sample.of(own: Set<Text>, take placements: List<Placement>, take fills: List<Fill>) -> Sample {
-  var placed_fills = List<PlacedFill>()
-  for fill in take fills {
-    ahead = (placement_for(fill, placements) else panic("a fill's placement is sampled too")).ahead
-    placed_fills.push(PlacedFill { fill, ahead })
+  placements = take found.placements
+  var fills = List<PlacedFill>()
+  for fill in take found.fills {
+    placement = placement_for(fill, placements) else panic("a fill's placement is found with it")
+    fills.push(PlacedFill { fill, ahead: placement.ahead })
   }
 
-  Sample { own_orders: count_own(own, placements), placements, fills: placed_fills }
+  Sample { own_orders: count_own(own, placements), placements, fills }
 }
 
 fn placement_for(fill: Fill, placements: [Placement]) -> read Placement? {
