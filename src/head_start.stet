@@ -1,4 +1,14 @@
-// What the firm would have got if every placement had arrived sooner.
+// What the firm would have got if every placement had arrived sooner. README.md has the rules.
+//
+// A placement arrives before the event that tells of it, so the record is replayed twice.
+// 1. `arrivals` finds every real placement, and when it would have arrived: its head start sooner,
+//    unless a gap or an order on the other side was in its way.
+// 2. `race` lets each placement into its line at that point, and offers it the trades that it would
+//    have got. It keeps two things up to date as it goes:
+//    - `newcomers`: when other firms' orders joined their lines, and so who can pass them.
+//    - `stakes`: one for each placement, with what it has ahead, has filled and has left.
+//
+// src/activity.stet runs the second replay, and picks a report's placements and fills from it.
 import ./arrivals { HeadStart }
 import ./race { Race }
 import ./state { State }
