@@ -58,7 +58,7 @@ fn as_it_happened(
     invariant aging.is_up_to(player.replay.time)
 
     aging.watch(replay, until: next.time)
-    if subject is not :placements and tracker.own_fill(replay, next) is some(fill) {
+    if subject is not :placements and tracker.own_fill(replay, next, page) is some(fill) {
       aging.add_all(subject.choose([fill], edit page), next.time)
     }
 

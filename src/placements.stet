@@ -117,7 +117,7 @@ pub fn Tracker.watch(edit self, replay: Replay, next: Event, edit page: Page) {
 
   :known(book) = replay.book else return @lose_track()
   id = next.action.order() else return
-  if not (page.is_for(id) and @own.has(id)) { return }
+  if not @cares_about(id, page) { return }
 
   if @waiting.get(id) is some(at) {
     edit placement = @placements[at]
@@ -189,12 +189,17 @@ spec fn is_cut_off(before: [Placement], after: [Placement]) -> Bool {
   }
 }
 
-// Returns the next event as a fill, if it's a trade of one of the firm's orders. Call it before
-// `watch`, since the trade may end the fill's placement.
-pub fn Tracker.own_fill(self, replay: Replay, next: Event) -> Fill? {
+// Returns the next event as a fill, if it's a trade of an order that the page is about. Call it
+// before `watch`, since the trade may end the fill's placement.
+pub fn Tracker.own_fill(self, replay: Replay, next: Event, page: Page) -> Fill? {
   fill = try Fill.of(replay, next)
-  if not @own.has(fill.order) { return none }
+  if not @cares_about(fill.order, page) { return none }
   Fill { ..fill, placed: @placement_of(fill.order)?.joined() }
+}
+
+// This is asked at every event. The page is asked first, since millions of ids may be marked.
+fn Tracker.cares_about(self, order: Str, page: Page) -> Bool {
+  page.is_for(order) and @own.has(order)
 }
 
 // An order's placement, if it's waiting and being followed.

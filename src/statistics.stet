@@ -50,7 +50,7 @@ pub data Band { from: Int, below: Int?, summary: format.Flat<Summary> }
 // Sums up the placements that were found, and their fills.
 pub fn report(
   scenario: Scenario,
-  take found: Activity,
+  found: Activity,
   by: Measure,
   edges: Edges,
   horizons: [Horizon],
@@ -220,12 +220,9 @@ spec fn Band.has(self, ahead: Depth, by: Measure) -> Bool {
   if @below is some(end) { @from <= place < end } else { @from <= place }
 }
 
-// The placements that are reported on, and their fills.
-data Sample {
-  own_orders: OwnOrderCounts,
-  placements: List<Placement> = [],
-  fills: List<PlacedFill> = [],
-}
+// The placements that are reported on, and their fills. It borrows both, since there may be
+// millions.
+data Sample { own_orders: OwnOrderCounts, placements: [Placement], fills: List<PlacedFill> }
 
 spec fn Sample.is_sound(self, horizons: [Horizon]) -> Bool {
   (every placement in @placements { is_sound(placement) }) and every it in @fills {
@@ -234,16 +231,16 @@ spec fn Sample.is_sound(self, horizons: [Horizon]) -> Bool {
 }
 
 // Each of the fills has to name one of the placements.
-fn Sample.of(own: Set<Text>, take found: Activity) -> Sample {
+fn Sample.of(own: Set<Text>, found: Activity) -> Sample {
   // Each marked id has a placement, or else counts once as having none.
   claim result.own_orders.marked == own.size
   claim result.own_orders.without_placement
       + own.count(id => result.placements.any(it => it.order == id))
     == own.size
 
-  placements = take found.placements
+  placements = found.placements
   var fills = List<PlacedFill>()
-  for fill in take found.fills {
+  for fill in found.fills {
     placement = placement_for(fill, placements) else panic("a fill's placement is found with it")
     fills.push(PlacedFill { fill, ahead: placement.ahead })
   }

@@ -4,7 +4,7 @@ import ./fills { Fill, Horizon, has_moves_for }
 import ./placements { Placement, is_sound }
 
 // A fill, and what was ahead of its order when that joined the line.
-pub data PlacedFill { fill: Fill, ahead: Depth }
+pub data PlacedFill { fill: read Fill, ahead: Depth }
 
 pub data Summary { fill_rates: FillRates, moves: List<MeanMove> }
 
