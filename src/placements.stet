@@ -76,6 +76,7 @@ pub fn Tracker.new(own: Set<Text>) -> Tracker { Tracker { own } }
 // Takes a step of `Player.play`.
 pub fn Tracker.watch(edit self, replay: Replay, next: Event, edit page: Page) {
   proved require @keeps_up_with(replay)
+  proved require every placement in @placements { page.is_for(placement.order) }
   proved require if replay.book is :known(book) { book.allows(next.action) }
   claim if replay.book is :known(book) {
     every after: Book {
@@ -117,6 +118,7 @@ pub fn Tracker.watch(edit self, replay: Replay, next: Event, edit page: Page) {
 
   :known(book) = replay.book else return @lose_track()
   id = next.action.order() else return
+  seq = replay.seq + 1
   if not @cares_about(id, page) { return }
 
   if @waiting.get(id) is some(at) {
@@ -129,7 +131,6 @@ pub fn Tracker.watch(edit self, replay: Replay, next: Event, edit page: Page) {
     }
   }
 
-  seq = replay.seq + 1
   if book.joining(next.action) is some(order) and page.selects(id, seq, next.time) {
     if page.add(seq) { @begin(book, order, seq, next.time) }
   }

@@ -19,6 +19,8 @@ pub fn first(state: State, market: Str) -> Timed? {
 
 // The snapshot that follows `key`, given the time that's been reached.
 pub fn next(state: State, key: SnapshotKey, reached: Timestamp) -> Timed? {
+  claim if result is some(snapshot) { reached <= snapshot.timing.time }
+
   (market, _, _) = key
   later = try state.snapshots.all().under(market).after(key).limit(1).keys().first()
   Timed { key: later, timing: by_events(state, later).behind(reached) }
