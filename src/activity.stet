@@ -1,5 +1,5 @@
 // What the firm's orders did in a market, or would have done with a head start. /placements, /fills
-// and /statistics all come from `find`, and don't need to know which it is.
+// and /statistics all come from `find`, which alone chooses between the two.
 import ./arrivals { HeadStart }
 import ./fills { Aging, Fill, Horizon, has_moves_for }
 import ./head_start
@@ -97,11 +97,11 @@ fn with_head_start(
   })
 
   if is_at_end { aging.finish(player.replay) }
-  var placements = race.placements()
-  placements.retain(it => {
-    subject is not :fills and page.selects(it.order, it.seq, it.time) and page.add(it.seq)
-  })
 
+  // There may be millions of placements, so those that go on the page are kept where they are.
+  var placements = race.placements()
+  if subject is :fills { placements.clear() }
+  placements.retain(it => page.selects(it.order, it.seq, it.time) and page.add(it.seq))
   Activity { placements, fills: aging.fills, next: page.next() }
 }
 
@@ -114,9 +114,7 @@ fn Subject.choose(self, take fills: List<Fill>, edit page: Page) -> List<Fill> {
       if fills.first() is some(first) and page.add(first.seq, fills.size) { fills } else { [] }
     }
     :placements_with_fills => {
-      fills.retain(
-        it => it.placed is some(placed) and page.selects(it.order, placed.seq, placed.time)
-      )
+      fills.retain(it => it.placed is some(at) and page.selects(it.order, at.seq, at.time))
       fills
     }
   }
