@@ -1,4 +1,4 @@
-// What the firm would have got if every placement had arrived sooner. README.md has the rules.
+// What the firm would have got if every placement had arrived sooner. NOTES.md has the rules.
 //
 // A placement arrives before the event that tells of it, so the record is replayed twice.
 // 1. `arrivals` finds every real placement, and when it would have arrived: its head start sooner,
